@@ -1,0 +1,21 @@
+# Notes
+
+## Open questions
+- **What if the operator presses GO before the last cue has finished?** SPEC.md lets each manual cue
+  finish, so only a follow-on interrupts a fade. A caller gets an early GO by compiling again with
+  that cue as a follow-on, timed to the press.
+- **Who wins when an earlier cue's delay outlasts a later cue's?** The later cue does, and the
+  earlier fade never runs. Otherwise an earlier cue would change a later one's level.
+- **How long does a lamp's motor take?** SPEC.md gives no speeds, so a lamp is taken to be where its
+  pan and tilt say. One that snaps round in the dark just before it lights isn't flagged.
+- **Do lamps have colour, zoom or other controls?** SPEC.md names only levels and swivelling, so a
+  lamp has intensity, pan and tilt. Any other control can be listed as a fixed lamp of its own.
+
+## Rules that must always hold
+1. Jumping to a cue gives exactly the levels that playing there would give, with each manual cue
+   allowed to finish.
+2. A level holds until a later cue changes it.
+3. An interrupted fade continues from its current level without a jump.
+4. The cue that's named for a level is the one that set it, or is fading it.
+5. No lamp swivels while lit without being flagged, and a dark or still lamp is never flagged.
+6. A mistake in the cue list is refused with its place, and never crashes the rehearsal program.
