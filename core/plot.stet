@@ -1,0 +1,28 @@
+// The lighting plot, as the caller hands it over.
+
+import ./units { CueNumber, Level, Milliseconds }
+
+pub type LampNumber = Int
+
+pub data Aim { pan: Level, tilt: Level }
+
+// Every lamp is dark before the first cue.
+pub data Lamp {
+  number: LampNumber,
+  // Where a moving lamp points before any cue aims it. A fixed lamp has none.
+  home: Aim? = none,
+}
+
+pub type Control = intensity | pan | tilt
+
+pub data Setting { lamp: LampNumber, control: Control, level: Level }
+
+// The changes in a cue that share a delay and a fade time. The delay counts from the cue's start.
+pub data Part {
+  delay_ms: Milliseconds = 0,
+  fade_ms: Milliseconds = 0,
+  settings: List<Setting> = [],
+}
+
+// A cue records only what changes. Its parts run side by side, and it ends when the last one does.
+pub data Cue { number: CueNumber, parts: List<Part> = [] }
