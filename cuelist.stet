@@ -5,7 +5,7 @@ import ./core/lamp { LampState, LampTracks }
 import ./core/plot { Cue, Lamp }
 import ./core/problem { BadQuestion, Problem }
 import ./core/rig { Rig }
-import ./core/schedule { Schedule }
+import ./core/schedule { Position, Schedule }
 import ./core/units { CueNumber }
 
 // A compiled cue list. It never changes, so several threads may ask about it at once.
@@ -15,6 +15,20 @@ pub type Show { schedule: Schedule, lamps: List<LampTracks> }
 pub data Stage {
   // Every lamp, in the order that they were given.
   lamps: List<LampState>,
+  // The last cue to have started. It's the one that was asked about, or a follow-on after it.
+  latest_cue: CueNumber,
+  // True once the manual cue and all its follow-ons have ended. No level changes until the next GO.
+  is_settled: Bool,
+}
+
+// How long a cue takes, counted from its start.
+pub data CueTiming {
+  cue: CueNumber,
+  is_manual: Bool,
+  // Until its own last part ends.
+  length_ms: Int,
+  // Until the stage is settled, which includes the follow-ons and any earlier cue that's running.
+  settles_after_ms: Int,
 }
 
 // The cues are in the order that they're played, and their numbers have to rise.
@@ -26,10 +40,21 @@ export fn Show.compile(lamps: [Lamp], cues: [Cue]) -> Show fails Problem {
 }
 
 // Returns the stage `elapsed_ms` after a cue starts, as if the show had been played from the top
-// with each manual cue allowed to finish.
+// with each manual cue allowed to finish. Follow-ons start as their time comes, and manual cues
+// don't.
 export fn Show.stage_at(self, cue: CueNumber, elapsed_ms: Int) -> Stage fails BadQuestion {
-  time = @schedule.time_at(cue, elapsed_ms)
-  Stage { lamps: @lamps.map(lamp => lamp.state_at(time)) }
+  Position { time, latest_cue, is_settled } = @schedule.locate(cue, elapsed_ms)
+  Stage { lamps: @lamps.map(lamp => lamp.state_at(time)), latest_cue, is_settled }
+}
+
+// Lists the cues in order.
+export fn Show.timings(self) -> List<CueTiming> {
+  @schedule.slots.map(slot => CueTiming {
+    cue: slot.cue,
+    is_manual: slot.is_manual,
+    length_ms: slot.end - slot.start,
+    settles_after_ms: slot.settled - slot.start,
+  })
 }
 
 // Describes a mistake in the plot, for the person who has to mend it.

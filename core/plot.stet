@@ -24,5 +24,9 @@ pub data Part {
   settings: List<Setting> = [],
 }
 
+// What starts a cue. A manual cue waits for the operator. A follow-on starts by itself, this many
+// milliseconds after the cue before it starts or ends.
+pub type Trigger = manual | after_start(Milliseconds) | after_end(Milliseconds)
+
 // A cue records only what changes. Its parts run side by side, and it ends when the last one does.
-pub data Cue { number: CueNumber, parts: List<Part> = [] }
+pub data Cue { number: CueNumber, trigger: Trigger = :manual, parts: List<Part> = [] }

@@ -9,6 +9,7 @@ pub data LampInCue { cue: CueNumber, lamp: LampNumber }
 pub type Problem =
   | repeated_lamp(LampNumber)
   | cue_out_of_order(CueNumber)
+  | nothing_to_follow(CueNumber)
   | unknown_lamp(LampInCue)
   | fixed_lamp_aimed(LampInCue)
   | set_twice(LampInCue)
@@ -19,6 +20,7 @@ pub Problem is Shown {
     match self {
       :repeated_lamp(lamp) => "lamp {lamp} is listed twice"
       :cue_out_of_order(cue) => "{name(cue)} needs a higher number than the cue before it"
+      :nothing_to_follow(cue) => "{name(cue)} is a follow-on, but has no cue before it"
       :unknown_lamp(at) => "{name(at.cue)} sets lamp {at.lamp}, which doesn't exist"
       :fixed_lamp_aimed(at) => "{name(at.cue)} aims lamp {at.lamp}, which is fixed"
       :set_twice(at) => "{name(at.cue)} sets the same control of lamp {at.lamp} twice"

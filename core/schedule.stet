@@ -6,27 +6,51 @@ import ./problem { BadQuestion, Problem }
 import ./units { CueNumber, Time }
 
 // A cue's place on the timeline.
-pub data Slot { cue: CueNumber, start: Time, end: Time }
+pub data Slot {
+  cue: CueNumber,
+  is_manual: Bool,
+  start: Time,
+  end: Time,
+  // When every cue in this one's sequence has ended. A sequence is a manual cue and its follow-ons.
+  settled: Time,
+}
 
 pub type Schedule { pub readonly slots: List<Slot> }
 
 pub fn Schedule.new(cues: [Cue]) -> Schedule fails Problem {
   var slots = List<Slot>()
-  for cue in cues {
-    var start = 0
-    if slots.last() is some(previous) {
-      // If the numbers and the list disagreed, either might be the order that was meant.
-      if cue.number <= previous.cue { fail :cue_out_of_order(cue.number) }
+  for cue in cues { slots.push(next_slot(slots.last(), cue)) }
 
-      // The gap leaves an instant at which the stage is at rest, even if the next cue is a snap.
-      start = previous.end + 1
-    }
-
-    end = Time.of(start + length(cue)) else fail :show_too_long(cue.number)
-    slots.push(Slot { cue: cue.number, start, end })
+  // So far, only the last cue of a sequence knows when all of it has ended.
+  for index in reverse 1..slots.size {
+    if not slots[index].is_manual { slots[index - 1].settled = slots[index].settled }
   }
 
   Schedule { slots }
+}
+
+fn next_slot(previous: Slot?, cue: Cue) -> Slot fails Problem {
+  start = start_after(previous, cue)
+  end = Time.of(start + length(cue)) else fail :show_too_long(cue.number)
+  settled = max(end, previous?.settled else 0)
+  Slot { cue: cue.number, is_manual: cue.trigger is :manual, start, end, settled }
+}
+
+fn start_after(previous: Slot?, cue: Cue) -> Int fails Problem {
+  before = previous else {
+    if cue.trigger is not :manual { fail :nothing_to_follow(cue.number) }
+    return 0
+  }
+
+  // If the numbers and the list disagreed, either might be the order that was meant.
+  if cue.number <= before.cue { fail :cue_out_of_order(cue.number) }
+
+  match cue.trigger {
+    // The gap leaves an instant at which the stage is at rest, even if this cue is a snap.
+    :manual => before.settled + 1
+    :after_start(wait_ms) => before.start + wait_ms
+    :after_end(wait_ms) => before.end + wait_ms
+  }
 }
 
 fn length(cue: Cue) -> Int {
@@ -35,12 +59,18 @@ fn length(cue: Cue) -> Int {
   longest
 }
 
-// Returns the time that's `elapsed_ms` into a cue. The next manual cue waits for ever, so the time
+// An instant on the timeline, and where the cue list has got to by then.
+pub data Position { time: Time, latest_cue: CueNumber, is_settled: Bool }
+
+// Returns the instant that's `elapsed_ms` into a cue. The next manual cue waits for ever, so time
 // stops once the stage is at rest.
-pub fn Schedule.time_at(self, cue: CueNumber, elapsed_ms: Int) -> Time fails BadQuestion {
+pub fn Schedule.locate(self, cue: CueNumber, elapsed_ms: Int) -> Position fails BadQuestion {
   slot = @find(cue) else fail :unknown_cue(cue)
   if elapsed_ms < 0 { fail :negative_time(elapsed_ms) }
-  slot.start + min(elapsed_ms, slot.end - slot.start)
+
+  time = slot.start + min(elapsed_ms, slot.settled - slot.start)
+  started = @slots.partition_point(each => each.start <= time)
+  Position { time, latest_cue: @slots[started - 1].cue, is_settled: time >= slot.settled }
 }
 
 fn Schedule.find(self, cue: CueNumber) -> Slot? {

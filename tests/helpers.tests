@@ -1,8 +1,8 @@
 // Short ways to write a plot and to read a stage.
 
-import ../core/plot { Aim, Lamp, LampNumber, Part, Setting }
+import ../core/plot { Aim, Cue, Lamp, LampNumber, Part, Setting }
 import ../core/units { CueNumber, Level, Milliseconds }
-import ../cuelist { Show }
+import ../cuelist { Show, problem_text }
 
 // Lamps 1 and 2 are fixed, and lamp 3 moves.
 pub const lamps: List<Lamp> = [
@@ -30,4 +30,9 @@ pub fn intensities(show: Show, cue: CueNumber, elapsed_ms: Int) -> List<Level> {
 // The cue that's responsible for each lamp's intensity.
 pub fn owners(show: Show, cue: CueNumber, elapsed_ms: Int) -> List<CueNumber?> {
   show.stage_at(cue, elapsed_ms).lamps.map(lamp => lamp.intensity.cue)
+}
+
+pub fn refusal(rig: [Lamp], cues: [Cue]) -> Text {
+  _ = Show.compile(rig, cues) catch problem { return problem_text(problem) }
+  "accepted"
 }

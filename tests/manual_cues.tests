@@ -1,8 +1,7 @@
 import ../core/plot { Cue, Lamp }
-import ../core/problem { Problem }
 import ../core/track { Reading }
-import ../cuelist { Show, bad_question_text, problem_text }
-import ./helpers { fade, intensities, lamps, lit, owners, pan, tilt }
+import ../cuelist { Show, bad_question_text }
+import ./helpers { fade, intensities, lamps, lit, owners, pan, refusal, tilt }
 
 fn three_cues() -> Show {
   Show.compile(lamps, [
@@ -64,11 +63,6 @@ test "a question about no cue, or a negative time, is refused" {
   expect three_cues().stage_at(1, -1) fails :negative_time(-1)
   expect bad_question_text(:unknown_cue(1.5)) == "there's no cue 1.5"
   expect bad_question_text(:negative_time(-1)) == "the elapsed time of -1 ms is negative"
-}
-
-fn refusal(rig: [Lamp], cues: [Cue]) -> Text {
-  _ = Show.compile(rig, cues) catch problem { return problem_text(problem) }
-  "accepted"
 }
 
 test "a mistake in the plot is refused with its place" {
