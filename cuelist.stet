@@ -2,7 +2,7 @@
 // any cue, or partway through a fade. The caller keeps the clock, the controls and the output.
 
 import ./core/lamp { LampState, LampTracks }
-import ./core/plot { Cue, Lamp }
+import ./core/plot { Cue, Lamp, Preset }
 import ./core/problem { BadQuestion, Problem }
 import ./core/rig { Rig }
 import ./core/schedule { Position, Schedule }
@@ -32,8 +32,8 @@ pub data CueTiming {
 }
 
 // The cues are in the order that they're played, and their numbers have to rise.
-export fn Show.compile(lamps: [Lamp], cues: [Cue]) -> Show fails Problem {
-  var rig = Rig.new(lamps)
+export fn Show.compile(lamps: [Lamp], presets: [Preset], cues: [Cue]) -> Show fails Problem {
+  var rig = Rig.new(lamps, presets)
   schedule = Schedule.new(cues)
   for index, cue in cues { rig.add_cue(cue, schedule.slots[index]) }
   Show { schedule, lamps: rig.lamps.map((number, moves) => LampTracks.new(number, moves)) }

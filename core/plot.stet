@@ -3,6 +3,7 @@
 import ./units { CueNumber, Level, Milliseconds }
 
 pub type LampNumber = Int
+pub type PresetNumber = Int
 
 pub data Aim { pan: Level, tilt: Level }
 
@@ -17,11 +18,23 @@ pub type Control = intensity | pan | tilt
 
 pub data Setting { lamp: LampNumber, control: Control, level: Level }
 
+// Settings that cues share.
+pub data Preset { number: PresetNumber, settings: List<Setting> }
+
+// A cue's use of a preset.
+pub data Recall {
+  preset: PresetNumber,
+  // If this is none, the cue takes all of the preset.
+  only_lamps: List<LampNumber>? = none,
+}
+
 // The changes in a cue that share a delay and a fade time. The delay counts from the cue's start.
 pub data Part {
   delay_ms: Milliseconds = 0,
   fade_ms: Milliseconds = 0,
   settings: List<Setting> = [],
+  // A cue's own settings beat its presets, and a later preset beats an earlier one, across parts.
+  recalls: List<Recall> = [],
 }
 
 // What starts a cue. A manual cue waits for the operator. A follow-on starts by itself, this many

@@ -1,29 +1,50 @@
 // Says why a plot or a question was refused.
 
-import ./plot { LampNumber }
+import ./plot { LampNumber, PresetNumber }
 import ./units { CueNumber }
 
-pub data LampInCue { cue: CueNumber, lamp: LampNumber }
+// Where a setting is written.
+pub type Source = cue(CueNumber) | preset(PresetNumber)
+
+Source is Shown {
+  fn text(self) -> Text {
+    match self {
+      :cue(cue) => name(cue)
+      :preset(preset) => "preset {preset}"
+    }
+  }
+}
+
+pub data BadSetting { source: Source, lamp: LampNumber }
+pub data BadRecall { cue: CueNumber, preset: PresetNumber }
+pub data LampNotInPreset { cue: CueNumber, preset: PresetNumber, lamp: LampNumber }
 
 // A mistake in the plot.
 pub type Problem =
   | repeated_lamp(LampNumber)
+  | repeated_preset(PresetNumber)
   | cue_out_of_order(CueNumber)
   | nothing_to_follow(CueNumber)
-  | unknown_lamp(LampInCue)
-  | fixed_lamp_aimed(LampInCue)
-  | set_twice(LampInCue)
+  | unknown_lamp(BadSetting)
+  | fixed_lamp_aimed(BadSetting)
+  | set_twice(BadSetting)
+  | unknown_preset(BadRecall)
+  | lamp_not_in_preset(LampNotInPreset)
   | show_too_long(CueNumber)
 
 pub Problem is Shown {
   fn text(self) -> Text {
     match self {
       :repeated_lamp(lamp) => "lamp {lamp} is listed twice"
+      :repeated_preset(preset) => "preset {preset} is listed twice"
       :cue_out_of_order(cue) => "{name(cue)} needs a higher number than the cue before it"
       :nothing_to_follow(cue) => "{name(cue)} is a follow-on, but has no cue before it"
-      :unknown_lamp(at) => "{name(at.cue)} sets lamp {at.lamp}, which doesn't exist"
-      :fixed_lamp_aimed(at) => "{name(at.cue)} aims lamp {at.lamp}, which is fixed"
-      :set_twice(at) => "{name(at.cue)} sets the same control of lamp {at.lamp} twice"
+      :unknown_lamp(at) => "{at.source} sets lamp {at.lamp}, which doesn't exist"
+      :fixed_lamp_aimed(at) => "{at.source} aims lamp {at.lamp}, which is fixed"
+      :set_twice(at) => "{at.source} sets the same control of lamp {at.lamp} twice"
+      :unknown_preset(at) => "{name(at.cue)} recalls preset {at.preset}, which doesn't exist"
+      :lamp_not_in_preset(at) =>
+        "{name(at.cue)} takes lamp {at.lamp} from preset {at.preset}, which doesn't set it"
       :show_too_long(cue) => "{name(cue)} ends too late for its time to be counted"
     }
   }

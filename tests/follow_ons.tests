@@ -4,12 +4,16 @@ import ./helpers { fade, intensities, lamps, lit, owners, refusal }
 
 // Cue 2 takes lamp 1 from cue 1 in mid-fade, and cue 1's fade of lamp 2 outlasts both follow-ons.
 fn storm() -> Show {
-  Show.compile(lamps, [
-    Cue { number: 1, parts: [fade(1000, [lit(1, 1000), lit(2, 1000)])] },
-    Cue { number: 2, trigger: :after_start(300), parts: [fade(100, [lit(1, 0)], delay_ms: 100)] },
-    Cue { number: 3, trigger: :after_end(50), parts: [fade(0, [lit(3, 77)])] },
-    Cue { number: 4, parts: [fade(100, [lit(2, 0)])] },
-  ])
+  Show.compile(
+    lamps,
+    [],
+    [
+      Cue { number: 1, parts: [fade(1000, [lit(1, 1000), lit(2, 1000)])] },
+      Cue { number: 2, trigger: :after_start(300), parts: [fade(100, [lit(1, 0)], delay_ms: 100)] },
+      Cue { number: 3, trigger: :after_end(50), parts: [fade(0, [lit(3, 77)])] },
+      Cue { number: 4, parts: [fade(100, [lit(2, 0)])] },
+    ],
+  )
 }
 
 test "a follow-on starts by itself, after the start or the end of the cue before it" {
@@ -47,10 +51,14 @@ test "timings say when each cue ends, and when the stage settles" {
 }
 
 test "a part that changes nothing still takes its time" {
-  show = Show.compile(lamps, [
-    Cue { number: 1, parts: [fade(30, [], delay_ms: 20)] },
-    Cue { number: 2, trigger: :after_end(0), parts: [fade(0, [lit(1, 9)])] },
-  ])
+  show = Show.compile(
+    lamps,
+    [],
+    [
+      Cue { number: 1, parts: [fade(30, [], delay_ms: 20)] },
+      Cue { number: 2, trigger: :after_end(0), parts: [fade(0, [lit(1, 9)])] },
+    ],
+  )
 
   expect intensities(show, 1, 49) == [0, 0, 0]
   expect intensities(show, 1, 50) == [9, 0, 0]

@@ -1,6 +1,6 @@
 // Short ways to write a plot and to read a stage.
 
-import ../core/plot { Aim, Cue, Lamp, LampNumber, Part, Setting }
+import ../core/plot { Aim, Cue, Lamp, LampNumber, Part, Preset, Setting }
 import ../core/units { CueNumber, Level, Milliseconds }
 import ../cuelist { Show, problem_text }
 
@@ -32,7 +32,7 @@ pub fn owners(show: Show, cue: CueNumber, elapsed_ms: Int) -> List<CueNumber?> {
   show.stage_at(cue, elapsed_ms).lamps.map(lamp => lamp.intensity.cue)
 }
 
-pub fn refusal(rig: [Lamp], cues: [Cue]) -> Text {
-  _ = Show.compile(rig, cues) catch problem { return problem_text(problem) }
+pub fn refusal(rig: [Lamp], cues: [Cue], presets: [Preset] = []) -> Text {
+  _ = Show.compile(rig, presets, cues) catch problem { return problem_text(problem) }
   "accepted"
 }

@@ -4,11 +4,15 @@ import ../cuelist { Show, bad_question_text }
 import ./helpers { fade, intensities, lamps, lit, owners, pan, refusal, tilt }
 
 fn three_cues() -> Show {
-  Show.compile(lamps, [
-    Cue { number: 1, parts: [fade(1000, [lit(1, 800), lit(2, 400)])] },
-    Cue { number: 2, parts: [fade(0, [lit(2, 100)])] },
-    Cue { number: 2.5, parts: [fade(100, [lit(1, 0)], delay_ms: 50), fade(400, [lit(3, 200)])] },
-  ])
+  Show.compile(
+    lamps,
+    [],
+    [
+      Cue { number: 1, parts: [fade(1000, [lit(1, 800), lit(2, 400)])] },
+      Cue { number: 2, parts: [fade(0, [lit(2, 100)])] },
+      Cue { number: 2.5, parts: [fade(100, [lit(1, 0)], delay_ms: 50), fade(400, [lit(3, 200)])] },
+    ],
+  )
 }
 
 test "levels carry forward, with the cue that set them" {
@@ -36,15 +40,19 @@ test "each part has its own delay and fade, and takes a lamp only when its delay
 
 test "a cue that restates a level becomes responsible for it" {
   parts = [fade(10, [lit(1, 5)])]
-  show = Show.compile(lamps, [Cue { number: 1, parts }, Cue { number: 2, parts }])
+  show = Show.compile(lamps, [], [Cue { number: 1, parts }, Cue { number: 2, parts }])
   expect owners(show, 2, 0) == [2, none, none]
 }
 
 test "pan and tilt start from home, and carry forward separately" {
-  show = Show.compile(lamps, [
-    Cue { number: 1, parts: [fade(100, [pan(3, 700)])] },
-    Cue { number: 2, parts: [fade(100, [tilt(3, 0)])] },
-  ])
+  show = Show.compile(
+    lamps,
+    [],
+    [
+      Cue { number: 1, parts: [fade(100, [pan(3, 700)])] },
+      Cue { number: 2, parts: [fade(100, [tilt(3, 0)])] },
+    ],
+  )
 
   expect show.stage_at(1, 50).lamps[2].pan == Reading { level: 600, cue: 1 }
   expect show.stage_at(1, 50).lamps[2].tilt == Reading { level: 600, cue: none }
@@ -53,13 +61,13 @@ test "pan and tilt start from home, and carry forward separately" {
 }
 
 test "lamps come back in the order that they were given" {
-  show = Show.compile([Lamp { number: 90 }, Lamp { number: 4 }], [Cue { number: 1 }])
+  show = Show.compile([Lamp { number: 90 }, Lamp { number: 4 }], [], [Cue { number: 1 }])
   expect show.stage_at(1, 0).lamps.map(state => state.lamp) == [90, 4]
 }
 
 test "a question about no cue, or a negative time, is refused" {
   expect three_cues().stage_at(each(0, 1.5, 3), 0) fails :unknown_cue(_)
-  expect Show.compile([], []).stage_at(1, 0) fails :unknown_cue(_)
+  expect Show.compile([], [], []).stage_at(1, 0) fails :unknown_cue(_)
   expect three_cues().stage_at(1, -1) fails :negative_time(-1)
   expect bad_question_text(:unknown_cue(1.5)) == "there's no cue 1.5"
   expect bad_question_text(:negative_time(-1)) == "the elapsed time of -1 ms is negative"
