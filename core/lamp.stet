@@ -6,7 +6,14 @@ import ./track { Reading, Track }
 import ./units { Time }
 
 // A fixed lamp's pan and tilt are 0, with no cue responsible.
-pub data LampState { lamp: LampNumber, intensity: Reading, pan: Reading, tilt: Reading }
+pub data LampState {
+  lamp: LampNumber,
+  intensity: Reading,
+  pan: Reading,
+  tilt: Reading,
+  // True if the intensity is above 0, and the pan or the tilt is moving.
+  swivels_while_lit: Bool,
+}
 
 pub data LampTracks { number: LampNumber, intensity: Track, pan: Track, tilt: Track }
 
@@ -21,10 +28,9 @@ pub fn LampTracks.new(number: LampNumber, moves: LampMoves) -> LampTracks {
 }
 
 pub fn LampTracks.state_at(self, time: Time) -> LampState {
-  LampState {
-    lamp: @number,
-    intensity: @intensity.reading_at(time),
-    pan: @pan.reading_at(time),
-    tilt: @tilt.reading_at(time),
-  }
+  intensity = @intensity.reading_at(time)
+  pan = @pan.reading_at(time)
+  tilt = @tilt.reading_at(time)
+  swivels_while_lit = intensity.level > 0 and (pan.is_moving or tilt.is_moving)
+  LampState { lamp: @number, intensity, pan, tilt, swivels_while_lit }
 }

@@ -3,7 +3,7 @@
 
 import ./plot { Cue }
 import ./problem { BadQuestion, Problem }
-import ./units { CueNumber, Time }
+import ./units { CueNumber, Time, end_of_time }
 
 // A cue's place on the timeline.
 pub data Slot {
@@ -14,6 +14,10 @@ pub data Slot {
   // When every cue in this one's sequence has ended. A sequence is a manual cue and its follow-ons.
   settled: Time,
 }
+
+// A snap at the very end of a sequence counts as moving, so the stage is at rest just after that.
+// The timeline keeps this instant free of cues.
+fn Slot.at_rest(self) -> Int { @settled + 1 }
 
 pub type Schedule { pub readonly slots: List<Slot> }
 
@@ -31,7 +35,9 @@ pub fn Schedule.new(cues: [Cue]) -> Schedule fails Problem {
 
 fn next_slot(previous: Slot?, cue: Cue) -> Slot fails Problem {
   start = start_after(previous, cue)
-  end = Time.of(start + length(cue)) else fail :show_too_long(cue.number)
+  end = start + length(cue)
+  if end >= end_of_time { fail :show_too_long(cue.number) }
+
   settled = max(end, previous?.settled else 0)
   Slot { cue: cue.number, is_manual: cue.trigger is :manual, start, end, settled }
 }
@@ -46,8 +52,7 @@ fn start_after(previous: Slot?, cue: Cue) -> Int fails Problem {
   if cue.number <= before.cue { fail :cue_out_of_order(cue.number) }
 
   match cue.trigger {
-    // The gap leaves an instant at which the stage is at rest, even if this cue is a snap.
-    :manual => before.settled + 1
+    :manual => before.at_rest() + 1
     :after_start(wait_ms) => before.start + wait_ms
     :after_end(wait_ms) => before.end + wait_ms
   }
@@ -68,7 +73,7 @@ pub fn Schedule.locate(self, cue: CueNumber, elapsed_ms: Int) -> Position fails 
   slot = @find(cue) else fail :unknown_cue(cue)
   if elapsed_ms < 0 { fail :negative_time(elapsed_ms) }
 
-  time = slot.start + min(elapsed_ms, slot.settled - slot.start)
+  time = slot.start + min(elapsed_ms, slot.at_rest() - slot.start)
   started = @slots.partition_point(each => each.start <= time)
   Position { time, latest_cue: @slots[started - 1].cue, is_settled: time >= slot.settled }
 }

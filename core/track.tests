@@ -6,8 +6,8 @@ fn Track.levels(self, times: [Time]) -> List<Level> { times.map(time => @reading
 
 test "a control is at home, with no cue responsible, until its first move" {
   track = Track.new(7, [move(1, 10, 0, 50)])
-  expect track.reading_at(9) == Reading { level: 7, cue: none }
-  expect track.reading_at(10) == Reading { level: 50, cue: 1 }
+  expect track.reading_at(9) == Reading { level: 7, cue: none, is_moving: false }
+  expect track.reading_at(10) == Reading { level: 50, cue: 1, is_moving: true }
 }
 
 test "a fade is a straight line, and then holds" {
@@ -34,7 +34,7 @@ test "an interrupted fade continues from its current level" {
 
 test "an earlier cue's delayed move never undoes a later cue" {
   track = Track.new(0, [move(1, 50, 0, 1000), move(2, 20, 10, 300)])
-  expect track.reading_at(60) == Reading { level: 300, cue: 2 }
+  expect track.reading_at(60) == Reading { level: 300, cue: 2, is_moving: false }
 }
 
 test "moves at the same instant happen in cue order, so a flash fades from full" {

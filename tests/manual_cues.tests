@@ -54,10 +54,10 @@ test "pan and tilt start from home, and carry forward separately" {
     ],
   )
 
-  expect show.stage_at(1, 50).lamps[2].pan == Reading { level: 600, cue: 1 }
-  expect show.stage_at(1, 50).lamps[2].tilt == Reading { level: 600, cue: none }
-  expect show.stage_at(2, 50).lamps[2].pan == Reading { level: 700, cue: 1 }
-  expect show.stage_at(2, 50).lamps[2].tilt == Reading { level: 300, cue: 2 }
+  expect show.stage_at(1, 50).lamps[2].pan == Reading { level: 600, cue: 1, is_moving: true }
+  expect show.stage_at(1, 50).lamps[2].tilt == Reading { level: 600, cue: none, is_moving: false }
+  expect show.stage_at(2, 50).lamps[2].pan == Reading { level: 700, cue: 1, is_moving: false }
+  expect show.stage_at(2, 50).lamps[2].tilt == Reading { level: 300, cue: 2, is_moving: true }
 }
 
 test "lamps come back in the order that they were given" {

@@ -1,0 +1,42 @@
+import ../core/plot { Cue, Part, Trigger }
+import ../cuelist { Show }
+import ./helpers { fade, lamps, lit, pan, tilt }
+
+fn two_cues(first: [Part], second: [Part], trigger: Trigger = :manual) -> Show {
+  cues = [Cue { number: 1, parts: first }, Cue { number: 2, trigger, parts: second }]
+  Show.compile(lamps, [], cues)
+}
+
+// The times in cue 2's first 20 ms at which the moving lamp is flagged.
+fn flagged(show: Show) -> List<Int> {
+  List.filled_by(20, ms => ms).filter(ms => show.stage_at(2, ms).lamps[2].swivels_while_lit)
+}
+
+test "a lit lamp is flagged for as long as it pans or tilts" {
+  show = two_cues([fade(0, [lit(3, 1)])], [fade(3, [each(pan(3, 0), tilt(3, 0))], delay_ms: 2)])
+  expect flagged(show) == [2, 3, 4]
+}
+
+test "a lamp that's aimed where it already points isn't flagged" {
+  expect flagged(two_cues([fade(0, [lit(3, 9)])], [fade(each(0, 5), [pan(3, 500)])])) == []
+}
+
+test "a lamp may move in the dark, right after it goes out and right before it lights" {
+  out_then_move = [fade(4, [lit(3, 0)]), fade(4, [pan(3, 0)], delay_ms: 4)]
+  expect flagged(two_cues([fade(0, [lit(3, 900)])], out_then_move)) == []
+  expect flagged(two_cues([], [fade(4, [pan(3, 0)]), fade(0, [lit(3, 900)], delay_ms: 4)])) == []
+}
+
+test "a lamp that comes up before an earlier cue has finished moving it is flagged" {
+  show = two_cues([fade(10, [pan(3, 0)])], [fade(4, [lit(3, 2)])], :after_start(5))
+  expect flagged(show) == [2, 3, 4]
+}
+
+test "a snap is flagged at its instant, and not once the stage is at rest" {
+  expect flagged(two_cues([fade(0, [lit(3, 9)])], [fade(0, [pan(3, 0)], delay_ms: 7)])) == [7]
+}
+
+test "a snap is flagged even if a follow-on takes the control at the same instant" {
+  show = two_cues([fade(0, [lit(3, 9), pan(3, 0)])], [fade(5, [pan(3, 0)])], :after_start(0))
+  expect flagged(show) == [0]
+}
