@@ -6,6 +6,7 @@ import ./core/plot { Cue, Lamp, Preset }
 import ./core/problem { BadQuestion, Problem }
 import ./core/rig { Rig }
 import ./core/schedule { Position, Schedule }
+import ./core/swivels { LitSwivel }
 import ./core/units { CueNumber }
 
 // A compiled cue list. It never changes, so several threads may ask about it at once.
@@ -56,6 +57,11 @@ export fn Show.timings(self) -> List<CueTiming> {
     settles_after_ms: slot.settled - slot.start,
   })
 }
+
+// Checks the whole show, and lists each cue that swivels a lamp while it's lit. This finds the
+// snaps and brief overlaps that a caller's frames could fall either side of. The list is in cue
+// order, and then in lamp order.
+export fn Show.lit_swivels(self) -> List<LitSwivel> { swivels.find_all(@schedule, @lamps) }
 
 // Describes a mistake in the plot, for the person who has to mend it.
 export fn problem_text(problem: Problem) -> Text { "{problem}" }

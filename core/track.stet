@@ -16,7 +16,7 @@ pub data Reading {
 }
 
 // A move, and the level that the control was at when it began.
-pub data Fade {
+data Fade {
   move: Move,
   from: Level,
   // True if an earlier cue snapped the control at the very instant that this fade began.
@@ -34,7 +34,7 @@ fn Fade.is_moving_at(self, time: Time) -> Bool {
 }
 
 // Fades are straight lines, rounded toward the level that they began at.
-pub fn Fade.level_at(self, time: Time) -> Level {
+fn Fade.level_at(self, time: Time) -> Level {
   require @move.start <= time
 
   elapsed = time - @move.start
@@ -43,7 +43,7 @@ pub fn Fade.level_at(self, time: Time) -> Level {
 }
 
 // Each fade has the control from its own start until the next one's.
-pub type Track { home: Level, pub readonly fades: List<Fade> }
+pub type Track { home: Level, fades: List<Fade> }
 
 // The moves are in the order of their cues, and the control is at `home` until the first.
 pub fn Track.new(home: Level, moves: [Move]) -> Track {
@@ -70,4 +70,52 @@ fn Track.fade_at(self, time: Time) -> Fade? { @fades.get(@count_begun(time) - 1)
 pub fn Track.reading_at(self, time: Time) -> Reading {
   fade = @fade_at(time) else return Reading { level: @home, cue: none, is_moving: false }
   Reading { level: fade.level_at(time), cue: fade.move.cue, is_moving: fade.is_moving_at(time) }
+}
+
+// A time in which one cue is moving a control. It doesn't include its end.
+pub data Movement { cue: CueNumber, start: Time, end: Int }
+
+// Lists the movements that really happen, so an interrupted fade is cut short.
+pub fn Track.movements(self) -> List<Movement> {
+  var movements = List<Movement>()
+  for index, fade in @fades {
+    Move { cue, start, duration, target } = fade.move
+    if fade.from == target { continue }
+    end = if fade.is_snap() { start + 1 } else { @cut_short(index, start + duration) }
+    if start < end { movements.push(Movement { cue, start, end }) }
+  }
+
+  movements
+}
+
+// Returns `end`, or the time that the fade at `index` loses the control, if that's sooner.
+fn Track.cut_short(self, index: Size, end: Int) -> Int {
+  if @fades.get(index + 1) is some(next) { min(end, next.move.start) } else { end }
+}
+
+// Returns the first time in `start..end` at which the level is above 0.
+pub fn Track.first_above_zero(self, start: Time, end: Int) -> Int? {
+  require start < end
+
+  if @reading_at(start).level > 0 { return start }
+  for index in max(@count_begun(start) - 1, 0)..@fades.size {
+    fade = @fades[index]
+    if fade.move.start >= end { break }
+
+    first = fade.first_above_zero(max(start, fade.move.start))
+    if first is some(time) and time < @cut_short(index, end) { return time }
+  }
+
+  none
+}
+
+// Returns the first time from `start` on at which this fade, left to run, is above 0.
+fn Fade.first_above_zero(self, start: Time) -> Int? {
+  require @move.start <= start
+
+  if @level_at(start) > 0 { return start }
+  if @move.target == 0 { return none }
+
+  // The fade is rising from 0, and hasn't yet taken its first step.
+  @move.start + Int(@move.duration).ceil_div(@move.target)
 }

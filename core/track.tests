@@ -41,3 +41,10 @@ test "moves at the same instant happen in cue order, so a flash fades from full"
   track = Track.new(0, [move(1, 5, 0, 1000), move(2, 5, 10, 0)])
   expect track.levels([4, 5, 10, 15]) == [0, 1000, 500, 0]
 }
+
+test "a slow fade from 0 is above 0 from its first step" {
+  track = Track.new(0, [move(1, 0, 1000, 3)])
+  expect track.levels([333, 334]) == [0, 1]
+  expect track.first_above_zero(0, 334) is none
+  expect track.first_above_zero(0, 335) == 334
+}

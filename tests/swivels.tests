@@ -1,4 +1,5 @@
 import ../core/plot { Cue, Part, Trigger }
+import ../core/swivels { LitSwivel }
 import ../cuelist { Show }
 import ./helpers { fade, lamps, lit, pan, tilt }
 
@@ -39,4 +40,20 @@ test "a snap is flagged at its instant, and not once the stage is at rest" {
 test "a snap is flagged even if a follow-on takes the control at the same instant" {
   show = two_cues([fade(0, [lit(3, 9), pan(3, 0)])], [fade(5, [pan(3, 0)])], :after_start(0))
   expect flagged(show) == [0]
+}
+
+test "the report names the cue that moves the lamp, and the first instant that it's seen" {
+  show = two_cues([fade(10, [pan(3, 0)], delay_ms: 1)], [fade(4, [lit(3, 2)])], :after_start(5))
+  expect show.lit_swivels() == [LitSwivel { cue: 1, lamp: 3, elapsed_ms: 7 }]
+}
+
+test "the report has a cue once for a lamp that both pans and tilts" {
+  moves = [fade(5, [pan(3, 0)], delay_ms: 9), fade(0, [tilt(3, 0)], delay_ms: 2)]
+  expect two_cues([fade(0, [lit(3, 9)])], moves).lit_swivels()
+    == [LitSwivel { cue: 2, lamp: 3, elapsed_ms: 2 }]
+}
+
+test "the report leaves out a move that's stopped before the lamp lights" {
+  stop_and_light = [fade(0, [pan(3, 250), lit(3, 9)])]
+  expect two_cues([fade(10, [pan(3, 0)])], stop_and_light, :after_start(5)).lit_swivels() == []
 }
