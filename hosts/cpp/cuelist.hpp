@@ -1,0 +1,210 @@
+// A C++20 face for the generated cuelist.h, with vectors, exceptions and automatic freeing. It holds
+// no lighting logic. cuelist.h documents the fields.
+#pragma once
+
+#include <cstdint>
+#include <memory>
+#include <optional>
+#include <stdexcept>
+#include <string>
+#include <vector>
+
+// Without this, the C types are hidden, and GCC warns about every class that holds one.
+#ifndef STET_HIDES_NOTHING
+#define STET_HIDES_NOTHING
+#endif
+#include "cuelist.h"
+
+namespace cuelist {
+
+using Lamp = cuelist_Lamp;
+using Setting = cuelist_Setting;
+using Trigger = cuelist_Trigger;
+using Reading = cuelist_Reading;
+using LampState = cuelist_LampState;
+using CueTiming = cuelist_CueTiming;
+using LitSwivel = cuelist_LitSwivel;
+
+// Cue numbers count thousandths, so write them as 12_cue or 12.5_cue.
+using CueNumber = cuelist_Decimal3;
+constexpr CueNumber operator""_cue(unsigned long long number) { return CueNumber(number * 1000); }
+constexpr CueNumber operator""_cue(long double number) { return CueNumber(number * 1000 + 0.5L); }
+
+constexpr uint16_t full = 65535;
+
+inline Lamp fixed_lamp(int64_t number) { return {.number = number, .home = {}}; }
+
+inline Lamp moving_lamp(int64_t number, uint16_t home_pan, uint16_t home_tilt) {
+  return {.number = number, .home = {true, {.pan = home_pan, .tilt = home_tilt}}};
+}
+
+inline Setting intensity(int64_t lamp, uint16_t level) {
+  return {.lamp = lamp, .control = cuelist_Control_intensity, .level = level};
+}
+
+inline Setting pan(int64_t lamp, uint16_t level) {
+  return {.lamp = lamp, .control = cuelist_Control_pan, .level = level};
+}
+
+inline Setting tilt(int64_t lamp, uint16_t level) {
+  return {.lamp = lamp, .control = cuelist_Control_tilt, .level = level};
+}
+
+inline Trigger manual() { return {.kind = cuelist_Trigger_manual, .after_start = 0}; }
+inline Trigger after_start(uint32_t ms) { return {.kind = cuelist_Trigger_after_start, .after_start = ms}; }
+inline Trigger after_end(uint32_t ms) { return {.kind = cuelist_Trigger_after_end, .after_end = ms}; }
+
+struct Preset {
+  int64_t number;
+  std::vector<Setting> settings;
+};
+
+struct Recall {
+  int64_t preset;
+  std::optional<std::vector<int64_t>> only_lamps = std::nullopt;
+};
+
+struct Part {
+  uint32_t delay_ms = 0;
+  uint32_t fade_ms = 0;
+  std::vector<Setting> settings = {};
+  std::vector<Recall> recalls = {};
+};
+
+struct Cue {
+  CueNumber number;
+  Trigger trigger = manual();
+  std::vector<Part> parts = {};
+};
+
+struct Stage {
+  std::vector<LampState> lamps;
+  CueNumber latest_cue;
+  bool is_settled;
+};
+
+namespace detail {
+
+// Frees a value that the library made, even if copying it throws.
+template <class T>
+std::unique_ptr<T, void (*)(T *)> freeing(T &value, void (*drop)(T *)) {
+  return {&value, drop};
+}
+
+inline std::string to_string(cuelist_Text text) {
+  auto owner = freeing(text, cuelist_drop_Text);
+  return std::string(text.data, text.size);
+}
+
+template <class List>
+auto to_vector(List list, void (*drop)(List *)) {
+  auto owner = freeing(list, drop);
+  return std::vector(list.data, list.data + list.size);
+}
+
+// A list with a capacity of 0 stays the caller's, and the library only reads it.
+template <class List, class T>
+List lend(const std::vector<T> &items) {
+  return {.data = const_cast<T *>(items.data()), .size = items.size(), .capacity = 0};
+}
+
+// Lays cues out as C structs, which last while both this and the cues do.
+class LentCues {
+ public:
+  explicit LentCues(const std::vector<Cue> &cues) {
+    for (const Cue &cue : cues) {
+      cues_.push_back({.number = cue.number, .trigger = cue.trigger, .parts = lend_parts(cue)});
+    }
+  }
+
+  cuelist_CueSlice slice() const { return {cues_.data(), cues_.size()}; }
+
+ private:
+  cuelist_PartList lend_parts(const Cue &cue) {
+    auto &parts = parts_.emplace_back();
+    for (const Part &part : cue.parts) {
+      parts.push_back({.delay_ms = part.delay_ms,
+                       .fade_ms = part.fade_ms,
+                       .settings = lend<cuelist_SettingList>(part.settings),
+                       .recalls = lend_recalls(part)});
+    }
+    return lend<cuelist_PartList>(parts);
+  }
+
+  cuelist_RecallList lend_recalls(const Part &part) {
+    auto &recalls = recalls_.emplace_back();
+    for (const Recall &recall : part.recalls) {
+      cuelist_IntListOrNone only_lamps = {};
+      if (recall.only_lamps) only_lamps = {true, lend<cuelist_IntList>(*recall.only_lamps)};
+      recalls.push_back({.preset = recall.preset, .only_lamps = only_lamps});
+    }
+    return lend<cuelist_RecallList>(recalls);
+  }
+
+  std::vector<cuelist_Cue> cues_;
+  std::vector<std::vector<cuelist_Part>> parts_;
+  std::vector<std::vector<cuelist_Recall>> recalls_;
+};
+
+}  // namespace detail
+
+// A mistake in the plot. `problem` says which cue, preset or lamp has it.
+struct BadPlot : std::invalid_argument {
+  explicit BadPlot(const cuelist_Problem &cause)
+      : std::invalid_argument(detail::to_string(cuelist_problem_text(&cause))), problem(cause) {}
+  cuelist_Problem problem;
+};
+
+// A question about a cue that doesn't exist, or about a negative time.
+struct BadQuestion : std::out_of_range {
+  explicit BadQuestion(const cuelist_BadQuestion &cause)
+      : std::out_of_range(detail::to_string(cuelist_bad_question_text(&cause))) {}
+};
+
+// A compiled cue list. It keeps nothing of its arguments and never changes, so copies share it, and
+// several threads may ask about it at once.
+class Show {
+ public:
+  // Throws BadPlot.
+  Show(const std::vector<Lamp> &lamps, const std::vector<Preset> &presets, const std::vector<Cue> &cues) {
+    std::vector<cuelist_Preset> lent_presets;
+    for (const Preset &preset : presets) {
+      auto settings = detail::lend<cuelist_SettingList>(preset.settings);
+      lent_presets.push_back({.number = preset.number, .settings = settings});
+    }
+
+    detail::LentCues lent_cues(cues);
+    auto storage = std::make_unique<cuelist_Show>();
+    auto compiled = cuelist_Show_compile({lamps.data(), lamps.size()},
+                                         {lent_presets.data(), lent_presets.size()}, lent_cues.slice());
+    if (compiled.kind == cuelist_ShowOrProblem_failed) throw BadPlot(compiled.failed);
+
+    *storage = compiled.ok;
+    show_.reset(storage.release(), [](cuelist_Show *show) {
+      cuelist_drop_Show(show);
+      delete show;
+    });
+  }
+
+  // Throws BadQuestion.
+  Stage stage_at(CueNumber cue, int64_t elapsed_ms) const {
+    auto answer = cuelist_Show_stage_at(show_.get(), cue, elapsed_ms);
+    if (answer.kind == cuelist_StageOrBadQuestion_failed) throw BadQuestion(answer.failed);
+    return {.lamps = detail::to_vector(answer.ok.lamps, cuelist_drop_LampStateList),
+            .latest_cue = answer.ok.latest_cue,
+            .is_settled = answer.ok.is_settled};
+  }
+
+  std::vector<CueTiming> timings() const {
+    return detail::to_vector(cuelist_Show_timings(show_.get()), cuelist_drop_CueTimingList);
+  }
+
+  std::vector<LitSwivel> lit_swivels() const {
+    return detail::to_vector(cuelist_Show_lit_swivels(show_.get()), cuelist_drop_LitSwivelList);
+  }
+
+ private:
+  std::shared_ptr<cuelist_Show> show_;
+};
+
+}  // namespace cuelist
