@@ -11,3 +11,35 @@ compile() {
 
 compile tests
 dist/tests
+
+compile rehearse
+{
+  dist/rehearse
+  dist/rehearse 2 9.1
+  dist/rehearse 3 2.5
+  dist/rehearse 7 0 || echo "exit $?"
+  dist/rehearse 2 soon || echo "exit $?"
+} > dist/rehearse.txt 2>&1
+diff - dist/rehearse.txt <<'END'
+cue 1    manual     5 s
+cue 2    manual     20 s
+cue 2.1  follow-on  0 s
+cue 2.2  follow-on  2 s
+cue 3    manual     4 s
+cue 4    manual     10 s
+cue 3 swivels lamp 4 while it's lit, 2.001 s in
+in cue 2.2, running
+lamp 1  19.9%  cue 2.2, changing
+lamp 2  80.0%  cue 1
+lamp 3  50.0%  cue 2.2, changing
+lamp 4   0.0%
+in cue 3, running
+lamp 1   0.0%  cue 2.2
+lamp 2  80.0%  cue 1
+lamp 3   0.0%  cue 2.2
+lamp 4  25.0%  cue 3, changing, SWIVELS WHILE LIT
+there's no cue 7
+exit 1
+usage: rehearse [CUE SECONDS]
+exit 2
+END
