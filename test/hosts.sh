@@ -43,3 +43,6 @@ exit 1
 usage: rehearse [CUE SECONDS]
 exit 2
 END
+
+compile large_shows
+dist/large_shows

@@ -1,0 +1,95 @@
+// Runs shows that are larger than an opera's, checks their levels, and prints how long they take.
+#include <chrono>
+#include <random>
+
+#include "check.hpp"
+#include "cuelist.hpp"
+
+using namespace cuelist;
+
+namespace {
+
+template <class Work>
+auto timed(const char *name, Work work) {
+  auto start = std::chrono::steady_clock::now();
+  auto result = work();
+  std::chrono::duration<double, std::milli> taken = std::chrono::steady_clock::now() - start;
+  std::printf("%9.1f ms  %s\n", taken.count(), name);
+  return result;
+}
+
+// Each cue sets the intensity of a tenth of the lamps, and aims them from a preset.
+void a_large_rig() {
+  constexpr int lamp_count = 2000, cue_count = 3000, group_size = 200, preset_count = 100;
+  std::mt19937 random(1);
+  auto any_level = [&] { return uint16_t(random() % 2 ? random() : 0); };
+
+  std::vector<Lamp> lamps;
+  for (int lamp = 0; lamp < lamp_count; lamp++) lamps.push_back(moving_lamp(lamp, 0, 0));
+
+  std::vector<Preset> presets;
+  for (int number = 0; number < preset_count; number++) {
+    Preset &preset = presets.emplace_back(Preset{number, {}});
+    for (int lamp = 0; lamp < lamp_count; lamp++) {
+      preset.settings.insert(preset.settings.end(), {pan(lamp, any_level()), tilt(lamp, any_level())});
+    }
+  }
+
+  std::vector<Cue> cues;
+  for (int number = 0; number < cue_count; number++) {
+    Part part = {.delay_ms = uint32_t(random() % 3000), .fade_ms = uint32_t(random() % 9000)};
+    std::vector<int64_t> group;
+    int first = int(random() % (lamp_count - group_size + 1));
+    for (int lamp = first; lamp < first + group_size; lamp++) {
+      part.settings.push_back(intensity(lamp, any_level()));
+      group.push_back(lamp);
+    }
+    part.recalls = {{number % preset_count, group}};
+    cues.push_back({number * 1_cue, number % 3 ? after_start(random() % 2000) : manual(), {part}});
+  }
+
+  Show show = timed("compile 2,000 lamps and 3,000 cues, with 1.8 million changes",
+                    [&] { return Show(lamps, presets, cues); });
+
+  // When a manual cue's turn comes, each lamp is at the last level that it was given.
+  std::vector<uint16_t> tracked(lamp_count);
+  timed("ask for 1,000 stages", [&] {
+    for (int number = 0; number < cue_count; number++) {
+      for (const Setting &setting : cues[number].parts[0].settings) tracked[setting.lamp] = setting.level;
+      if (number % 3 != 2) continue;
+      for (const LampState &state : show.stage_at(number * 1_cue, INT64_MAX).lamps) {
+        CHECK(state.intensity.level == tracked[state.lamp]);
+      }
+    }
+    return true;
+  });
+
+  auto swivels = timed("list the lit swivels", [&] { return show.lit_swivels(); });
+  CHECK(swivels.size() > 100000);
+  for (size_t index = 0; index < swivels.size(); index += 1000) {
+    const LitSwivel &swivel = swivels[index];
+    CHECK(show.stage_at(swivel.cue, swivel.elapsed_ms).lamps[swivel.lamp].swivels_while_lit);
+  }
+}
+
+// Every cue interrupts the one before it, with the longest fade that there is.
+void one_long_sequence() {
+  constexpr int cue_count = 500000;
+  std::vector<Cue> cues;
+  for (int number = 1; number <= cue_count; number++) {
+    Part part = {.fade_ms = UINT32_MAX, .settings = {intensity(1, 0), pan(1, uint16_t(number))}};
+    cues.push_back({number * 1_cue, number == 1 ? manual() : after_start(number % 2), {part}});
+  }
+
+  Show show = timed("compile 500,000 follow-ons", [&] { return Show({moving_lamp(1, 0, 0)}, {}, cues); });
+  Stage stage = show.stage_at(1_cue, INT64_MAX);
+  CHECK(stage.latest_cue == cue_count * 1_cue && stage.lamps[0].pan.level == uint16_t(cue_count));
+  CHECK(timed("list the lit swivels", [&] { return show.lit_swivels(); }).empty());
+}
+
+}  // namespace
+
+int main() {
+  a_large_rig();
+  one_long_sequence();
+}
