@@ -1,6 +1,7 @@
 // Compiles all that the cues do to one control of one lamp, so that its level at any time takes one
 // binary search.
 
+import ./played
 import ./units { CueNumber, Level, Milliseconds, Time }
 
 // What one cue asks of one control.
@@ -44,19 +45,47 @@ fn Fade.level_at(self, time: Time) -> Level {
 
 // Each fade has the control from its own start until the next one's.
 pub type Track { home: Level, fades: List<Fade> }
+  claim every later in 0..@fades.size {
+    every earlier in 0..later { @fades[earlier].move.start <= @fades[later].move.start }
+  }
+
+// True if the track gives what playing the moves would, at every instant.
+pub spec fn Track.plays(self, home: Level, moves: [Move]) -> Bool {
+  every time: Time {
+    @reading_at(time).level == played.level(home, moves, time)
+      and @reading_at(time).cue == played.responsible(moves, time)
+      and @reading_at(time).is_moving == played.is_moving(home, moves, time)
+      and @has_snap_at(time) == played.snaps(home, moves, time)
+  }
+}
 
 // The moves are in the order of their cues, and the control is at `home` until the first.
 pub fn Track.new(home: Level, moves: [Move]) -> Track {
+  claim result.plays(home, moves)
+
   var track = Track { home, fades: [] }
-  for move in moves { track.add(move) }
+  for done, move in moves {
+    invariant track.plays(home, moves[..done])
+
+    track.add(move)
+  }
+
   track
 }
 
 // A move takes the control from wherever it is. An earlier cue's move that's still waiting out its
 // delay never runs, since it would undo this one.
 fn Track.add(edit self, move: Move) {
+  spec from_before = (old self).reading_at(move.start).level
+  spec added = Fade { move, from: from_before, follows_snap: (old self).has_snap_at(move.start) }
+
+  claim @home == old @home
+  claim every time: Time {
+    @fade_at(time) == if time < move.start { (old self).fade_at(time) } else { added }
+  }
+
   from = @reading_at(move.start).level
-  follows_snap = @fade_at(move.start) is some(fade) and fade.has_snap_at(move.start)
+  follows_snap = @has_snap_at(move.start)
   @fades.truncate(@count_begun(move.start))
   @fades.push(Fade { move, from, follows_snap })
 }
@@ -66,6 +95,10 @@ fn Track.count_begun(self, time: Time) -> Size {
 }
 
 fn Track.fade_at(self, time: Time) -> Fade? { @fades.get(@count_begun(time) - 1) }
+
+fn Track.has_snap_at(self, time: Time) -> Bool {
+  @fade_at(time) is some(fade) and fade.has_snap_at(time)
+}
 
 pub fn Track.reading_at(self, time: Time) -> Reading {
   fade = @fade_at(time) else return Reading { level: @home, cue: none, is_moving: false }
