@@ -1,7 +1,7 @@
 // Gives each cue a place on one timeline, as if the show were played from the top with each manual
 // cue allowed to finish. Jumping to a cue is then looking at that timeline.
 
-import ./plot { Cue }
+import ./plot { Cue, Trigger }
 import ./problem { BadQuestion, Problem }
 import ./units { CueNumber, Time, end_of_time }
 
@@ -13,20 +13,71 @@ pub data Slot {
   end: Time,
   // When every cue in this one's sequence has ended. A sequence is a manual cue and its follow-ons.
   settled: Time,
-}
+} where start <= end <= settled < end_of_time
 
 // A snap at the very end of a sequence counts as moving, so the stage is at rest just after that.
 // The timeline keeps this instant free of cues.
 fn Slot.at_rest(self) -> Int { @settled + 1 }
 
 pub type Schedule { pub readonly slots: List<Slot> }
+  claim is_in_order(@slots)
+  claim every index in 1..@slots.size {
+    @slots[index].is_manual or @slots[index].settled == @slots[index - 1].settled
+  }
+
+// Cues start in the order of their numbers, and a manual one only once the stage is at rest.
+spec fn is_in_order(slots: [Slot]) -> Bool {
+  every later in 0..slots.size {
+    every earlier in 0..later {
+      slots[earlier].cue < slots[later].cue
+        and slots[earlier].start <= slots[later].start
+        and slots[earlier].settled <= slots[later].settled
+        and (not slots[later].is_manual or slots[earlier].settled + 1 < slots[later].start)
+    }
+  }
+}
+
+// The slot ends just when the last of the cue's parts does.
+pub spec fn Slot.fits(self, cue: Cue) -> Bool {
+  @cue == cue.number
+    and @is_manual == (cue.trigger is :manual)
+    and (every part in cue.parts { @start + part.delay_ms + part.fade_ms <= @end })
+    and (@end == @start or any part in cue.parts { @start + part.delay_ms + part.fade_ms == @end })
+}
+
+spec fn Slot.follows(self, previous: Slot, trigger: Trigger) -> Bool {
+  match trigger {
+    :manual => @start > previous.settled + 1
+    :after_start(wait_ms) => @start == previous.start + wait_ms
+    :after_end(wait_ms) => @start == previous.end + wait_ms
+  }
+}
+
+spec fn is_timed_as_written(slots: [Slot], cues: [Cue]) -> Bool {
+  slots.size == cues.size
+    and (every index in 0..cues.size { slots[index].fits(cues[index]) })
+    and (every index in 1..cues.size {
+      slots[index].follows(slots[index - 1], cues[index].trigger)
+    })
+}
 
 pub fn Schedule.new(cues: [Cue]) -> Schedule fails Problem {
+  claim if succeeds { is_timed_as_written(result.slots, cues) }
+
   var slots = List<Slot>()
-  for cue in cues { slots.push(next_slot(slots.last(), cue)) }
+  for done, cue in cues {
+    invariant is_in_order(slots) and is_timed_as_written(slots, cues[..done])
+
+    slots.push(next_slot(slots.last(), cue))
+  }
 
   // So far, only the last cue of a sequence knows when all of it has ended.
   for index in reverse 1..slots.size {
+    invariant is_in_order(slots) and is_timed_as_written(slots, cues)
+    invariant every later in index..slots.size {
+      slots[later].is_manual or slots[later].settled == slots[later - 1].settled
+    }
+
     if not slots[index].is_manual { slots[index - 1].settled = slots[index].settled }
   }
 
@@ -34,6 +85,13 @@ pub fn Schedule.new(cues: [Cue]) -> Schedule fails Problem {
 }
 
 fn next_slot(previous: Slot?, cue: Cue) -> Slot fails Problem {
+  claim if succeeds { result.fits(cue) }
+  claim if succeeds and previous is some(before) {
+    result.follows(before, cue.trigger)
+      and before.cue < result.cue
+      and before.settled <= result.settled
+  }
+
   start = start_after(previous, cue)
   end = start + length(cue)
   if end >= end_of_time { fail :show_too_long(cue.number) }
@@ -59,6 +117,10 @@ fn start_after(previous: Slot?, cue: Cue) -> Int fails Problem {
 }
 
 fn length(cue: Cue) -> Int {
+  claim 0 <= result < 1 << 33
+  claim every part in cue.parts { part.delay_ms + part.fade_ms <= result }
+  claim result == 0 or any part in cue.parts { part.delay_ms + part.fade_ms == result }
+
   var longest = 0
   for part in cue.parts { longest = max(longest, Int(part.delay_ms) + part.fade_ms) }
   longest
@@ -70,6 +132,22 @@ pub data Position { time: Time, latest_cue: CueNumber, is_settled: Bool }
 // Returns the instant that's `elapsed_ms` into a cue. The next manual cue waits for ever, so time
 // stops once the stage is at rest.
 pub fn Schedule.locate(self, cue: CueNumber, elapsed_ms: Int) -> Position fails BadQuestion {
+  claim succeeds == (elapsed_ms >= 0 and @slots.any(each => each.cue == cue))
+  claim if succeeds {
+    every asked in @slots {
+      if asked.cue == cue {
+        result.time == min(asked.start + elapsed_ms, asked.settled + 1)
+      }
+    }
+  }
+
+  // However long the question waits, no later manual cue starts.
+  claim if succeeds {
+    every other in @slots {
+      if other.is_manual and other.cue > cue { result.time < other.start }
+    }
+  }
+
   slot = @find(cue) else fail :unknown_cue(cue)
   if elapsed_ms < 0 { fail :negative_time(elapsed_ms) }
 
@@ -79,6 +157,11 @@ pub fn Schedule.locate(self, cue: CueNumber, elapsed_ms: Int) -> Position fails 
 }
 
 fn Schedule.find(self, cue: CueNumber) -> Slot? {
+  claim if result is some(found) { found.cue == cue and @slots.has(found) }
+  claim every each in @slots {
+    if each.cue == cue { result == each }
+  }
+
   slot = try @slots.get(@slots.partition_point(each => each.cue < cue))
   if slot.cue == cue { slot } else { none }
 }
