@@ -1,6 +1,9 @@
 // Compiles a lighting cue list in which levels carry forward, and gives the stage's exact state at
 // any cue, or partway through a fade. The caller keeps the clock, the controls and the output.
 
+// A panic would end the caller's process in the middle of a rehearsal.
+must not panic
+
 import ./core/lamp { LampState, LampTracks }
 import ./core/plot { Cue, Lamp, Preset }
 import ./core/problem { BadQuestion, Problem }

@@ -63,6 +63,8 @@ fn LampMoves.has(self, control: Control) -> Bool { control is :intensity or @hom
 // Cues have to be added in order. The first setting to reach a control keeps it, so the cue's own
 // settings go first, and then its presets from the last to the first.
 pub fn Rig.add_cue(edit self, cue: Cue, slot: Slot) fails Problem {
+  proved require slot.fits(cue)
+
   for part in cue.parts {
     for setting in part.settings {
       was_free = @add_if_free(setting, part, slot)
@@ -98,6 +100,8 @@ fn Rig.recalled(self, recall: Recall, slot: Slot) -> List<Setting> fails Problem
 
 // Returns false, and adds nothing, if this cue already has a move for the control.
 fn Rig.add_if_free(edit self, setting: Setting, part: Part, slot: Slot) -> Bool fails Problem {
+  proved require slot.start + part.delay_ms + part.fade_ms <= slot.end
+
   place = BadSetting { source: :cue(slot.cue), lamp: setting.lamp }
   edit lamp = @lamps.get(setting.lamp) else fail :unknown_lamp(place)
   if not lamp.has(setting.control) { fail :fixed_lamp_aimed(place) }

@@ -3,7 +3,7 @@
 import ./lamp { LampTracks }
 import ./plot { LampNumber }
 import ./schedule { Schedule }
-import ./units { CueNumber }
+import ./units { CueNumber, Time }
 
 // A cue that pans or tilts a lamp while it's lit.
 pub data LitSwivel {
@@ -27,8 +27,8 @@ pub fn find_all(schedule: Schedule, lamps: [LampTracks]) -> List<LitSwivel> {
 }
 
 // For each cue, returns the first time that it swivels each lamp while that's lit.
-fn first_times_seen(lamps: [LampTracks]) -> Map<CueNumber, Map<LampNumber, Int>> {
-  var first_seen = Map<CueNumber, Map<LampNumber, Int>>()
+fn first_times_seen(lamps: [LampTracks]) -> Map<CueNumber, Map<LampNumber, Time>> {
+  var first_seen = Map<CueNumber, Map<LampNumber, Time>>()
   for lamp in lamps {
     for movement in lamp.pan.movements() + lamp.tilt.movements() {
       time = lamp.intensity.first_above_zero(movement.start, movement.end) else continue

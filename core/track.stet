@@ -2,10 +2,11 @@
 // binary search.
 
 import ./played
-import ./units { CueNumber, Level, Milliseconds, Time }
+import ./units { CueNumber, Level, Milliseconds, Time, end_of_time }
 
 // What one cue asks of one control.
 pub data Move { cue: CueNumber, start: Time, duration: Milliseconds, target: Level }
+  where start + duration < end_of_time
 
 // One control of one lamp, at one instant.
 pub data Reading {
@@ -106,7 +107,7 @@ pub fn Track.reading_at(self, time: Time) -> Reading {
 }
 
 // A time in which one cue is moving a control. It doesn't include its end.
-pub data Movement { cue: CueNumber, start: Time, end: Int }
+pub data Movement { cue: CueNumber, start: Time, end: Time } where start < end
 
 // Lists the movements that really happen, so an interrupted fade is cut short.
 pub fn Track.movements(self) -> List<Movement> {
@@ -122,12 +123,12 @@ pub fn Track.movements(self) -> List<Movement> {
 }
 
 // Returns `end`, or the time that the fade at `index` loses the control, if that's sooner.
-fn Track.cut_short(self, index: Size, end: Int) -> Int {
+fn Track.cut_short(self, index: Size, end: Time) -> Time {
   if @fades.get(index + 1) is some(next) { min(end, next.move.start) } else { end }
 }
 
 // Returns the first time in `start..end` at which the level is above 0.
-pub fn Track.first_above_zero(self, start: Time, end: Int) -> Int? {
+pub fn Track.first_above_zero(self, start: Time, end: Time) -> Time? {
   require start < end
 
   if @reading_at(start).level > 0 { return start }
