@@ -47,6 +47,11 @@ export fn Show.compile(lamps: [Lamp], presets: [Preset], cues: [Cue]) -> Show fa
 // with each manual cue allowed to finish. Follow-ons start as their time comes, and manual cues
 // don't.
 export fn Show.stage_at(self, cue: CueNumber, elapsed_ms: Int) -> Stage fails BadQuestion {
+  claim succeeds == (elapsed_ms >= 0 and @schedule.slots.any(slot => slot.cue == cue))
+  claim if succeeds {
+    result.lamps == @lamps.map(lamp => lamp.state_at(@schedule.locate(cue, elapsed_ms).time))
+  }
+
   Position { time, latest_cue, is_settled } = @schedule.locate(cue, elapsed_ms)
   Stage { lamps: @lamps.map(lamp => lamp.state_at(time)), latest_cue, is_settled }
 }

@@ -1,9 +1,10 @@
 // A compiled lamp, and its state at any time.
 
+import ./played
 import ./plot { Aim, LampNumber }
 import ./rig { LampMoves }
 import ./track { Reading, Track }
-import ./units { Time }
+import ./units { Time, end_of_time }
 
 // A fixed lamp's pan and tilt are 0, with no cue responsible.
 pub data LampState {
@@ -18,6 +19,11 @@ pub data LampState {
 pub data LampTracks { number: LampNumber, intensity: Track, pan: Track, tilt: Track }
 
 pub fn LampTracks.new(number: LampNumber, moves: LampMoves) -> LampTracks {
+  claim result.number == number and result.intensity.plays(0, moves.intensity)
+  claim if moves.home is some(aim) {
+    result.pan.plays(aim.pan, moves.pan) and result.tilt.plays(aim.tilt, moves.tilt)
+  }
+
   home = moves.home else Aim { pan: 0, tilt: 0 }
   LampTracks {
     number,
@@ -28,9 +34,37 @@ pub fn LampTracks.new(number: LampNumber, moves: LampMoves) -> LampTracks {
 }
 
 pub fn LampTracks.state_at(self, time: Time) -> LampState {
+  claim result.intensity == @intensity.reading_at(time)
+  claim result.pan == @pan.reading_at(time) and result.tilt == @tilt.reading_at(time)
+  claim if result.swivels_while_lit {
+    result.intensity.level > 0 and (result.pan.is_moving or result.tilt.is_moving)
+  }
+
   intensity = @intensity.reading_at(time)
   pan = @pan.reading_at(time)
   tilt = @tilt.reading_at(time)
   swivels_while_lit = intensity.level > 0 and (pan.is_moving or tilt.is_moving)
   LampState { lamp: @number, intensity, pan, tilt, swivels_while_lit }
+}
+
+// If a lamp is lit for two milliseconds running, and points somewhere else in the second, it's
+// flagged in at least one of them.
+pub proof fn no_swivel_is_missed(number: LampNumber, moves: LampMoves, time: Time) {
+  require moves.home is not none, time < end_of_time
+
+  claim is_flagged_if_turned(
+    LampTracks.new(number, moves).state_at(time),
+    LampTracks.new(number, moves).state_at(time + 1),
+  )
+
+  if moves.home is some(home) {
+    played.every_change_is_moving(home.pan, moves.pan, time)
+    played.every_change_is_moving(home.tilt, moves.tilt, time)
+  }
+}
+
+spec fn is_flagged_if_turned(before: LampState, after: LampState) -> Bool {
+  is_lit = before.intensity.level > 0 and after.intensity.level > 0
+  has_turned = before.pan.level != after.pan.level or before.tilt.level != after.tilt.level
+  if is_lit and has_turned { before.swivels_while_lit or after.swivels_while_lit } else { true }
 }

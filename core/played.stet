@@ -8,6 +8,8 @@ import ./units { CueNumber, Level }
 
 // The last cue to have begun its move has the control, and fades it from where it found it.
 pub spec fn level(home: Level, moves: [Move], time: Int) -> Int {
+  claim 0 <= result <= 65535
+
   last = moves.last() else return home
   earlier = moves[..moves.size - 1]
   if time < last.start { return level(home, earlier, time) }
@@ -23,6 +25,8 @@ pub spec fn responsible(moves: [Move], time: Int) -> CueNumber? {
 }
 
 pub spec fn is_moving(home: Level, moves: [Move], time: Int) -> Bool {
+  claim if snaps(home, moves, time) { result }
+
   last = moves.last() else return false
   earlier = moves[..moves.size - 1]
   if time < last.start { return is_moving(home, earlier, time) }
@@ -39,4 +43,50 @@ pub spec fn snaps(home: Level, moves: [Move], time: Int) -> Bool {
 
   is_snap = time == last.start and last.duration == 0 and level(home, earlier, time) != last.target
   is_snap or snaps(home, earlier, time)
+}
+
+// Until a later cue begins to change it, a level belongs to the cue that set it, and once that
+// cue's fade is over it holds.
+pub proof fn a_level_holds(home: Level, moves: [Move], index: Size, time: Int) {
+  require index < moves.size, moves[index].start <= time
+  require every later in index + 1..moves.size { time < moves[later].start }
+
+  claim responsible(moves, time) == moves[index].cue
+  claim if time >= moves[index].start + moves[index].duration {
+    level(home, moves, time) == moves[index].target
+  }
+}
+
+pub proof fn an_untouched_control_is_at_home(home: Level, moves: [Move], time: Int) {
+  require every move in moves { time < move.start }
+
+  claim level(home, moves, time) == home and responsible(moves, time) is none
+}
+
+// A fade changes nothing up to and including its first instant, whatever it interrupts.
+pub proof fn an_interruption_is_seamless(home: Level, moves: [Move], next: Move, time: Int) {
+  require next.duration > 0, time <= next.start
+
+  claim level(home, moves + [next], time) == level(home, moves, time)
+}
+
+// However the fades interrupt each other, no millisecond has a larger step than the quickest fade
+// would take by itself over the whole range.
+pub proof fn nothing_jumps(home: Level, moves: [Move], quickest: Int, time: Int) {
+  require quickest > 0
+  require every move in moves { move.duration >= quickest }
+
+  claim (level(home, moves, time + 1) - level(home, moves, time)).abs() <= 65535 / quickest + 1
+}
+
+pub proof fn every_change_is_moving(home: Level, moves: [Move], time: Int) {
+  claim if level(home, moves, time) != level(home, moves, time + 1) {
+    is_moving(home, moves, time) or snaps(home, moves, time + 1)
+  }
+}
+
+pub proof fn nothing_moves_between_fades(home: Level, moves: [Move], time: Int) {
+  require every move in moves { not move.start <= time <= move.start + move.duration }
+
+  claim not is_moving(home, moves, time)
 }
