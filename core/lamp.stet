@@ -22,6 +22,8 @@ pub fn LampTracks.new(number: LampNumber, moves: LampMoves) -> LampTracks {
   claim result.number == number and result.intensity.plays(0, moves.intensity)
   claim if moves.home is some(aim) {
     result.pan.plays(aim.pan, moves.pan) and result.tilt.plays(aim.tilt, moves.tilt)
+  } else {
+    result.pan.plays(0, moves.pan) and result.tilt.plays(0, moves.tilt)
   }
 
   home = moves.home else Aim { pan: 0, tilt: 0 }
@@ -57,6 +59,7 @@ pub proof fn no_swivel_is_missed(number: LampNumber, moves: LampMoves, time: Tim
     LampTracks.new(number, moves).state_at(time + 1),
   )
 
+  // Whichever of the two has turned is moving at one of those times.
   if moves.home is some(home) {
     played.every_change_is_moving(home.pan, moves.pan, time)
     played.every_change_is_moving(home.tilt, moves.tilt, time)

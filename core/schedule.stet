@@ -73,7 +73,6 @@ pub fn Schedule.new(cues: [Cue]) -> Schedule fails Problem {
 
   // So far, only the last cue of a sequence knows when all of it has ended.
   for index in reverse 1..slots.size {
-    invariant is_in_order(slots) and is_timed_as_written(slots, cues)
     invariant every later in index..slots.size {
       slots[later].is_manual or slots[later].settled == slots[later - 1].settled
     }
