@@ -19,3 +19,18 @@
 4. The cue that's named for a level is the one that set it, or is fading it.
 5. No lamp swivels while lit without being flagged, and a dark or still lamp is never flagged.
 6. A mistake in the cue list is refused with its place, and never crashes the rehearsal program.
+
+## Other rules
+- Before the first cue, every lamp is dark, and a moving lamp points at its home.
+- A fade is a straight line, rounded toward the level that it began at.
+- A lamp is lit at any intensity above 0.
+- A fade is moving from its first instant until just before its last. A snap, which has no fade
+  time, is moving for its one millisecond.
+- Changes that begin at the same instant happen in cue order, so a snap and then a fade is a flash.
+- A cue that restates a level becomes responsible for it. For a preset's level, the cue that
+  recalled it is responsible.
+- A part that changes nothing, or whose fade is taken over, still counts toward its cue's length.
+- A plot is refused if it repeats a lamp's or a preset's number, names a lamp or a preset that doesn't
+  exist, aims a fixed lamp, sets a control twice in one preset or in one cue's own settings, takes a
+  lamp from a preset that doesn't set it, or begins with a follow-on. Only the first mistake that's
+  found is reported.
