@@ -29,7 +29,10 @@
 - Changes that begin at the same instant happen in cue order, so a snap and then a fade is a flash.
 - A cue that restates a level becomes responsible for it. For a preset's level, the cue that
   recalled it is responsible.
+- A recall with an empty list of lamps takes nothing, and one may list a lamp twice.
 - A part that changes nothing, or whose fade is taken over, still counts toward its cue's length.
+- A stage lists the lamps in the order that they were given, whatever their numbers. `lit_swivels` is
+  in cue order, and lists a cue's lamps in that same order.
 - A plot is refused if it repeats a lamp's or a preset's number, names a lamp or a preset that doesn't
   exist, aims a fixed lamp, sets a control twice in one preset or in one cue's own settings, takes a
   lamp from a preset that doesn't set it, or begins with a follow-on. Only the first mistake that's

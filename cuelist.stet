@@ -68,7 +68,7 @@ export fn Show.timings(self) -> List<CueTiming> {
 
 // Checks the whole show, and lists each cue that swivels a lamp while it's lit. This finds the
 // snaps and brief overlaps that a caller's frames could fall either side of. The list is in cue
-// order, and then in lamp order.
+// order. A cue's lamps are in the order that they were given to `compile`, whatever their numbers.
 export fn Show.lit_swivels(self) -> List<LitSwivel> { swivels.find_all(@schedule, @lamps) }
 
 // Describes a mistake in the plot, for the person who has to mend it.

@@ -24,7 +24,7 @@ pub data Preset { number: PresetNumber, settings: List<Setting> }
 // A cue's use of a preset.
 pub data Recall {
   preset: PresetNumber,
-  // If this is none, the cue takes all of the preset.
+  // If this is none, the cue takes all of the preset. If it's an empty list, the cue takes nothing.
   only_lamps: List<LampNumber>? = none,
 }
 

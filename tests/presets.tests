@@ -43,6 +43,19 @@ test "a cue can take just some lamps from a preset" {
   expect show.stage_at(1, 0).lamps[2].pan.level == 900
 }
 
+test "a recall with an empty list of lamps takes nothing" {
+  nothing = Part { recalls: [Recall { preset: 10, only_lamps: [] }] }
+  expect one_cue([nothing]).stage_at(1, 0) == one_cue([]).stage_at(1, 0)
+  expect intensities(one_cue([recall(20), nothing]), 1, 0) == [0, 22, 0]
+  expect refusal(lamps, [Cue { number: 1, parts: [nothing] }])
+    == "cue 1 recalls preset 10, which doesn't exist"
+}
+
+test "a recall may list a lamp twice" {
+  show = one_cue([Part { recalls: [Recall { preset: 10, only_lamps: [3, 1, 3] }] }])
+  expect intensities(show, 1, 0) == [100, 0, 300]
+}
+
 test "a mistake in a preset is refused, even if no cue uses it" {
   expect refusal(lamps, [], [presets[0], presets[0]]) == "preset 10 is listed twice"
   expect refusal(lamps, [], [Preset { number: 5, settings: [lit(9, 1)] }])

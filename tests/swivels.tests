@@ -1,4 +1,4 @@
-import ../core/plot { Cue, Part, Trigger }
+import ../core/plot { Aim, Cue, Lamp, Part, Trigger }
 import ../core/swivels { LitSwivel }
 import ../cuelist { Show }
 import ./helpers { fade, lamps, lit, pan, tilt }
@@ -56,4 +56,20 @@ test "the report has a cue once for a lamp that both pans and tilts" {
 test "the report leaves out a move that's stopped before the lamp lights" {
   stop_and_light = [fade(0, [pan(3, 250), lit(3, 9)])]
   expect two_cues([fade(10, [pan(3, 0)])], stop_and_light, :after_start(5)).lit_swivels() == []
+}
+
+test "the report is in cue order, and a cue's lamps are in the order that the rig was given in" {
+  rig = [20, 30, 10].map(number => Lamp { number, home: Aim { pan: 0, tilt: 0 } })
+
+  // The lamps' numbers, the settings and the times would each give some other order.
+  parts = [
+    fade(0, [lit(10, 1), lit(20, 1), lit(30, 1)]),
+    fade(5, [pan(10, 9)], delay_ms: 1),
+    fade(5, [tilt(30, 9)]),
+    fade(5, [pan(20, 9)], delay_ms: 2),
+  ]
+
+  cues = [Cue { number: 1, parts }, Cue { number: 2, parts: [fade(5, [tilt(20, 9)])] }]
+  report = Show.compile(rig, [], cues).lit_swivels()
+  expect report.map(swivel => (swivel.cue, swivel.lamp)) == [(1, 20), (1, 30), (1, 10), (2, 20)]
 }
