@@ -61,6 +61,7 @@ struct Preset {
 
 struct Recall {
   int64_t preset;
+  // std::nullopt takes the whole preset, and so does a bare {}. An empty vector takes nothing.
   std::optional<std::vector<int64_t>> only_lamps = std::nullopt;
 };
 

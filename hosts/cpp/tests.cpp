@@ -38,6 +38,53 @@ void levels_come_with_their_cues() {
   CHECK(stage.is_settled);
 }
 
+// Some of these fall just short of their thousandth in binary, so they have to be rounded.
+void cue_numbers_are_exact() {
+  CHECK(0_cue == 0 && 12_cue == 12000 && 12.5_cue == 12500);
+  CHECK(0.001_cue == 1 && 2.1_cue == 2100 && 999.999_cue == 999999);
+  for (CueNumber thousandths = 0; thousandths < 1000000; thousandths++) {
+    CHECK(operator""_cue(thousandths / 1000.0L) == thousandths);
+  }
+}
+
+using Levels = std::vector<uint16_t>;
+
+// Every lamp's intensity, once a cue with these parts has finished.
+Levels levels_after(const std::vector<Part> &parts) {
+  std::vector<Preset> presets = {
+    {7, {intensity(1, 71), intensity(2, 72), intensity(30, 73)}},
+    {8, {intensity(2, 82), intensity(30, 83)}},
+    {9, {intensity(30, 93)}},
+  };
+
+  Stage stage = Show(lamps, presets, {{1_cue, manual(), parts}}).stage_at(1_cue, INT64_MAX);
+  Levels levels;
+  for (const LampState &state : stage.lamps) levels.push_back(state.intensity.level);
+  return levels;
+}
+
+Recall only(int64_t preset, std::vector<int64_t> taken) { return {preset, taken}; }
+
+void every_recall_is_passed_on_in_order() {
+  CHECK(levels_after({{.recalls = {{7}, {8}, {9}}}}) == Levels({71, 82, 93}));
+  CHECK(levels_after({{.recalls = {{9}, {8}}}}) == Levels({0, 82, 83}));
+  CHECK(levels_after({{.recalls = {{9}, {7}}}, {.recalls = {{8}, {9}}}}) == Levels({71, 82, 93}));
+  CHECK(levels_after({{.settings = {intensity(1, 5), intensity(2, 6)}, .recalls = {{7}}}}) == Levels({5, 6, 73}));
+}
+
+void a_recall_takes_just_its_own_lamps() {
+  CHECK(levels_after({{.recalls = {only(7, {30, 1})}}}) == Levels({71, 0, 73}));
+  CHECK(levels_after({{.recalls = {only(7, {1}), {8}}}}) == Levels({71, 82, 83}));
+  CHECK(levels_after({{.recalls = {only(7, {})}}}) == Levels({0, 0, 0}));
+}
+
+void each_trigger_keeps_its_kind_and_its_wait() {
+  Show show = sample();
+  CHECK(show.stage_at(1_cue, 299).latest_cue == 1_cue && show.stage_at(1_cue, 300).latest_cue == 1.5_cue);
+  CHECK(show.stage_at(1_cue, 549).latest_cue == 1.5_cue && show.stage_at(1_cue, 550).latest_cue == 2_cue);
+  CHECK(show.stage_at(1_cue, INT64_MAX).latest_cue == 2_cue);
+}
+
 void timings_list_every_cue() {
   auto timings = sample().timings();
   CHECK(timings.size() == 4 && timings[0].is_manual);
@@ -115,6 +162,10 @@ void threads_share_a_show() {
 
 int main() {
   levels_come_with_their_cues();
+  cue_numbers_are_exact();
+  every_recall_is_passed_on_in_order();
+  a_recall_takes_just_its_own_lamps();
+  each_trigger_keeps_its_kind_and_its_wait();
   timings_list_every_cue();
   lit_swivels_are_flagged();
   an_early_go_is_a_follow_on();
