@@ -4,13 +4,21 @@ set -e
 
 stet build --lib c cuelist.stet -o dist/c
 
+# Takes a program's name, and any more objects that it needs.
 compile() {
-  c++ -std=c++20 -O2 -Wall -Wextra -Werror -Idist/c "hosts/cpp/$1.cpp" dist/c/libcuelist.a \
-    -pthread -o "dist/$1"
+  name=$1
+  shift
+  c++ -std=c++20 -O2 -Wall -Wextra -Werror -Idist/c "hosts/cpp/$name.cpp" "$@" dist/c/libcuelist.a \
+    -pthread -o "dist/$name"
 }
 
 compile tests
 dist/tests
+
+# cuelist_use_allocator is in the generated C, which needs the same macro as cuelist.hpp defines.
+cc -O2 -DSTET_HIDES_NOTHING -c dist/c/cuelist_rt.c -o dist/cuelist_rt.o
+compile leaks dist/cuelist_rt.o
+dist/leaks
 
 compile rehearse
 {
