@@ -3,6 +3,7 @@
 
 import ./plot { Cue, Trigger }
 import ./problem { BadQuestion, Problem }
+import ./timeline
 import ./units { CueNumber, Time, end_of_time }
 
 // A cue's place on the timeline.
@@ -53,7 +54,7 @@ spec fn Slot.follows(self, previous: Slot, trigger: Trigger) -> Bool {
   }
 }
 
-spec fn is_timed_as_written(slots: [Slot], cues: [Cue]) -> Bool {
+pub spec fn is_timed_as_written(slots: [Slot], cues: [Cue]) -> Bool {
   slots.size == cues.size
     and (every index in 0..cues.size { slots[index].fits(cues[index]) })
     and (every index in 1..cues.size {
@@ -61,12 +62,27 @@ spec fn is_timed_as_written(slots: [Slot], cues: [Cue]) -> Bool {
     })
 }
 
+// Each cue starts, ends and settles just when it would if the show were played.
+pub spec fn is_timed_as_played(slots: [Slot], cues: [Cue]) -> Bool {
+  slots.size == cues.size and every index in 0..cues.size {
+    slots[index].start == timeline.times(cues, index).start
+      and slots[index].end == timeline.times(cues, index).end
+      and slots[index].settled == timeline.settled(cues, index)
+  }
+}
+
 pub fn Schedule.new(cues: [Cue]) -> Schedule fails Problem {
   claim if succeeds { is_timed_as_written(result.slots, cues) }
+  claim if succeeds { is_timed_as_played(result.slots, cues) }
 
   var slots = List<Slot>()
   for done, cue in cues {
     invariant is_in_order(slots) and is_timed_as_written(slots, cues[..done])
+    invariant every index in 0..done {
+      slots[index].start == timeline.times(cues, index).start
+        and slots[index].end == timeline.times(cues, index).end
+        and slots[index].settled == timeline.times(cues, index).all_ended
+    }
 
     slots.push(next_slot(slots.last(), cue))
   }
@@ -75,6 +91,15 @@ pub fn Schedule.new(cues: [Cue]) -> Schedule fails Problem {
   for index in reverse 1..slots.size {
     invariant every later in index..slots.size {
       slots[later].is_manual or slots[later].settled == slots[later - 1].settled
+    }
+
+    invariant every other in 0..slots.size {
+      slots[other].settled
+        == if other < index - 1 {
+          timeline.times(cues, other).all_ended
+        } else {
+          timeline.settled(cues, other)
+        }
     }
 
     if not slots[index].is_manual { slots[index - 1].settled = slots[index].settled }
@@ -136,7 +161,16 @@ pub fn Schedule.locate(self, cue: CueNumber, elapsed_ms: Int) -> Position fails 
     every asked in @slots {
       if asked.cue == cue {
         result.time == min(asked.start + elapsed_ms, asked.settled + 1)
+          and result.is_settled == (asked.start + elapsed_ms >= asked.settled)
       }
+    }
+  }
+
+  // The cues that have started are those up to the latest one.
+  claim if succeeds { @slots.any(each => each.cue == result.latest_cue) }
+  claim if succeeds {
+    every other in @slots {
+      (other.start <= result.time) == (other.cue <= result.latest_cue)
     }
   }
 
