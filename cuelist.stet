@@ -8,9 +8,10 @@ import ./core/lamp { LampState, LampTracks }
 import ./core/plot { Cue, Lamp, Preset }
 import ./core/problem { BadQuestion, Problem }
 import ./core/rig { Rig }
-import ./core/schedule { Position, Schedule }
+import ./core/schedule { Position, Schedule, is_timed_as_played, is_timed_as_written }
 import ./core/swivels { LitSwivel }
 import ./core/units { CueNumber }
+import ./core/written { Address }
 
 // A compiled cue list. It never changes, so several threads may ask about it at once.
 pub type Show { schedule: Schedule, lamps: List<LampTracks> }
@@ -35,11 +36,28 @@ pub data CueTiming {
   settles_after_ms: Int,
 }
 
+// True if the show has the plot's cues and lamps, in order, and they do what playing it would.
+spec fn Show.plays(self, lamps: [Lamp], presets: [Preset], cues: [Cue]) -> Bool {
+  is_timed_as_written(@schedule.slots, cues)
+    and is_timed_as_played(@schedule.slots, cues)
+    and @lamps.size == lamps.size
+    and every index, tracks in @lamps { tracks.plays(lamps[index], presets, cues) }
+}
+
 // The cues are in the order that they're played, and their numbers have to rise.
 export fn Show.compile(lamps: [Lamp], presets: [Preset], cues: [Cue]) -> Show fails Problem {
+  claim if succeeds { result.plays(lamps, presets, cues) }
+
   var rig = Rig.new(lamps, presets)
   schedule = Schedule.new(cues)
-  for index, cue in cues { rig.add_cue(cue, schedule.slots[index]) }
+  for index, cue in cues {
+    invariant rig.written_lamps == lamps and rig.written_presets == presets
+    invariant every at: Address { rig.moves(at) == written.moves(presets, cues, index, at) }
+
+    prove every at: Address { rig.is_free(at, schedule.slots[index]) }
+    rig.add_cue(cue, schedule.slots[index])
+  }
+
   Show { schedule, lamps: rig.lamps.map((number, moves) => LampTracks.new(number, moves)) }
 }
 

@@ -1,10 +1,11 @@
 // A compiled lamp, and its state at any time.
 
 import ./played
-import ./plot { Aim, LampNumber }
+import ./plot { Aim, Control, Cue, Lamp, LampNumber, Preset }
 import ./rig { LampMoves }
 import ./track { Reading, Track }
 import ./units { Time, end_of_time }
+import ./written { Address }
 
 // A fixed lamp's pan and tilt are 0, with no cue responsible.
 pub data LampState {
@@ -17,6 +18,22 @@ pub data LampState {
 }
 
 pub data LampTracks { number: LampNumber, intensity: Track, pan: Track, tilt: Track }
+
+spec fn LampTracks.track(self, control: Control) -> Track {
+  match control {
+    :intensity => @intensity
+    :pan => @pan
+    :tilt => @tilt
+  }
+}
+
+// True if each track gives what playing the written cues would do to the lamp, at every instant.
+pub spec fn LampTracks.plays(self, lamp: Lamp, presets: [Preset], cues: [Cue]) -> Bool {
+  @number == lamp.number and every control: Control {
+    moves = written.moves(presets, cues, cues.size, Address { lamp: lamp.number, control })
+    @track(control).plays(written.home(lamp, control), moves)
+  }
+}
 
 pub fn LampTracks.new(number: LampNumber, moves: LampMoves) -> LampTracks {
   claim result.number == number and result.intensity.plays(0, moves.intensity)

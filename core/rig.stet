@@ -5,7 +5,7 @@ import ./plot { Aim, Control, Cue, Lamp, LampNumber, Part, Preset, PresetNumber,
 import ./problem { BadRecall, BadSetting, LampNotInPreset, Problem, Source }
 import ./schedule { Slot }
 import ./track { Move }
-import ./written { Address }
+import ./written { Address, Change }
 
 // One lamp's moves, in cue order. A cue has at most one in each list.
 pub data LampMoves {
@@ -41,8 +41,14 @@ spec fn is_grouped(by_lamp: SettingsByLamp, settings: [Setting]) -> Bool {
 pub type Rig {
   pub readonly lamps: Map<LampNumber, LampMoves>,
   presets: Map<PresetNumber, SettingsByLamp>,
+  // What the two maps were made from.
+  pub readonly written_lamps: ProofOnly<List<Lamp>> = proof_only([]),
   pub readonly written_presets: ProofOnly<List<Preset>> = proof_only([]),
 }
+  claim @lamps.size == @written_lamps.size and every index, lamp in @written_lamps {
+    entry = @lamps.entry_list()[index]
+    entry.key == lamp.number and entry.value.home == lamp.home
+  }
   claim every number: PresetNumber {
     if written.find_preset(@written_presets, number) is some(preset) {
       @presets.get(number) is some(by_lamp) and is_grouped(by_lamp, preset.settings)
@@ -51,13 +57,32 @@ pub type Rig {
     }
   }
 
+pub spec fn Rig.moves(self, at: Address) -> [Move] {
+  lamp = @lamps.get(at.lamp) else return []
+  match at.control {
+    :intensity => lamp.intensity
+    :pan => lamp.pan
+    :tilt => lamp.tilt
+  }
+}
+
 pub fn Rig.new(lamps: [Lamp], presets: [Preset]) -> Rig fails Problem {
-  claim if succeeds { result.written_presets == presets }
+  claim if succeeds {
+    result.written_lamps == lamps and result.written_presets == presets
+  }
+
+  claim if succeeds {
+    every at: Address { result.moves(at) == [] }
+  }
 
   var rig = Rig { lamps: Map(), presets: Map() }
-  for lamp in lamps {
+  for done, lamp in lamps {
+    invariant rig.written_lamps == lamps[..done]
+    invariant every at: Address { rig.moves(at) == [] }
+
     if rig.lamps.has(lamp.number) { fail :repeated_lamp(lamp.number) }
     rig.lamps[lamp.number] = LampMoves { home: lamp.home }
+    rig.written_lamps = proof_only(rig.written_lamps + [lamp])
   }
 
   for done, preset in presets {
@@ -97,20 +122,122 @@ fn LampMoves.has(self, control: Control) -> Bool { control is :intensity or @hom
 // Cues have to be added in order. The first setting to reach a control keeps it, so the cue's own
 // settings go first, and then its presets from the last to the first.
 pub fn Rig.add_cue(edit self, cue: Cue, slot: Slot) fails Problem {
+  spec presets = old @written_presets
+
   proved require slot.fits(cue)
 
-  for part in cue.parts {
-    for setting in part.settings {
-      was_free = @add_if_free(setting, part, slot)
-      if not was_free {
-        fail :set_twice(BadSetting { source: :cue(slot.cue), lamp: setting.lamp })
-      }
+  claim @has_plot_of(old self)
+  claim if succeeds {
+    every at: Address {
+      @gained(old self, at, written.change(presets, cue, at), slot)
     }
   }
 
-  for part in reverse cue.parts {
-    for recall in reverse part.recalls {
-      for setting in @recalled(recall, slot) { _ = @add_if_free(setting, part, slot) }
+  for done, part in cue.parts {
+    invariant @has_plot_of(old self)
+    invariant every at: Address {
+      @gained(old self, at, written.own_change(cue.parts[..done], at), slot)
+    }
+
+    @add_settings(part, slot)
+  }
+
+  for done, part in reverse cue.parts {
+    invariant @has_plot_of(old self)
+    invariant every at: Address {
+      own = written.own_change(cue.parts, at)
+      @gained(old self, at, own else written.preset_change(presets, cue.parts[done..], at), slot)
+    }
+
+    @add_recalls(part, slot)
+  }
+}
+
+pub spec fn Rig.has_plot_of(self, other: Rig) -> Bool {
+  @written_lamps == other.written_lamps and @written_presets == other.written_presets
+}
+
+// True if the control has gained just this change since `before`. If the slot's cue already had a
+// move for it then, it has gained nothing.
+pub spec fn Rig.gained(self, before: Rig, at: Address, change: Change?, slot: Slot) -> Bool {
+  added = if before.is_free(at, slot) { written.placed(change, slot.cue, slot.start) } else { [] }
+  @moves(at) == before.moves(at) + added
+}
+
+pub spec fn Rig.is_free(self, at: Address, slot: Slot) -> Bool {
+  @moves(at).last()?.cue != slot.cue
+}
+
+// Of two changes that one cue offers a control, it keeps the first.
+proof fn first_change_wins(
+  before: Rig,
+  between: Rig,
+  after: Rig,
+  at: Address,
+  first: Change?,
+  second: Change?,
+  slot: Slot,
+) {
+  require between.gained(before, at, first, slot), after.gained(between, at, second, slot)
+  require if first is some(change) { slot.start + change.delay_ms + change.fade_ms <= slot.end }
+
+  about between.gained(before, at, first, slot), after.gained(between, at, second, slot)
+
+  claim after.gained(before, at, first else second, slot)
+}
+
+fn Rig.add_settings(edit self, part: Part, slot: Slot) fails Problem {
+  proved require slot.has_room_for(part)
+
+  claim @has_plot_of(old self)
+  claim if succeeds {
+    every at: Address {
+      @gained(old self, at, written.timed(part, written.level_in(part.settings, at)), slot)
+    }
+  }
+
+  for done, setting in part.settings {
+    invariant @has_plot_of(old self)
+    invariant every at: Address {
+      @gained(old self, at, written.timed(part, written.level_in(part.settings[..done], at)), slot)
+    }
+
+    was_free = @add_if_free(setting, part, slot)
+    if not was_free {
+      fail :set_twice(BadSetting { source: :cue(slot.cue), lamp: setting.lamp })
+    }
+  }
+}
+
+fn Rig.add_recalls(edit self, part: Part, slot: Slot) fails Problem {
+  spec presets = old @written_presets
+
+  proved require slot.has_room_for(part)
+
+  claim @has_plot_of(old self)
+  claim if succeeds {
+    every at: Address {
+      level = written.preset_level(presets, part.recalls, at)
+      @gained(old self, at, written.timed(part, level), slot)
+    }
+  }
+
+  for done, recall in reverse part.recalls {
+    invariant @has_plot_of(old self)
+    invariant every at: Address {
+      level = written.preset_level(presets, part.recalls[done..], at)
+      @gained(old self, at, written.timed(part, level), slot)
+    }
+
+    spec before = self
+    settings = @recalled(recall, slot)
+    for added, setting in settings {
+      invariant @has_plot_of(old self)
+      invariant every at: Address {
+        @gained(before, at, written.timed(part, written.level_in(settings[..added], at)), slot)
+      }
+
+      _ = @add_if_free(setting, part, slot)
     }
   }
 }
@@ -153,7 +280,14 @@ fn Rig.recalled(self, recall: Recall, slot: Slot) -> List<Setting> fails Problem
 
 // Returns false, and adds nothing, if this cue already has a move for the control.
 fn Rig.add_if_free(edit self, setting: Setting, part: Part, slot: Slot) -> Bool fails Problem {
-  proved require slot.start + part.delay_ms + part.fade_ms <= slot.end
+  proved require slot.has_room_for(part)
+
+  claim @has_plot_of(old self)
+  claim if succeeds {
+    every at: Address {
+      @gained(old self, at, written.timed(part, written.level_in([setting], at)), slot)
+    }
+  }
 
   place = BadSetting { source: :cue(slot.cue), lamp: setting.lamp }
   edit lamp = @lamps.get(setting.lamp) else fail :unknown_lamp(place)

@@ -1,7 +1,7 @@
 // Gives each cue a place on one timeline, as if the show were played from the top with each manual
 // cue allowed to finish. Jumping to a cue is then looking at that timeline.
 
-import ./plot { Cue, Trigger }
+import ./plot { Cue, Part, Trigger }
 import ./problem { BadQuestion, Problem }
 import ./timeline
 import ./units { CueNumber, Time, end_of_time }
@@ -42,8 +42,12 @@ spec fn is_in_order(slots: [Slot]) -> Bool {
 pub spec fn Slot.fits(self, cue: Cue) -> Bool {
   @cue == cue.number
     and @is_manual == (cue.trigger is :manual)
-    and (every part in cue.parts { @start + part.delay_ms + part.fade_ms <= @end })
+    and (every part in cue.parts { @has_room_for(part) })
     and (@end == @start or any part in cue.parts { @start + part.delay_ms + part.fade_ms == @end })
+}
+
+pub spec fn Slot.has_room_for(self, part: Part) -> Bool {
+  @start + part.delay_ms + part.fade_ms <= @end
 }
 
 spec fn Slot.follows(self, previous: Slot, trigger: Trigger) -> Bool {

@@ -1,11 +1,22 @@
 // Says what the written cues and presets ask of one control, as plainly as possible. None of this
 // is built. The moves that a Rig gathers are proved to agree with it.
 
-import ./plot { Control, LampNumber, Preset, PresetNumber, Recall, Setting }
-import ./units { Level }
+import ./plot { Control, Cue, Lamp, LampNumber, Part, Preset, PresetNumber, Recall, Setting }
+import ./timeline
+import ./track { Move }
+import ./units { CueNumber, Level, Milliseconds, end_of_time }
 
 // One control of one lamp.
 pub data Address { lamp: LampNumber, control: Control }
+
+// The control's level before the first cue.
+pub spec fn home(lamp: Lamp, control: Control) -> Level {
+  match control {
+    :intensity => 0
+    :pan => lamp.home?.pan else 0
+    :tilt => lamp.home?.tilt else 0
+  }
+}
 
 // The level that the settings give the control, or none if they leave it alone.
 pub spec fn level_in(settings: [Setting], at: Address) -> Level? {
@@ -19,4 +30,61 @@ pub spec fn find_preset(presets: [Preset], number: PresetNumber) -> Preset? {
 pub spec fn recalled_level(presets: [Preset], recall: Recall, at: Address) -> Level? {
   if recall.only_lamps is some(lamps) and not lamps.has(at.lamp) { return none }
   level_in((try find_preset(presets, recall.preset)).settings, at)
+}
+
+// What a cue does to a control.
+pub data Change { delay_ms: Milliseconds, fade_ms: Milliseconds, level: Level }
+
+// A level takes its timing from the part that sets or recalls it.
+pub spec fn timed(part: Part, level: Level?) -> Change? {
+  Change { delay_ms: part.delay_ms, fade_ms: part.fade_ms, level: try level }
+}
+
+// A cue's own settings beat its presets.
+pub spec fn change(presets: [Preset], cue: Cue, at: Address) -> Change? {
+  own_change(cue.parts, at) else preset_change(presets, cue.parts, at)
+}
+
+pub spec fn own_change(parts: [Part], at: Address) -> Change? {
+  claim if result is some(found) { parts.any(part => timed(part, found.level) == found) }
+
+  last = try parts.last()
+  own_change(parts[..parts.size - 1], at) else timed(last, level_in(last.settings, at))
+}
+
+// A later part's presets beat an earlier part's.
+pub spec fn preset_change(presets: [Preset], parts: [Part], at: Address) -> Change? {
+  claim if result is some(found) { parts.any(part => timed(part, found.level) == found) }
+
+  first = try parts.first()
+  preset_change(presets, parts[1..], at) else timed(first, preset_level(presets, first.recalls, at))
+}
+
+// Within a part, a later preset beats an earlier one.
+pub spec fn preset_level(presets: [Preset], recalls: [Recall], at: Address) -> Level? {
+  first = try recalls.first()
+  preset_level(presets, recalls[1..], at) else recalled_level(presets, first, at)
+}
+
+// The moves that the first `count` cues make, in cue order.
+pub spec fn moves(presets: [Preset], cues: [Cue], count: Int, at: Address) -> [Move] {
+  require 0 <= count <= cues.size
+
+  claim every move in result {
+    any index in 0..count { cues[index].number == move.cue }
+  }
+
+  if count == 0 { return [] }
+  cue = cues[count - 1]
+  moves(presets, cues, count - 1, at)
+    + placed(change(presets, cue, at), cue.number, timeline.times(cues, count - 1).start)
+}
+
+// Puts a cue's change on the timeline, if it has one. A plot that runs off the timeline is refused.
+pub spec fn placed(asked: Change?, cue: CueNumber, cue_start: Int) -> [Move] {
+  require cue_start >= 0
+
+  Change { delay_ms, fade_ms, level } = asked else return []
+  if cue_start + delay_ms + fade_ms >= end_of_time { return [] }
+  [Move { cue, start: cue_start + delay_ms, duration: fade_ms, target: level }]
 }
