@@ -67,7 +67,10 @@ export fn Show.compile(lamps: [Lamp], presets: [Preset], cues: [Cue]) -> Show fa
 export fn Show.stage_at(self, cue: CueNumber, elapsed_ms: Int) -> Stage fails BadQuestion {
   claim succeeds == (elapsed_ms >= 0 and @schedule.slots.any(slot => slot.cue == cue))
   claim if succeeds {
-    result.lamps == @lamps.map(lamp => lamp.state_at(@schedule.locate(cue, elapsed_ms).time))
+    position = @schedule.locate(cue, elapsed_ms)
+    result.lamps == @lamps.map(lamp => lamp.state_at(position.time))
+      and result.latest_cue == position.latest_cue
+      and result.is_settled == position.is_settled
   }
 
   Position { time, latest_cue, is_settled } = @schedule.locate(cue, elapsed_ms)

@@ -53,11 +53,10 @@ pub fn LampTracks.new(number: LampNumber, moves: LampMoves) -> LampTracks {
 }
 
 pub fn LampTracks.state_at(self, time: Time) -> LampState {
-  claim result.intensity == @intensity.reading_at(time)
+  claim result.lamp == @number and result.intensity == @intensity.reading_at(time)
   claim result.pan == @pan.reading_at(time) and result.tilt == @tilt.reading_at(time)
-  claim if result.swivels_while_lit {
-    result.intensity.level > 0 and (result.pan.is_moving or result.tilt.is_moving)
-  }
+  claim result.swivels_while_lit
+    == (result.intensity.level > 0 and (result.pan.is_moving or result.tilt.is_moving))
 
   intensity = @intensity.reading_at(time)
   pan = @pan.reading_at(time)
