@@ -11,6 +11,7 @@ import ./core/rig { Rig }
 import ./core/schedule { Position, Schedule, is_timed_as_played, is_timed_as_written }
 import ./core/swivels { LitSwivel }
 import ./core/units { CueNumber }
+import ./core/valid
 import ./core/written { Address }
 
 // A compiled cue list. It never changes, so several threads may ask about it at once.
@@ -46,6 +47,7 @@ spec fn Show.plays(self, lamps: [Lamp], presets: [Preset], cues: [Cue]) -> Bool 
 
 // The cues are in the order that they're played, and their numbers have to rise.
 export fn Show.compile(lamps: [Lamp], presets: [Preset], cues: [Cue]) -> Show fails Problem {
+  claim succeeds == valid.is_valid_plot(lamps, presets, cues)
   claim if succeeds { result.plays(lamps, presets, cues) }
 
   var rig = Rig.new(lamps, presets)
@@ -53,6 +55,7 @@ export fn Show.compile(lamps: [Lamp], presets: [Preset], cues: [Cue]) -> Show fa
   for index, cue in cues {
     invariant rig.written_lamps == lamps and rig.written_presets == presets
     invariant every at: Address { rig.moves(at) == written.moves(presets, cues, index, at) }
+    invariant every earlier in 0..index { valid.is_valid_cue(lamps, presets, cues[earlier]) }
 
     prove every at: Address { rig.is_free(at, schedule.slots[index]) }
     rig.add_cue(cue, schedule.slots[index])

@@ -5,6 +5,7 @@ import ./plot { Aim, Control, Cue, Lamp, LampNumber, Part, Preset, PresetNumber,
 import ./problem { BadRecall, BadSetting, LampNotInPreset, Problem, Source }
 import ./schedule { Slot }
 import ./track { Move }
+import ./valid
 import ./written { Address, Change }
 
 // One lamp's moves, in cue order. A cue has at most one in each list.
@@ -49,6 +50,12 @@ pub type Rig {
     entry = @lamps.entry_list()[index]
     entry.key == lamp.number and entry.value.home == lamp.home
   }
+  claim every _, by_lamp in @presets {
+    every _, of_lamp in by_lamp {
+      every setting in of_lamp { valid.has_control(@written_lamps, setting) }
+    }
+  }
+
   claim every number: PresetNumber {
     if written.find_preset(@written_presets, number) is some(preset) {
       @presets.get(number) is some(by_lamp) and is_grouped(by_lamp, preset.settings)
@@ -67,6 +74,7 @@ pub spec fn Rig.moves(self, at: Address) -> [Move] {
 }
 
 pub fn Rig.new(lamps: [Lamp], presets: [Preset]) -> Rig fails Problem {
+  claim succeeds == (valid.are_valid_lamps(lamps) and valid.are_valid_presets(lamps, presets))
   claim if succeeds {
     result.written_lamps == lamps and result.written_presets == presets
   }
@@ -86,7 +94,8 @@ pub fn Rig.new(lamps: [Lamp], presets: [Preset]) -> Rig fails Problem {
   }
 
   for done, preset in presets {
-    invariant rig.written_presets == presets[..done]
+    invariant rig.written_presets == presets[..done] and rig.written_lamps == lamps
+    invariant valid.are_valid_presets(lamps, presets[..done])
 
     rig.add_preset(preset)
   }
@@ -95,6 +104,9 @@ pub fn Rig.new(lamps: [Lamp], presets: [Preset]) -> Rig fails Problem {
 }
 
 fn Rig.add_preset(edit self, preset: Preset) fails Problem {
+  spec is_new = written.find_preset(old @written_presets, preset.number) is none
+
+  claim succeeds == (is_new and valid.are_valid_settings(@written_lamps, preset.settings))
   claim if succeeds { @written_presets == old @written_presets + [preset] }
 
   if @presets.has(preset.number) { fail :repeated_preset(preset.number) }
@@ -103,6 +115,13 @@ fn Rig.add_preset(edit self, preset: Preset) fails Problem {
   var by_lamp: SettingsByLamp = Map()
   for done, setting in preset.settings {
     invariant is_grouped(by_lamp, preset.settings[..done])
+    invariant every number, of_lamp in by_lamp {
+      every each in of_lamp {
+        each.lamp == number and valid.has_control(@written_lamps, each)
+      }
+    }
+
+    invariant valid.are_valid_settings(@written_lamps, preset.settings[..done])
 
     place = BadSetting { source, lamp: setting.lamp }
     lamp = @lamps.get(setting.lamp) else fail :unknown_lamp(place)
@@ -125,7 +144,9 @@ pub fn Rig.add_cue(edit self, cue: Cue, slot: Slot) fails Problem {
   spec presets = old @written_presets
 
   proved require slot.fits(cue)
+  proved require every at: Address { @is_free(at, slot) }
 
+  claim succeeds == valid.is_valid_cue(@written_lamps, presets, cue)
   claim @has_plot_of(old self)
   claim if succeeds {
     every at: Address {
@@ -139,6 +160,11 @@ pub fn Rig.add_cue(edit self, cue: Cue, slot: Slot) fails Problem {
       @gained(old self, at, written.own_change(cue.parts[..done], at), slot)
     }
 
+    invariant every index in 0..done {
+      valid.are_valid_settings(@written_lamps, cue.parts[index].settings)
+        and valid.repeats_nothing(cue.parts[index], cue.parts[..index])
+    }
+
     @add_settings(part, slot)
   }
 
@@ -147,6 +173,10 @@ pub fn Rig.add_cue(edit self, cue: Cue, slot: Slot) fails Problem {
     invariant every at: Address {
       own = written.own_change(cue.parts, at)
       @gained(old self, at, own else written.preset_change(presets, cue.parts[done..], at), slot)
+    }
+
+    invariant every index in done..cue.parts.size {
+      valid.are_valid_recalls(presets, cue.parts[index].recalls)
     }
 
     @add_recalls(part, slot)
@@ -187,8 +217,13 @@ proof fn first_change_wins(
 }
 
 fn Rig.add_settings(edit self, part: Part, slot: Slot) fails Problem {
+  spec are_free = every setting in part.settings {
+    (old self).is_free(written.address(setting), slot)
+  }
+
   proved require slot.has_room_for(part)
 
+  claim succeeds == (are_free and valid.are_valid_settings(@written_lamps, part.settings))
   claim @has_plot_of(old self)
   claim if succeeds {
     every at: Address {
@@ -200,6 +235,11 @@ fn Rig.add_settings(edit self, part: Part, slot: Slot) fails Problem {
     invariant @has_plot_of(old self)
     invariant every at: Address {
       @gained(old self, at, written.timed(part, written.level_in(part.settings[..done], at)), slot)
+    }
+
+    invariant valid.are_valid_settings(@written_lamps, part.settings[..done])
+    invariant every index in 0..done {
+      (old self).is_free(written.address(part.settings[index]), slot)
     }
 
     was_free = @add_if_free(setting, part, slot)
@@ -214,6 +254,7 @@ fn Rig.add_recalls(edit self, part: Part, slot: Slot) fails Problem {
 
   proved require slot.has_room_for(part)
 
+  claim succeeds == valid.are_valid_recalls(presets, part.recalls)
   claim @has_plot_of(old self)
   claim if succeeds {
     every at: Address {
@@ -227,6 +268,10 @@ fn Rig.add_recalls(edit self, part: Part, slot: Slot) fails Problem {
     invariant every at: Address {
       level = written.preset_level(presets, part.recalls[done..], at)
       @gained(old self, at, written.timed(part, level), slot)
+    }
+
+    invariant every index in done..part.recalls.size {
+      valid.is_valid_recall(presets, part.recalls[index])
     }
 
     spec before = self
@@ -243,6 +288,11 @@ fn Rig.add_recalls(edit self, part: Part, slot: Slot) fails Problem {
 }
 
 fn Rig.recalled(self, recall: Recall, slot: Slot) -> List<Setting> fails Problem {
+  claim succeeds == valid.is_valid_recall(@written_presets, recall)
+  claim if succeeds {
+    every setting in result { valid.has_control(@written_lamps, setting) }
+  }
+
   claim if succeeds {
     every at: Address {
       written.level_in(result, at) == written.recalled_level(@written_presets, recall, at)
@@ -282,6 +332,8 @@ fn Rig.recalled(self, recall: Recall, slot: Slot) -> List<Setting> fails Problem
 fn Rig.add_if_free(edit self, setting: Setting, part: Part, slot: Slot) -> Bool fails Problem {
   proved require slot.has_room_for(part)
 
+  claim succeeds == valid.has_control(@written_lamps, setting)
+  claim if succeeds { result == (old self).is_free(written.address(setting), slot) }
   claim @has_plot_of(old self)
   claim if succeeds {
     every at: Address {

@@ -5,6 +5,7 @@ import ./plot { Cue, Part, Trigger }
 import ./problem { BadQuestion, Problem }
 import ./timeline
 import ./units { CueNumber, Time, end_of_time }
+import ./valid
 
 // A cue's place on the timeline.
 pub data Slot {
@@ -76,12 +77,14 @@ pub spec fn is_timed_as_played(slots: [Slot], cues: [Cue]) -> Bool {
 }
 
 pub fn Schedule.new(cues: [Cue]) -> Schedule fails Problem {
+  claim succeeds == valid.can_be_timed(cues)
   claim if succeeds { is_timed_as_written(result.slots, cues) }
   claim if succeeds { is_timed_as_played(result.slots, cues) }
 
   var slots = List<Slot>()
   for done, cue in cues {
     invariant is_in_order(slots) and is_timed_as_written(slots, cues[..done])
+    invariant done == 0 or cues[0].trigger is :manual
     invariant every index in 0..done {
       slots[index].start == timeline.times(cues, index).start
         and slots[index].end == timeline.times(cues, index).end

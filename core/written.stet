@@ -9,6 +9,10 @@ import ./units { CueNumber, Level, Milliseconds, end_of_time }
 // One control of one lamp.
 pub data Address { lamp: LampNumber, control: Control }
 
+pub spec fn address(setting: Setting) -> Address {
+  Address { lamp: setting.lamp, control: setting.control }
+}
+
 // The control's level before the first cue.
 pub spec fn home(lamp: Lamp, control: Control) -> Level {
   match control {
