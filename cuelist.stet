@@ -38,7 +38,7 @@ pub data CueTiming {
 }
 
 // True if the show has the plot's cues and lamps, in order, and they do what playing it would.
-spec fn Show.plays(self, lamps: [Lamp], presets: [Preset], cues: [Cue]) -> Bool {
+pub spec fn Show.plays(self, lamps: [Lamp], presets: [Preset], cues: [Cue]) -> Bool {
   is_timed_as_written(@schedule.slots, cues)
     and is_timed_as_played(@schedule.slots, cues)
     and @lamps.size == lamps.size

@@ -3,13 +3,17 @@
 //
 // `asked` is the position in `cues` of the cue that's jumped to.
 
+part proofs/lemmas
+
 import ./core/lamp { LampState }
 import ./core/played
-import ./core/plot { Control, Cue, Lamp, Preset }
+import ./core/plot { Control, Cue, Lamp, Part, Preset, Setting }
 import ./core/timeline
 import ./core/track { Move, Reading }
-import ./core/written { Address }
-import ./cuelist { Show }
+import ./core/units { Level }
+import ./core/valid
+import ./core/written { Address, Change }
+import ./cuelist { Show, Stage }
 
 spec fn reading(state: LampState, control: Control) -> Reading {
   match control {
@@ -77,4 +81,173 @@ pub proof fn timings_are_as_played(lamps: [Lamp], presets: [Preset], cues: [Cue]
         and timing.settles_after_ms == timeline.settled(cues, index) - start
     }
   }
+}
+
+// Whatever else a cue sets or recalls, each of its own settings keeps its level and its timing.
+pub proof fn no_setting_is_lost(
+  lamps: [Lamp],
+  presets: [Preset],
+  cue: Cue,
+  part: Part,
+  setting: Setting,
+) {
+  require valid.is_valid_cue(lamps, presets, cue), cue.parts.has(part), part.settings.has(setting)
+
+  claim written.change(presets, cue, written.address(setting))
+    == Change { delay_ms: part.delay_ms, fade_ms: part.fade_ms, level: setting.level }
+
+  if cue.parts.find(part) is some(index) {
+    own_change_stays(cue.parts, index + 1, written.address(setting))
+  }
+}
+
+// One control of a compiled show, with the plot that it came from. The `where` is what Show.compile
+// claims of its result.
+pub spec data Watched {
+  show: Show,
+  lamps: List<Lamp>,
+  presets: List<Preset>,
+  cues: List<Cue>,
+  lamp_index: Size,
+  control: Control,
+}
+  where lamp_index < lamps.size
+    and show.plays(lamps, presets, cues)
+    and valid.is_valid_plot(lamps, presets, cues)
+
+spec fn Watched.address(self) -> Address {
+  Address { lamp: @lamps[@lamp_index].number, control: @control }
+}
+
+spec fn Watched.change_in(self, index: Int) -> Change? {
+  require 0 <= index < @cues.size
+
+  written.change(@presets, @cues[index], @address())
+}
+
+// True if the cue changes the control, and has started and waited out its delay by this time.
+spec fn Watched.has_begun(self, index: Int, time: Int) -> Bool {
+  require 0 <= index < @cues.size
+
+  @change_in(index) is some(change) and timeline.times(@cues, index).start + change.delay_ms <= time
+}
+
+spec fn Watched.home(self) -> Level { written.home(@lamps[@lamp_index], @control) }
+
+spec fn Watched.moves(self, count: Int) -> [Move] {
+  require 0 <= count <= @cues.size
+
+  written.moves(@presets, @cues, count, @address())
+}
+
+spec fn Watched.on(self, stage: Stage) -> Reading {
+  require @lamp_index < stage.lamps.size
+
+  reading(stage.lamps[@lamp_index], @control)
+}
+
+// The last cue to have begun changing a control is named for it, and once its fade is over the
+// control has the level that it was written with.
+pub proof fn a_level_holds(watched: Watched, setter: Size, asked: Size, elapsed_ms: Int) {
+  cues = watched.cues
+
+  require setter < cues.size, asked < cues.size, elapsed_ms >= 0
+
+  time = timeline.instant(cues, asked, elapsed_ms)
+
+  require watched.has_begun(setter, time)
+  require every later in setter + 1..cues.size { not watched.has_begun(later, time) }
+
+  shown = watched.on(watched.show.stage_at(cues[asked].number, elapsed_ms))
+  claim shown.cue == cues[setter].number
+  claim if watched.change_in(setter) is some(change)
+      and time >= timeline.times(cues, setter).start + change.delay_ms + change.fade_ms {
+    shown.level == change.level
+  }
+
+  shown_as_played(watched, asked, elapsed_ms)
+  holds_through(watched, setter, cues.size, time)
+}
+
+pub proof fn an_untouched_control_is_at_home(watched: Watched, asked: Size, elapsed_ms: Int) {
+  cues = watched.cues
+
+  require asked < cues.size, elapsed_ms >= 0
+
+  time = timeline.instant(cues, asked, elapsed_ms)
+
+  require every index in 0..cues.size { not watched.has_begun(index, time) }
+
+  claim watched.on(watched.show.stage_at(cues[asked].number, elapsed_ms))
+    == Reading { level: watched.home(), cue: none, is_moving: false }
+
+  shown_as_played(watched, asked, elapsed_ms)
+  untouched_through(watched, cues.size, time)
+  played.an_untouched_control_is_at_home(watched.home(), watched.moves(cues.size), time)
+  played.nothing_moves_between_fades(watched.home(), watched.moves(cues.size), time)
+}
+
+// At the first instant of a cue's fade, the control is just where the cues before it have put it.
+pub proof fn an_interruption_is_seamless(
+  watched: Watched,
+  setter: Size,
+  asked: Size,
+  elapsed_ms: Int,
+) {
+  cues = watched.cues
+
+  require setter < cues.size, asked < cues.size, elapsed_ms >= 0
+
+  time = timeline.instant(cues, asked, elapsed_ms)
+
+  require watched.change_in(setter) is some(change)
+    and change.fade_ms > 0
+    and time == timeline.times(cues, setter).start + change.delay_ms
+  require every later in setter + 1..cues.size { not watched.has_begun(later, time) }
+
+  claim watched.on(watched.show.stage_at(cues[asked].number, elapsed_ms)).level
+    == played.level(watched.home(), watched.moves(setter), time)
+
+  shown_as_played(watched, asked, elapsed_ms)
+  holds_through(watched, setter, cues.size, time)
+}
+
+// However the cues interrupt each other, a control never steps further in a millisecond than the
+// quickest fade that's written for it would over the whole range.
+pub proof fn nothing_jumps(watched: Watched, quickest: Int, asked: Size, elapsed_ms: Int) {
+  cues = watched.cues
+
+  require asked < cues.size, 0 <= elapsed_ms < Int.max_value(), quickest > 0
+  require every index in 0..cues.size {
+    if watched.change_in(index) is some(change) { change.fade_ms >= quickest }
+  }
+
+  before = watched.on(watched.show.stage_at(cues[asked].number, elapsed_ms))
+  after = watched.on(watched.show.stage_at(cues[asked].number, elapsed_ms + 1))
+  claim (Int(after.level) - before.level).abs() <= 65535 / quickest + 1
+
+  shown_as_played(watched, asked, elapsed_ms)
+  shown_as_played(watched, asked, elapsed_ms + 1)
+  slow_through(watched, cues.size, quickest)
+  time = timeline.instant(cues, asked, elapsed_ms)
+  played.nothing_jumps(watched.home(), watched.moves(cues.size), quickest, time)
+}
+
+// If a lamp is lit for two milliseconds running, and points somewhere else in the second, it's
+// flagged in at least one of them.
+pub proof fn no_swivel_is_missed(watched: Watched, asked: Size, elapsed_ms: Int) {
+  cues = watched.cues
+
+  require asked < cues.size, 0 <= elapsed_ms < Int.max_value(), watched.control is not :intensity
+
+  before = watched.show.stage_at(cues[asked].number, elapsed_ms).lamps[watched.lamp_index]
+  after = watched.show.stage_at(cues[asked].number, elapsed_ms + 1).lamps[watched.lamp_index]
+  is_lit = before.intensity.level > 0 and after.intensity.level > 0
+  has_turned = reading(before, watched.control).level != reading(after, watched.control).level
+  claim if is_lit and has_turned { before.swivels_while_lit or after.swivels_while_lit }
+
+  shown_as_played(watched, asked, elapsed_ms)
+  shown_as_played(watched, asked, elapsed_ms + 1)
+  time = timeline.instant(cues, asked, elapsed_ms)
+  played.every_change_is_moving(watched.home(), watched.moves(cues.size), time)
 }
