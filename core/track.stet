@@ -50,6 +50,12 @@ pub type Track { home: Level, fades: List<Fade> }
     every earlier in 0..later { @fades[earlier].move.start <= @fades[later].move.start }
   }
 
+  claim every later, fade in @fades {
+    fade.follows_snap == any earlier in 0..later {
+      @fades[earlier].is_snap() and @fades[earlier].move.start == fade.move.start
+    }
+  }
+
 // True if the track gives what playing the moves would, at every instant.
 pub spec fn Track.plays(self, home: Level, moves: [Move]) -> Bool {
   every time: Time {
@@ -109,10 +115,61 @@ pub fn Track.reading_at(self, time: Time) -> Reading {
 // A time in which one cue is moving a control. It doesn't include its end.
 pub data Movement { cue: CueNumber, start: Time, end: Time } where start < end
 
+pub spec fn Movement.covers(self, time: Int) -> Bool { @start <= time < @end }
+
+// True if the fade at `index` is moving the control at this time.
+spec fn Track.is_running(self, index: Int, time: Time) -> Bool {
+  require 0 <= index < @fades.size
+
+  fade = @fades[index]
+  if fade.is_snap() { return time == fade.move.start }
+  fade.from != fade.move.target
+    and fade.move.start <= time < fade.move.start + fade.move.duration
+    and (index + 1 == @fades.size or time < @fades[index + 1].move.start)
+}
+
+pub spec fn Track.is_moved_by(self, cue: CueNumber, time: Time) -> Bool {
+  any index, fade in @fades { fade.move.cue == cue and @is_running(index, time) }
+}
+
+pub proof fn some_cue_does_the_moving(track: Track, time: Time) {
+  claim track.reading_at(time).is_moving == any cue: CueNumber { track.is_moved_by(cue, time) }
+
+  prove every index, fade in track.fades {
+    if track.is_running(index, time) {
+      track.reading_at(time).is_moving and track.is_moved_by(fade.move.cue, time)
+    }
+  }
+
+  prove if track.reading_at(time).is_moving {
+    any index in 0..track.fades.size { track.is_running(index, time) }
+  }
+}
+
 // Lists the movements that really happen, so an interrupted fade is cut short.
 pub fn Track.movements(self) -> List<Movement> {
+  claim every cue: CueNumber {
+    every time: Time {
+      @is_moved_by(cue, time) == any each in result { each.cue == cue and each.covers(time) }
+    }
+  }
+
   var movements = List<Movement>()
   for index, fade in @fades {
+    invariant every each in movements {
+      every time: Time {
+        if each.covers(time) { @is_moved_by(each.cue, time) }
+      }
+    }
+
+    invariant every done in 0..index {
+      every time: Time {
+        if @is_running(done, time) {
+          any each in movements { each.cue == @fades[done].move.cue and each.covers(time) }
+        }
+      }
+    }
+
     Move { cue, start, duration, target } = fade.move
     if fade.from == target { continue }
     end = if fade.is_snap() { start + 1 } else { @cut_short(index, start + duration) }
@@ -131,8 +188,17 @@ fn Track.cut_short(self, index: Size, end: Time) -> Time {
 pub fn Track.first_above_zero(self, start: Time, end: Time) -> Time? {
   require start < end
 
+  claim if result is some(time) { start <= time < end and @reading_at(time).level > 0 }
+  claim every time: Time {
+    if start <= time < (result else end) { @reading_at(time).level == 0 }
+  }
+
   if @reading_at(start).level > 0 { return start }
   for index in max(@count_begun(start) - 1, 0)..@fades.size {
+    invariant every time: Time {
+      if start <= time < end and @count_begun(time) <= index { @reading_at(time).level == 0 }
+    }
+
     fade = @fades[index]
     if fade.move.start >= end { break }
 
@@ -146,6 +212,11 @@ pub fn Track.first_above_zero(self, start: Time, end: Time) -> Time? {
 // Returns the first time from `start` on at which this fade, left to run, is above 0.
 fn Fade.first_above_zero(self, start: Time) -> Int? {
   require @move.start <= start
+
+  claim if result is some(time) { start <= time <= end_of_time and @level_at(time) > 0 }
+  claim every time: Time {
+    if start <= time and @level_at(time) > 0 { result is some(first) and first <= time }
+  }
 
   if @level_at(start) > 0 { return start }
   if @move.target == 0 { return none }
