@@ -8,7 +8,7 @@ import ./core/lamp { LampState, LampTracks }
 import ./core/plot { Cue, Lamp, Preset }
 import ./core/problem { BadQuestion, Problem }
 import ./core/rig { Rig }
-import ./core/schedule { Position, Schedule, is_timed_as_played, is_timed_as_written }
+import ./core/schedule { Position, Schedule, Slot, is_timed_as_played, is_timed_as_written }
 import ./core/swivels { LitSwivel }
 import ./core/units { CueNumber }
 import ./core/valid
@@ -16,6 +16,10 @@ import ./core/written { Address }
 
 // A compiled cue list. It never changes, so several threads may ask about it at once.
 pub type Show { schedule: Schedule, lamps: List<LampTracks> }
+
+// These let the proofs in proved.stet read a show.
+pub spec fn Show.slots(self) -> [Slot] { @schedule.slots }
+pub spec fn Show.tracks(self) -> [LampTracks] { @lamps }
 
 // The stage at one instant.
 pub data Stage {

@@ -5,12 +5,13 @@
 
 part proofs/lemmas
 
-import ./core/lamp { LampState }
+import ./core/lamp { LampState, LampTracks }
 import ./core/played
 import ./core/plot { Control, Cue, Lamp, Part, Preset, Setting }
+import ./core/swivels { LitSwivel }
 import ./core/timeline
-import ./core/track { Move, Reading }
-import ./core/units { Level }
+import ./core/track { Move, Reading, Track }
+import ./core/units { CueNumber, Level, Time }
 import ./core/valid
 import ./core/written { Address, Change }
 import ./cuelist { Show, Stage }
@@ -250,4 +251,48 @@ pub proof fn no_swivel_is_missed(watched: Watched, asked: Size, elapsed_ms: Int)
   shown_as_played(watched, asked, elapsed_ms + 1)
   time = timeline.instant(cues, asked, elapsed_ms)
   played.every_change_is_moving(watched.home(), watched.moves(cues.size), time)
+}
+
+// Jumping to the cue and the time that the report gives for a lamp shows it flagged.
+pub proof fn a_reported_swivel_is_on_stage(watched: Watched, swivel: LitSwivel) {
+  require swivel.lamp == watched.address().lamp
+
+  claim if watched.show.lit_swivels().has(swivel) {
+    watched.show.stage_at(swivel.cue, swivel.elapsed_ms).lamps[watched.lamp_index].swivels_while_lit
+  } by {
+    tracks = watched.show.tracks()[watched.lamp_index]
+    prove any slot in watched.show.slots() { swivel.happens(slot, tracks) }
+    if watched.show.slots().first_where(each => swivel.happens(each, tracks)) is some(slot) {
+      time = slot.start + swivel.elapsed_ms
+      swivels_within_its_cue(watched, swivel.cue, time)
+      flagged_if_swivelled(tracks, time)
+      prove slot.start <= time <= slot.end
+    }
+  }
+}
+
+// If any stage flags a lamp, the report has it by then, under a cue that's still running.
+pub proof fn a_flagged_lamp_is_reported(watched: Watched, asked: Size, elapsed_ms: Int) {
+  cues = watched.cues
+
+  require asked < cues.size, elapsed_ms >= 0
+
+  state = watched.show.stage_at(cues[asked].number, elapsed_ms).lamps[watched.lamp_index]
+  time = timeline.instant(cues, asked, elapsed_ms)
+  claim if state.swivels_while_lit and watched.show.lit_swivels() returns report {
+    any slot in watched.show.slots() {
+      slot.start <= time <= slot.end and swivels.is_reported(report, slot, state.lamp, time)
+    }
+  }
+
+  tracks = watched.show.tracks()[watched.lamp_index]
+  prove state == tracks.state_at(time)
+  flagged_if_swivelled(tracks, time)
+  prove every cue: CueNumber {
+    if swivels.is_lit_swivel(tracks, cue, time) {
+      any slot in watched.show.slots() { slot.cue == cue and slot.start <= time <= slot.end }
+    }
+  } by {
+    swivels_within_its_cue(watched, cue, time)
+  }
 }

@@ -58,7 +58,7 @@ pub type Track { home: Level, fades: List<Fade> }
 
 // True if the track gives what playing the moves would, at every instant.
 pub spec fn Track.plays(self, home: Level, moves: [Move]) -> Bool {
-  every time: Time {
+  @fades.all(fade => moves.has(fade.move)) and every time: Time {
     @reading_at(time).level == played.level(home, moves, time)
       and @reading_at(time).cue == played.responsible(moves, time)
       and @reading_at(time).is_moving == played.is_moving(home, moves, time)
@@ -87,6 +87,7 @@ fn Track.add(edit self, move: Move) {
   spec added = Fade { move, from: from_before, follows_snap: (old self).has_snap_at(move.start) }
 
   claim @home == old @home
+  claim every fade in @fades { fade == added or (old @fades).has(fade) }
   claim every time: Time {
     @fade_at(time) == if time < move.start { (old self).fade_at(time) } else { added }
   }

@@ -60,3 +60,41 @@ proof fn own_change_stays(parts: [Part], count: Int, at: Address) {
     written.own_change(parts, at) == change
   }
 }
+
+proof fn flagged_if_swivelled(tracks: LampTracks, time: Time) {
+  claim tracks.state_at(time).swivels_while_lit
+    == any cue: CueNumber { swivels.is_lit_swivel(tracks, cue, time) }
+
+  track.some_cue_does_the_moving(tracks.pan, time)
+  track.some_cue_does_the_moving(tracks.tilt, time)
+  prove every cue: CueNumber {
+    if tracks.intensity.reading_at(time).level > 0
+        and (tracks.pan.is_moved_by(cue, time) or tracks.tilt.is_moved_by(cue, time)) {
+      swivels.is_lit_swivel(tracks, cue, time)
+    }
+  }
+}
+
+proof fn swivels_within_its_cue(watched: Watched, cue: CueNumber, time: Time) {
+  require swivels.is_lit_swivel(watched.show.tracks()[watched.lamp_index], cue, time)
+
+  claim any slot in watched.show.slots() { slot.cue == cue and slot.start <= time <= slot.end }
+
+  moves_fit_their_cues(Watched { ..watched, control: :pan }, watched.cues.size)
+  moves_fit_their_cues(Watched { ..watched, control: :tilt }, watched.cues.size)
+}
+
+proof fn moves_fit_their_cues(watched: Watched, count: Int) {
+  require 0 <= count <= watched.cues.size
+
+  claim every move in watched.moves(count) {
+    any slot in watched.show.slots() {
+      slot.cue == move.cue and slot.start <= move.start and move.start + move.duration <= slot.end
+    }
+  }
+
+  if count > 0 {
+    moves_fit_their_cues(watched, count - 1)
+    prove watched.show.slots()[count - 1].fits(watched.cues[count - 1])
+  }
+}
