@@ -1,0 +1,69 @@
+// Puts one mistake somewhere in a generated plot, and expects the refusal to say just where it is.
+
+import ../core/plot { Lamp, Part, Preset, Recall, Setting }
+import ../core/problem { BadRecall, BadSetting, LampNotInPreset, Problem, Source }
+import ../cuelist { Show }
+import ./helpers { fade, lit, pan, tilt }
+import ./plots { CueCount, Plot, any_plot }
+
+// A lamp that no generated cue or preset sets.
+const spare = 4
+
+fn problem_in(plot: Plot) -> Problem? {
+  _ = Show.compile(plot.lamps, plot.presets, plot.cues) catch problem { return problem }
+  none
+}
+
+// Settings that have one mistake, and the problem that it is.
+fn bad_settings(source: Source) -> List<(List<Setting>, Problem)> {
+  [
+    ([lit(9, 1)], :unknown_lamp(BadSetting { source, lamp: 9 })),
+    ([pan(1, 1)], :fixed_lamp_aimed(BadSetting { source, lamp: 1 })),
+    ([tilt(1, 1)], :fixed_lamp_aimed(BadSetting { source, lamp: 1 })),
+    ([lit(spare, 1), lit(spare, 1)], :set_twice(BadSetting { source, lamp: spare })),
+  ]
+}
+
+test "a mistake in a cue's part names that cue" (seed: u64, count: CueCount, pick: u8, slot: u8) {
+  var plot = any_plot(seed, count)
+  plot.lamps.push(Lamp { number: spare })
+  index = pick % count
+  cue = plot.cues[index].number
+
+  var mistakes = bad_settings(:cue(cue)).map(((settings, problem)) => (fade(0, settings), problem))
+  unknown = Part { recalls: [Recall { preset: 0 }, Recall { preset: 8 }, Recall { preset: 1 }] }
+  mistakes.push((unknown, :unknown_preset(BadRecall { cue, preset: 8 })))
+  missing = Part { recalls: [Recall { preset: 1, only_lamps: [2, 1, 3] }] }
+  mistakes.push((missing, :lamp_not_in_preset(LampNotInPreset { cue, preset: 1, lamp: 1 })))
+
+  for (part, problem) in mistakes {
+    var broken = copy plot
+    edit parts = broken.cues[index].parts
+    parts.insert(slot % (parts.size + 1), part)
+    expect problem_in(broken) == problem
+  }
+}
+
+test "a mistake in a preset names that preset" (seed: u64, count: CueCount, pick: u8) {
+  var plot = any_plot(seed, count)
+  plot.lamps.push(Lamp { number: spare })
+  index = pick % plot.presets.size
+  for (settings, problem) in bad_settings(:preset(plot.presets[index].number)) {
+    var broken = copy plot
+    broken.presets[index].settings.extend(settings)
+    expect problem_in(broken) == problem
+  }
+}
+
+test "a repeated number is named" (seed: u64, count: CueCount, pick: u8) {
+  plot = any_plot(seed, count)
+  lamp = Lamp { number: plot.lamps[pick % plot.lamps.size].number }
+  expect problem_in(Plot { ..plot, lamps: plot.lamps + [lamp] }) == :repeated_lamp(lamp.number)
+
+  preset = Preset { number: plot.presets[pick % plot.presets.size].number, settings: [] }
+  expect problem_in(Plot { ..plot, presets: plot.presets + [preset] })
+    == :repeated_preset(preset.number)
+
+  cue = plot.cues[pick % count]
+  expect problem_in(Plot { ..plot, cues: plot.cues + [cue] }) == :cue_out_of_order(cue.number)
+}
