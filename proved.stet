@@ -185,7 +185,6 @@ pub proof fn an_untouched_control_is_at_home(watched: Watched, asked: Size, elap
   shown_as_played(watched, asked, elapsed_ms)
   untouched_through(watched, cues.size, time)
   played.an_untouched_control_is_at_home(watched.home(), watched.moves(cues.size), time)
-  played.nothing_moves_between_fades(watched.home(), watched.moves(cues.size), time)
 }
 
 // At the first instant of a cue's fade, the control is just where the cues before it have put it.
@@ -261,12 +260,10 @@ pub proof fn a_reported_swivel_is_on_stage(watched: Watched, swivel: LitSwivel) 
     watched.show.stage_at(swivel.cue, swivel.elapsed_ms).lamps[watched.lamp_index].swivels_while_lit
   } by {
     tracks = watched.show.tracks()[watched.lamp_index]
-    prove any slot in watched.show.slots() { swivel.happens(slot, tracks) }
     if watched.show.slots().first_where(each => swivel.happens(each, tracks)) is some(slot) {
       time = slot.start + swivel.elapsed_ms
       swivels_within_its_cue(watched, swivel.cue, time)
       flagged_if_swivelled(tracks, time)
-      prove slot.start <= time <= slot.end
     }
   }
 }
@@ -286,7 +283,6 @@ pub proof fn a_flagged_lamp_is_reported(watched: Watched, asked: Size, elapsed_m
   }
 
   tracks = watched.show.tracks()[watched.lamp_index]
-  prove state == tracks.state_at(time)
   flagged_if_swivelled(tracks, time)
   prove every cue: CueNumber {
     if swivels.is_lit_swivel(tracks, cue, time) {

@@ -96,10 +96,6 @@ pub fn Schedule.new(cues: [Cue]) -> Schedule fails Problem {
 
   // So far, only the last cue of a sequence knows when all of it has ended.
   for index in reverse 1..slots.size {
-    invariant every later in index..slots.size {
-      slots[later].is_manual or slots[later].settled == slots[later - 1].settled
-    }
-
     invariant every other in 0..slots.size {
       slots[other].settled
         == if other < index - 1 {

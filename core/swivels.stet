@@ -13,6 +13,7 @@ pub data LitSwivel {
   elapsed_ms: Int,
 }
 
+// True if the lamp is lit at this time, and the cue is panning or tilting it.
 pub spec fn is_lit_swivel(lamp: LampTracks, cue: CueNumber, time: Time) -> Bool {
   opaque
 
@@ -20,6 +21,7 @@ pub spec fn is_lit_swivel(lamp: LampTracks, cue: CueNumber, time: Time) -> Bool 
     and (lamp.pan.is_moved_by(cue, time) or lamp.tilt.is_moved_by(cue, time))
 }
 
+// True if this names the slot's cue and the lamp, and there's a lit swivel at the time it gives.
 pub spec fn LitSwivel.happens(self, slot: Slot, lamp: LampTracks) -> Bool {
   time = slot.start + @elapsed_ms
   @cue == slot.cue
@@ -53,12 +55,6 @@ pub fn find_all(schedule: Schedule, lamps: [LampTracks]) -> List<LitSwivel> {
   first_seen = first_times_seen(lamps)
   var found = List<LitSwivel>()
   for index, slot in schedule.slots {
-    invariant every swivel in found {
-      any each in schedule.slots {
-        any lamp in lamps { swivel.happens(each, lamp) }
-      }
-    }
-
     invariant every done in schedule.slots[..index] {
       every lamp: LampNumber {
         if seen_at(first_seen, done.cue, lamp) is some(time) {
@@ -71,12 +67,6 @@ pub fn find_all(schedule: Schedule, lamps: [LampTracks]) -> List<LitSwivel> {
     spec before = found
     for lamp, time in times {
       invariant before.is_prefix_of(found)
-      invariant every swivel in found {
-        any each in schedule.slots {
-          any tracks in lamps { swivel.happens(each, tracks) }
-        }
-      }
-
       invariant every number, first in times {
         _rest.has(number) or is_reported(found, slot, number, first)
       }
@@ -124,12 +114,8 @@ fn first_times_seen(lamps: [LampTracks]) -> FirstSeen {
 
   var first_seen: FirstSeen = Map()
   for index, lamp in lamps {
-    invariant invents_nothing(first_seen, lamps)
-    invariant every earlier in 0..index { misses_nothing(first_seen, lamps[earlier]) }
-
     movements = lamp.pan.movements() + lamp.tilt.movements()
     for done, movement in movements {
-      invariant invents_nothing(first_seen, lamps)
       invariant every earlier in 0..index { misses_nothing(first_seen, lamps[earlier]) }
       invariant every earlier in 0..done {
         every time: Time {
@@ -140,8 +126,6 @@ fn first_times_seen(lamps: [LampTracks]) -> FirstSeen {
       }
 
       time = lamp.intensity.first_above_zero(movement.start, movement.end) else continue
-      prove movement.covers(time)
-      prove is_lit_swivel(lamp, movement.cue, time)
       keep_earliest(edit first_seen, movement.cue, lamp.number, time)
     }
   }

@@ -141,10 +141,6 @@ pub proof fn some_cue_does_the_moving(track: Track, time: Time) {
       track.reading_at(time).is_moving and track.is_moved_by(fade.move.cue, time)
     }
   }
-
-  prove if track.reading_at(time).is_moving {
-    any index in 0..track.fades.size { track.is_running(index, time) }
-  }
 }
 
 // Lists the movements that really happen, so an interrupted fade is cut short.

@@ -65,14 +65,9 @@ proof fn flagged_if_swivelled(tracks: LampTracks, time: Time) {
   claim tracks.state_at(time).swivels_while_lit
     == any cue: CueNumber { swivels.is_lit_swivel(tracks, cue, time) }
 
+  // Whichever of the two is moving, some cue is moving it.
   track.some_cue_does_the_moving(tracks.pan, time)
   track.some_cue_does_the_moving(tracks.tilt, time)
-  prove every cue: CueNumber {
-    if tracks.intensity.reading_at(time).level > 0
-        and (tracks.pan.is_moved_by(cue, time) or tracks.tilt.is_moved_by(cue, time)) {
-      swivels.is_lit_swivel(tracks, cue, time)
-    }
-  }
 }
 
 proof fn swivels_within_its_cue(watched: Watched, cue: CueNumber, time: Time) {
@@ -93,8 +88,5 @@ proof fn moves_fit_their_cues(watched: Watched, count: Int) {
     }
   }
 
-  if count > 0 {
-    moves_fit_their_cues(watched, count - 1)
-    prove watched.show.slots()[count - 1].fits(watched.cues[count - 1])
-  }
+  if count > 0 { moves_fit_their_cues(watched, count - 1) }
 }
