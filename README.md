@@ -62,22 +62,45 @@ With 2,000 moving lamps, 3,000 cues and 1.8 million changes, compiling takes abo
 stage about 1 ms.
 
 ## What's proved
-These hold for every plot that's accepted. A *control* is one lamp's intensity, pan or tilt.
-- Each cue lasts as long as its longest part, and each follow-on starts exactly when it's written
-  to. A manual cue starts only after every earlier cue has ended, and no elapsed time starts a later
-  one. A question is refused only for an unknown cue or a negative time.
-- Given the changes that the cues make to a control, looking it up at any instant gives the level
-  and the cue that playing those changes would, as core/played.stet defines playing.
-- In that playing, a level holds, and names the cue that set it, until a later cue begins to change
-  it. A fade that interrupts another starts from the current level. If a control has no snaps, it
-  never steps further in a millisecond than its quickest fade would over the whole range.
-- A lamp that's lit for two milliseconds running, and turns between them, is flagged in at least one.
-  A lamp isn't flagged while it's dark, or between its moves.
-- No plot or question makes the library panic. Running out of memory still ends the process, and so
-  does a C struct that's malformed, such as one with an invalid `kind`.
+A *control* is one lamp's intensity, pan or tilt. proved.stet states most of these about the calls
+themselves, for every plot that's accepted.
+- **Jumping gives what playing gives.** Compile a plot and ask about any cue and elapsed time. The
+  stage has every lamp, in the order given, and each control has the level, the cue and the motion
+  that playing the written cues, settings and presets would give it. The latest cue, whether the
+  stage has settled, and `timings()` are as they'd be played too.
+- **Cues are timed as written.** Each lasts as long as its longest part, and each follow-on starts
+  exactly when it's written to. A manual cue starts only after every earlier cue has ended, and no
+  elapsed time starts a later one.
+- **A level holds.** A control is at home until a cue begins to change it. It then names that cue,
+  and has the written level from the end of the fade, until a later cue begins to change it. No
+  preset displaces a cue's own setting.
+- **A fade doesn't jump.** It starts from wherever the earlier cues have put the control. If a control
+  has no snaps, it never steps further in a millisecond than its quickest fade would over the whole
+  range.
+- **Lit swivels are flagged.** A lamp is flagged just when it's lit and its pan or tilt is moving. One
+  that's lit for two milliseconds running, and turns between them, is flagged in at least one.
+- **The report agrees with the stage.** Jumping to an entry of `lit_swivels()` shows its lamp flagged.
+  If any stage flags a lamp, the report has that lamp by then, under a cue that's still running.
+- **Only mistakes are refused.** A plot is accepted just when it has none of the mistakes in NOTES.md.
+  A question is refused just for an unknown cue or a negative time.
+- **No plot or question makes the library panic.**
+
+### Where the proofs stop
+- They take their meaning of playing from three definitions: core/timeline.stet for when cues run,
+  core/written.stet for what they ask of a control, and core/played.stet for how it fades.
+  core/valid.stet defines a mistake. Only tests, and reading those files, show that they're what a
+  lighting designer means.
+- In that playing, the operator presses GO as soon as the stage has been at rest for a millisecond.
+- They end at the library's C interface, so they don't cover cuelist.hpp.
+- Running out of memory still ends the process, and so does a C struct that's malformed, such as one
+  with an invalid `kind`.
 
 ## What's only tested
-Working out each control's changes from the cues' settings and presets is only tested. So jumping as
-a whole is compared, on generated shows, with a separate desk that plays every millisecond from the
-top. That also tests `lit_swivels`, the latest cue, and when the stage settles. Which plots are
-refused, and the C++ header, are tested by examples. test/hosts.sh runs the C++ tests.
+- **The definitions, and an operator who waits longer.** Stages and reports are compared, on generated
+  plots, with a separate desk that plays every millisecond from the top.
+- **The order of `lit_swivels()`,** that it has no repeats, and which of two running cues it names.
+- **What a refusal says.** Each kind of mistake has an example, and most are also put at random places
+  in generated plots.
+- **The C++ header.** test/hosts.sh tests that it passes on recalls, triggers and cue numbers intact,
+  that it frees all that the library allocates, and that threads can share a show. It also runs the
+  large shows, and prints their times without judging them.
