@@ -85,6 +85,16 @@ void each_trigger_keeps_its_kind_and_its_wait() {
   CHECK(show.stage_at(1_cue, INT64_MAX).latest_cue == 2_cue);
 }
 
+void the_longest_times_are_exact() {
+  constexpr int64_t longest = UINT32_MAX;
+  Part part = {.delay_ms = longest, .fade_ms = longest, .settings = {intensity(1, full)}};
+  Show show(lamps, {}, {{1_cue}, {2_cue, after_start(longest)}, {3_cue, after_end(longest), {part}}});
+  CHECK(!show.stage_at(1_cue, 3 * longest - 1).lamps[0].intensity.cue.is_some);
+  CHECK(reads(show.stage_at(1_cue, 3 * longest).lamps[0].intensity, 0, 3_cue));
+  CHECK(reads(show.stage_at(1_cue, 4 * longest - 1).lamps[0].intensity, full - 1, 3_cue));
+  CHECK(reads(show.stage_at(1_cue, 4 * longest).lamps[0].intensity, full, 3_cue));
+}
+
 void timings_list_every_cue() {
   auto timings = sample().timings();
   CHECK(timings.size() == 4 && timings[0].is_manual);
@@ -166,6 +176,7 @@ int main() {
   every_recall_is_passed_on_in_order();
   a_recall_takes_just_its_own_lamps();
   each_trigger_keeps_its_kind_and_its_wait();
+  the_longest_times_are_exact();
   timings_list_every_cue();
   lit_swivels_are_flagged();
   an_early_go_is_a_follow_on();
