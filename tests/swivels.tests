@@ -42,6 +42,14 @@ test "a snap is flagged even if a follow-on takes the control at the same instan
   expect flagged(show) == [0]
 }
 
+test "a snap that a follow-on undoes at the same instant isn't a swivel" {
+  first = [fade(0, [lit(3, 9)]), fade(0, [pan(3, 0)], delay_ms: 2)]
+  show = two_cues(first, [fade(0, [pan(3, 500)])], :after_end(0))
+  expect [1, 2, 3].map(ms => show.stage_at(1, ms).lamps[2].pan.level) == [500, 500, 500]
+  expect flagged(show) == []
+  expect show.lit_swivels() == []
+}
+
 test "the report names the cue that moves the lamp, and the first instant that it's seen" {
   show = two_cues([fade(10, [pan(3, 0)], delay_ms: 1)], [fade(4, [lit(3, 2)])], :after_start(5))
   expect show.lit_swivels() == [LitSwivel { cue: 1, lamp: 3, elapsed_ms: 7 }]
