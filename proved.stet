@@ -252,6 +252,23 @@ pub proof fn no_swivel_is_missed(watched: Watched, asked: Size, elapsed_ms: Int)
   played.every_change_is_moving(watched.home(), watched.moves(cues.size), time)
 }
 
+// A control isn't moving if it's where it was a millisecond ago, and no cue is fading it to any
+// other level. That holds whatever snaps there are.
+pub proof fn a_still_control_is_not_moving(watched: Watched, asked: Size, elapsed_ms: Int) {
+  cues = watched.cues
+
+  require asked < cues.size, elapsed_ms >= 0
+
+  shown = watched.on(watched.show.stage_at(cues[asked].number, elapsed_ms))
+  time = timeline.instant(cues, asked, elapsed_ms)
+  moves = watched.moves(cues.size)
+  has_stayed = shown.level == played.level(watched.home(), moves, time - 1)
+  claim if has_stayed and played.fades_only_to(shown.level, moves, time) { not shown.is_moving }
+
+  shown_as_played(watched, asked, elapsed_ms)
+  played.a_still_control_is_not_moving(watched.home(), moves, time)
+}
+
 // Jumping to the cue and the time that the report gives for a lamp shows it flagged.
 pub proof fn a_reported_swivel_is_on_stage(watched: Watched, swivel: LitSwivel) {
   require swivel.lamp == watched.address().lamp

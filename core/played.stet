@@ -85,6 +85,22 @@ pub proof fn every_change_is_moving(home: Level, moves: [Move], time: Int) {
   }
 }
 
+// True if each fade that's written to be under way at this time, or just ending, has this target.
+pub spec fn fades_only_to(target: Int, moves: [Move], time: Int) -> Bool {
+  every move in moves {
+    if move.duration > 0 and move.start <= time <= move.start + move.duration {
+      move.target == target
+    }
+  }
+}
+
+pub proof fn a_still_control_is_not_moving(home: Level, moves: [Move], time: Int) {
+  now = level(home, moves, time)
+  claim if now == level(home, moves, time - 1) and fades_only_to(now, moves, time) {
+    not is_moving(home, moves, time)
+  }
+}
+
 pub proof fn nothing_moves_between_fades(home: Level, moves: [Move], time: Int) {
   require every move in moves { not move.start <= time <= move.start + move.duration }
 
