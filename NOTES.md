@@ -27,6 +27,7 @@
 - A fade is moving from its first instant until just before its last. A snap, which has no fade
   time, is moving for its one millisecond.
 - Changes that begin at the same instant happen in cue order, so a snap and then a fade is a flash.
+  Snaps that cancel out in the same instant move nothing.
 - A cue that restates a level becomes responsible for it. For a preset's level, the cue that
   recalled it is responsible.
 - A recall with an empty list of lamps takes nothing, and one may list a lamp twice.

@@ -78,7 +78,8 @@ themselves, for every plot that's accepted.
   has no snaps, it never steps further in a millisecond than its quickest fade would over the whole
   range.
 - **Lit swivels are flagged.** A lamp is flagged just when it's lit and its pan or tilt is moving. One
-  that's lit for two milliseconds running, and turns between them, is flagged in at least one.
+  that's lit for two milliseconds running, and turns between them, is flagged in at least one. A
+  control isn't moving if it's where it was a millisecond ago, and no cue is fading it elsewhere.
 - **The report agrees with the stage.** Jumping to an entry of `lit_swivels()` shows its lamp flagged.
   If any stage flags a lamp, the report has that lamp by then, under a cue that's still running.
 - **Only mistakes are refused.** A plot is accepted just when it has none of the mistakes in NOTES.md.

@@ -35,14 +35,16 @@ pub spec fn is_moving(home: Level, moves: [Move], time: Int) -> Bool {
   is_fading or snaps(home, moves, time)
 }
 
-// True if a move with no fade time changes the level at this very instant.
+// True if the moves with no fade time, between them, change the level at this very instant.
 pub spec fn snaps(home: Level, moves: [Move], time: Int) -> Bool {
-  last = moves.last() else return false
-  earlier = moves[..moves.size - 1]
-  if time > last.start { return false }
+  level(home, moves, time) != level_before_snaps(home, moves, time)
+}
 
-  is_snap = time == last.start and last.duration == 0 and level(home, earlier, time) != last.target
-  is_snap or snaps(home, earlier, time)
+// The level that the control would have if no move began at this instant.
+pub spec fn level_before_snaps(home: Level, moves: [Move], time: Int) -> Int {
+  last = moves.last() else return home
+  if time > last.start { return level(home, moves, time) }
+  level_before_snaps(home, moves[..moves.size - 1], time)
 }
 
 // Until a later cue begins to change it, a level belongs to the cue that set it, and once that
@@ -79,10 +81,20 @@ pub proof fn nothing_jumps(home: Level, moves: [Move], quickest: Int, time: Int)
   claim (level(home, moves, time + 1) - level(home, moves, time)).abs() <= 65535 / quickest + 1
 }
 
+// Snaps apart, only a control that's moving takes a step.
+proof fn other_steps_are_fades(home: Level, moves: [Move], time: Int) {
+  claim level_before_snaps(home, moves, time + 1) == level(home, moves, time)
+    or is_moving(home, moves, time)
+
+  if moves.size > 0 { other_steps_are_fades(home, moves[..moves.size - 1], time) }
+}
+
 pub proof fn every_change_is_moving(home: Level, moves: [Move], time: Int) {
   claim if level(home, moves, time) != level(home, moves, time + 1) {
     is_moving(home, moves, time) or snaps(home, moves, time + 1)
   }
+
+  other_steps_are_fades(home, moves, time)
 }
 
 // True if each fade that's written to be under way at this time, or just ending, has this target.
@@ -98,6 +110,20 @@ pub proof fn a_still_control_is_not_moving(home: Level, moves: [Move], time: Int
   now = level(home, moves, time)
   claim if now == level(home, moves, time - 1) and fades_only_to(now, moves, time) {
     not is_moving(home, moves, time)
+  }
+
+  fades_stop_at_their_target(home, moves, time)
+  if moves.size > 0 {
+    a_still_control_is_not_moving(home, moves[..moves.size - 1], time)
+  }
+}
+
+proof fn fades_stop_at_their_target(home: Level, moves: [Move], time: Int) {
+  reached = level(home, moves, time - 1)
+  claim if fades_only_to(reached, moves, time) { level_before_snaps(home, moves, time) == reached }
+
+  if moves.size > 0 {
+    fades_stop_at_their_target(home, moves[..moves.size - 1], time)
   }
 }
 

@@ -21,14 +21,18 @@ pub data Reading {
 data Fade {
   move: Move,
   from: Level,
-  // True if an earlier cue snapped the control at the very instant that this fade began.
-  follows_snap: Bool,
+  // It differs from `from` only if earlier cues snapped the control at the instant that this began.
+  before_snaps: Level,
 }
 
 fn Fade.is_snap(self) -> Bool { @move.duration == 0 and @from != @move.target }
 
+fn Fade.level_before_snaps(self, time: Time) -> Level {
+  if time > @move.start { @level_at(time) } else { @before_snaps }
+}
+
 fn Fade.has_snap_at(self, time: Time) -> Bool {
-  time == @move.start and (@is_snap() or @follows_snap)
+  time == @move.start and @level_at(time) != @before_snaps
 }
 
 fn Fade.is_moving_at(self, time: Time) -> Bool {
@@ -51,7 +55,7 @@ pub type Track { home: Level, fades: List<Fade> }
   }
 
   claim every later, fade in @fades {
-    fade.follows_snap == any earlier in 0..later {
+    fade.from == fade.before_snaps or any earlier in 0..later {
       @fades[earlier].is_snap() and @fades[earlier].move.start == fade.move.start
     }
   }
@@ -62,7 +66,7 @@ pub spec fn Track.plays(self, home: Level, moves: [Move]) -> Bool {
     @reading_at(time).level == played.level(home, moves, time)
       and @reading_at(time).cue == played.responsible(moves, time)
       and @reading_at(time).is_moving == played.is_moving(home, moves, time)
-      and @has_snap_at(time) == played.snaps(home, moves, time)
+      and @level_before_snaps(time) == played.level_before_snaps(home, moves, time)
   }
 }
 
@@ -84,7 +88,8 @@ pub fn Track.new(home: Level, moves: [Move]) -> Track {
 // delay never runs, since it would undo this one.
 fn Track.add(edit self, move: Move) {
   spec from_before = (old self).reading_at(move.start).level
-  spec added = Fade { move, from: from_before, follows_snap: (old self).has_snap_at(move.start) }
+  spec unsnapped = (old self).level_before_snaps(move.start)
+  spec added = Fade { move, from: from_before, before_snaps: unsnapped }
 
   claim @home == old @home
   claim every fade in @fades { fade == added or (old @fades).has(fade) }
@@ -93,9 +98,9 @@ fn Track.add(edit self, move: Move) {
   }
 
   from = @reading_at(move.start).level
-  follows_snap = @has_snap_at(move.start)
+  before_snaps = @level_before_snaps(move.start)
   @fades.truncate(@count_begun(move.start))
-  @fades.push(Fade { move, from, follows_snap })
+  @fades.push(Fade { move, from, before_snaps })
 }
 
 fn Track.count_begun(self, time: Time) -> Size {
@@ -103,6 +108,10 @@ fn Track.count_begun(self, time: Time) -> Size {
 }
 
 fn Track.fade_at(self, time: Time) -> Fade? { @fades.get(@count_begun(time) - 1) }
+
+fn Track.level_before_snaps(self, time: Time) -> Level {
+  @fade_at(time)?.level_before_snaps(time) else @home
+}
 
 fn Track.has_snap_at(self, time: Time) -> Bool {
   @fade_at(time) is some(fade) and fade.has_snap_at(time)
@@ -123,7 +132,7 @@ spec fn Track.is_running(self, index: Int, time: Time) -> Bool {
   require 0 <= index < @fades.size
 
   fade = @fades[index]
-  if fade.is_snap() { return time == fade.move.start }
+  if fade.is_snap() { return time == fade.move.start and @has_snap_at(time) }
   fade.from != fade.move.target
     and fade.move.start <= time < fade.move.start + fade.move.duration
     and (index + 1 == @fades.size or time < @fades[index + 1].move.start)
@@ -168,7 +177,8 @@ pub fn Track.movements(self) -> List<Movement> {
     }
 
     Move { cue, start, duration, target } = fade.move
-    if fade.from == target { continue }
+    is_undone = fade.is_snap() and not @has_snap_at(start)
+    if fade.from == target or is_undone { continue }
     end = if fade.is_snap() { start + 1 } else { @cut_short(index, start + duration) }
     if start < end { movements.push(Movement { cue, start, end }) }
   }

@@ -96,6 +96,7 @@ fn Desk.start(edit self, cue: Cue) {
 fn Desk.tick(edit self) {
   while @follow_on_due() == @now() { @start(@cues[@ends.size]) }
 
+  before = copy @faders
   var movers = List<(Address, CueNumber)>()
   for (address, change) in @waiting {
     edit fader = @faders.get(address) else panic("no fader")
@@ -106,6 +107,9 @@ fn Desk.tick(edit self) {
       movers.push((address, change.cue))
     }
   }
+
+  // Snaps that cancel out never reach the lamp.
+  movers.retain(((address, _)) => @faders.get(address)?.level != before.get(address)?.level)
 
   for address, fader in @faders {
     if fader.change is some(change) and fader.age < change.fade and fader.from != change.target {
