@@ -138,6 +138,20 @@ void a_bad_plot_throws() {
   }
 }
 
+std::string mistake_in(const std::vector<Cue> &cues, const std::vector<Preset> &presets = {}) {
+  try {
+    Show show(lamps, presets, cues);
+    return "accepted";
+  } catch (const BadPlot &error) {
+    return error.what();
+  }
+}
+
+void a_control_that_no_lamp_has_is_refused() {
+  Setting zoom = {.lamp = 30, .control = 3, .level = 5};
+  CHECK(mistake_in({{1_cue, manual(), {{.settings = {zoom}}}}}) == "cue 1 sets an unknown control of lamp 30");
+}
+
 std::string refusal(CueNumber cue, int64_t elapsed_ms) {
   try {
     sample().stage_at(cue, elapsed_ms);
@@ -182,6 +196,7 @@ int main() {
   an_early_go_is_a_follow_on();
   an_empty_show_is_allowed();
   a_bad_plot_throws();
+  a_control_that_no_lamp_has_is_refused();
   a_bad_question_throws();
   threads_share_a_show();
   std::puts("The C++ tests passed.");
