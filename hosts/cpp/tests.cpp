@@ -152,6 +152,33 @@ void a_control_that_no_lamp_has_is_refused() {
   CHECK(mistake_in({{1_cue, manual(), {{.settings = {zoom}}}}}) == "cue 1 sets an unknown control of lamp 30");
 }
 
+// These put what they're given among other things, in cue 2.5 or preset 8.
+std::string mistake_in_cue(Trigger trigger, Part part) {
+  return mistake_in({{1_cue}, {2.5_cue, trigger, {Part{}, part, Part{}}}, {3_cue}});
+}
+
+std::string mistake_in_cue(Setting setting) {
+  return mistake_in_cue(manual(), {.settings = {intensity(1, 5), setting, intensity(2, 5)}});
+}
+
+std::string mistake_in_preset(Setting setting) {
+  return mistake_in({}, {{7, {}}, {8, {intensity(1, 5), setting, intensity(2, 5)}}, {9, {}}});
+}
+
+// These are the only two tags in a plot.
+void every_control_and_trigger_is_accepted_or_refused() {
+  for (int tag = 0; tag <= UINT8_MAX; tag++) {
+    bool is_known = tag < 3;
+    Setting setting = {.lamp = 30, .control = uint8_t(tag), .level = 5};
+    CHECK(mistake_in_cue(setting) == (is_known ? "accepted" : "cue 2.5 sets an unknown control of lamp 30"));
+    CHECK(mistake_in_preset(setting) == (is_known ? "accepted" : "preset 8 sets an unknown control of lamp 30"));
+
+    Trigger trigger = manual();
+    trigger.kind = uint8_t(tag);
+    CHECK(mistake_in_cue(trigger, {}) == (is_known ? "accepted" : "cue 2.5 has an unknown kind of trigger"));
+  }
+}
+
 std::string refusal(CueNumber cue, int64_t elapsed_ms) {
   try {
     sample().stage_at(cue, elapsed_ms);
@@ -197,6 +224,7 @@ int main() {
   an_empty_show_is_allowed();
   a_bad_plot_throws();
   a_control_that_no_lamp_has_is_refused();
+  every_control_and_trigger_is_accepted_or_refused();
   a_bad_question_throws();
   threads_share_a_show();
   std::puts("The C++ tests passed.");
