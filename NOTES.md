@@ -37,4 +37,5 @@
 - A plot is refused if it repeats a lamp's or a preset's number, names a lamp or a preset that doesn't
   exist, aims a fixed lamp, sets a control twice in one preset or in one cue's own settings, takes a
   lamp from a preset that doesn't set it, begins with a follow-on, has a cue number that doesn't
-  rise, or runs for 2^62 ms or more. Only the first mistake that's found is reported.
+  rise, has an unknown control or kind of trigger, or runs for 2^62 ms or more. Only the first mistake
+  that's found is reported.

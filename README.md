@@ -93,8 +93,8 @@ themselves, for every plot that's accepted.
   lighting designer means.
 - In that playing, the operator presses GO as soon as the stage has been at rest for a millisecond.
 - They end at the library's C interface, so they don't cover cuelist.hpp.
-- Running out of memory still ends the process, and so does a C struct that's malformed, such as one
-  with an invalid `kind`.
+- Running out of memory still ends the process. So does passing a malformed struct straight to
+  cuelist.h, such as one with an invalid `kind`, which cuelist.hpp refuses with `BadPlot`.
 
 ## What's only tested
 - **The definitions, and an operator who waits longer.** Stages and reports are compared, on generated

@@ -31,6 +31,9 @@ pub type Problem =
   | unknown_preset(BadRecall)
   | lamp_not_in_preset(LampNotInPreset)
   | show_too_long(CueNumber)
+  // Stet's types rule out the rest, but C++'s don't, so it's cuelist.hpp that finds them.
+  | unknown_control(BadSetting)
+  | unknown_trigger(CueNumber)
 
 pub Problem is Shown {
   fn text(self) -> Text {
@@ -46,6 +49,8 @@ pub Problem is Shown {
       :lamp_not_in_preset(at) =>
         "{name(at.cue)} takes lamp {at.lamp} from preset {at.preset}, which doesn't set it"
       :show_too_long(cue) => "{name(cue)} ends too late for its time to be counted"
+      :unknown_control(at) => "{at.source} sets an unknown control of lamp {at.lamp}"
+      :unknown_trigger(cue) => "{name(cue)} has an unknown kind of trigger"
     }
   }
 }

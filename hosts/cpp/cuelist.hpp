@@ -109,44 +109,6 @@ List lend(const std::vector<T> &items) {
   return {.data = const_cast<T *>(items.data()), .size = items.size(), .capacity = 0};
 }
 
-// Lays cues out as C structs, which last while both this and the cues do.
-class LentCues {
- public:
-  explicit LentCues(const std::vector<Cue> &cues) {
-    for (const Cue &cue : cues) {
-      cues_.push_back({.number = cue.number, .trigger = cue.trigger, .parts = lend_parts(cue)});
-    }
-  }
-
-  cuelist_CueSlice slice() const { return {cues_.data(), cues_.size()}; }
-
- private:
-  cuelist_PartList lend_parts(const Cue &cue) {
-    auto &parts = parts_.emplace_back();
-    for (const Part &part : cue.parts) {
-      parts.push_back({.delay_ms = part.delay_ms,
-                       .fade_ms = part.fade_ms,
-                       .settings = lend<cuelist_SettingList>(part.settings),
-                       .recalls = lend_recalls(part)});
-    }
-    return lend<cuelist_PartList>(parts);
-  }
-
-  cuelist_RecallList lend_recalls(const Part &part) {
-    auto &recalls = recalls_.emplace_back();
-    for (const Recall &recall : part.recalls) {
-      cuelist_IntListOrNone only_lamps = {};
-      if (recall.only_lamps) only_lamps = {true, lend<cuelist_IntList>(*recall.only_lamps)};
-      recalls.push_back({.preset = recall.preset, .only_lamps = only_lamps});
-    }
-    return lend<cuelist_RecallList>(recalls);
-  }
-
-  std::vector<cuelist_Cue> cues_;
-  std::vector<std::vector<cuelist_Part>> parts_;
-  std::vector<std::vector<cuelist_Recall>> recalls_;
-};
-
 }  // namespace detail
 
 // A mistake in the plot. `problem` says which cue, preset or lamp has it.
@@ -162,22 +124,83 @@ struct BadQuestion : std::out_of_range {
       : std::out_of_range(detail::to_string(cuelist_bad_question_text(&cause))) {}
 };
 
+namespace detail {
+
+// Lays presets and cues out as C structs, which last while both this and they do. It throws BadPlot
+// for a tag that the library doesn't know, since the library would end the process.
+class LentPlot {
+ public:
+  LentPlot(const std::vector<Preset> &presets, const std::vector<Cue> &cues) {
+    for (const Preset &preset : presets) {
+      cuelist_Source source = {.kind = cuelist_Source_preset, .preset = preset.number};
+      presets_.push_back({.number = preset.number, .settings = lend_settings(preset.settings, source)});
+    }
+
+    for (const Cue &cue : cues) {
+      cues_.push_back({.number = cue.number, .trigger = checked_trigger(cue), .parts = lend_parts(cue)});
+    }
+  }
+
+  cuelist_PresetSlice presets() const { return {presets_.data(), presets_.size()}; }
+  cuelist_CueSlice cues() const { return {cues_.data(), cues_.size()}; }
+
+ private:
+  static cuelist_Trigger checked_trigger(const Cue &cue) {
+    if (cue.trigger.kind > cuelist_Trigger_after_end) {
+      throw BadPlot({.kind = cuelist_Problem_unknown_trigger, .unknown_trigger = cue.number});
+    }
+    return cue.trigger;
+  }
+
+  cuelist_SettingList lend_settings(const std::vector<Setting> &settings, cuelist_Source source) {
+    for (const Setting &setting : settings) {
+      cuelist_BadSetting place = {.source = source, .lamp = setting.lamp};
+      if (setting.control > cuelist_Control_tilt) {
+        throw BadPlot({.kind = cuelist_Problem_unknown_control, .unknown_control = place});
+      }
+    }
+    return lend<cuelist_SettingList>(settings);
+  }
+
+  cuelist_PartList lend_parts(const Cue &cue) {
+    cuelist_Source source = {.kind = cuelist_Source_cue, .cue = cue.number};
+    auto &parts = parts_.emplace_back();
+    for (const Part &part : cue.parts) {
+      parts.push_back({.delay_ms = part.delay_ms,
+                       .fade_ms = part.fade_ms,
+                       .settings = lend_settings(part.settings, source),
+                       .recalls = lend_recalls(part)});
+    }
+    return lend<cuelist_PartList>(parts);
+  }
+
+  cuelist_RecallList lend_recalls(const Part &part) {
+    auto &recalls = recalls_.emplace_back();
+    for (const Recall &recall : part.recalls) {
+      cuelist_IntListOrNone only_lamps = {};
+      if (recall.only_lamps) only_lamps = {true, lend<cuelist_IntList>(*recall.only_lamps)};
+      recalls.push_back({.preset = recall.preset, .only_lamps = only_lamps});
+    }
+    return lend<cuelist_RecallList>(recalls);
+  }
+
+  std::vector<cuelist_Preset> presets_;
+  std::vector<cuelist_Cue> cues_;
+  std::vector<std::vector<cuelist_Part>> parts_;
+  std::vector<std::vector<cuelist_Recall>> recalls_;
+};
+
+}  // namespace detail
+
 // A compiled cue list. It keeps nothing of its arguments and never changes, so copies share it, and
 // several threads may ask about it at once.
 class Show {
  public:
   // Throws BadPlot.
   Show(const std::vector<Lamp> &lamps, const std::vector<Preset> &presets, const std::vector<Cue> &cues) {
-    std::vector<cuelist_Preset> lent_presets;
-    for (const Preset &preset : presets) {
-      auto settings = detail::lend<cuelist_SettingList>(preset.settings);
-      lent_presets.push_back({.number = preset.number, .settings = settings});
-    }
-
-    detail::LentCues lent_cues(cues);
+    detail::LentPlot plot(presets, cues);
     auto storage = std::make_unique<cuelist_Show>();
-    auto compiled = cuelist_Show_compile({lamps.data(), lamps.size()},
-                                         {lent_presets.data(), lent_presets.size()}, lent_cues.slice());
+    auto compiled = cuelist_Show_compile({lamps.data(), lamps.size()}, plot.presets(), plot.cues());
     if (compiled.kind == cuelist_ShowOrProblem_failed) throw BadPlot(compiled.failed);
 
     *storage = compiled.ok;
