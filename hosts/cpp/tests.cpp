@@ -179,6 +179,14 @@ void every_control_and_trigger_is_accepted_or_refused() {
   }
 }
 
+// The operator presses GO for cue 3 before the follow-on ahead of it has started.
+void a_negative_wait_is_refused() {
+  int64_t follow_on_ms = 1000, pressed_ms = 400;
+  std::vector<Cue> cues = {{1_cue}, {2_cue, after_start(follow_on_ms)}, {3_cue}};
+  cues[2].trigger = after_start(pressed_ms - follow_on_ms);
+  CHECK(mistake_in(cues) == "cue 3 has a wait, delay or fade outside 0 to 4294967295 ms");
+}
+
 std::string refusal(CueNumber cue, int64_t elapsed_ms) {
   try {
     sample().stage_at(cue, elapsed_ms);
@@ -225,6 +233,7 @@ int main() {
   a_bad_plot_throws();
   a_control_that_no_lamp_has_is_refused();
   every_control_and_trigger_is_accepted_or_refused();
+  a_negative_wait_is_refused();
   a_bad_question_throws();
   threads_share_a_show();
   std::puts("The C++ tests passed.");
