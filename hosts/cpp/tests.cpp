@@ -187,6 +187,51 @@ void a_negative_wait_is_refused() {
   CHECK(mistake_in(cues) == "cue 3 has a wait, delay or fade outside 0 to 4294967295 ms");
 }
 
+// The numbers around the limits of every integer type.
+std::vector<int64_t> edge_numbers() {
+  std::vector<int64_t> numbers = {INT64_MIN, INT64_MAX};
+  for (int bit = 0; bit < 63; bit++) {
+    int64_t power = int64_t(1) << bit;
+    numbers.insert(numbers.end(), {power - 1, power, power + 1, -power});
+  }
+  return numbers;
+}
+
+void every_level_is_exact_or_refused() {
+  for (int64_t level : edge_numbers()) {
+    std::vector<Setting> settings = {intensity(30, level), pan(30, level), tilt(30, level)};
+    if (0 <= level && level <= 65535) {
+      Show show(lamps, {}, {{1_cue, manual(), {{.settings = settings}}}});
+      LampState state = show.stage_at(1_cue, 0).lamps[2];
+      CHECK(state.intensity.level == level && state.pan.level == level && state.tilt.level == level);
+      continue;
+    }
+
+    for (const Setting &setting : settings) {
+      CHECK(mistake_in_cue(setting) == "cue 2.5 sets lamp 30 to a level outside 0 to 65535");
+      CHECK(mistake_in_preset(setting) == "preset 8 sets lamp 30 to a level outside 0 to 65535");
+    }
+  }
+}
+
+void every_time_is_exact_or_refused() {
+  for (int64_t ms : edge_numbers()) {
+    Part delayed, faded;
+    delayed.delay_ms = ms;
+    faded.fade_ms = ms;
+    std::pair<Trigger, Part> uses[] = {
+      {after_start(ms), {}}, {after_end(ms), {}}, {after_end(0), delayed}, {after_end(0), faded}};
+
+    for (const auto &[trigger, part] : uses) {
+      if (0 <= ms && ms <= 4294967295) {
+        CHECK(Show(lamps, {}, {{1_cue}, {2_cue, trigger, {part}}}).timings()[0].settles_after_ms == ms);
+      } else {
+        CHECK(mistake_in_cue(trigger, part) == "cue 2.5 has a wait, delay or fade outside 0 to 4294967295 ms");
+      }
+    }
+  }
+}
+
 std::string refusal(CueNumber cue, int64_t elapsed_ms) {
   try {
     sample().stage_at(cue, elapsed_ms);
@@ -234,6 +279,8 @@ int main() {
   a_control_that_no_lamp_has_is_refused();
   every_control_and_trigger_is_accepted_or_refused();
   a_negative_wait_is_refused();
+  every_level_is_exact_or_refused();
+  every_time_is_exact_or_refused();
   a_bad_question_throws();
   threads_share_a_show();
   std::puts("The C++ tests passed.");
