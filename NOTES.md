@@ -3,7 +3,9 @@
 ## Open questions
 - **What if the operator presses GO before the last cue has finished?** SPEC.md lets each manual cue
   finish, so only a follow-on interrupts a fade. A caller gets an early GO by compiling again with
-  that cue as a follow-on, timed to the press.
+  that cue as a follow-on, timed to the press. That can't be done while a follow-on before it has
+  yet to start, since a negative wait is refused. Should such a GO start that follow-on at once, skip
+  it, or be ignored?
 - **Who wins when an earlier cue's delay outlasts a later cue's?** The later cue does, and the
   earlier fade never runs. Otherwise an earlier cue would change a later one's level.
 - **How long does a lamp's motor take?** SPEC.md gives no speeds, so a lamp is taken to be where its
@@ -37,5 +39,5 @@
 - A plot is refused if it repeats a lamp's or a preset's number, names a lamp or a preset that doesn't
   exist, aims a fixed lamp, sets a control twice in one preset or in one cue's own settings, takes a
   lamp from a preset that doesn't set it, begins with a follow-on, has a cue number that doesn't
-  rise, has an unknown control or kind of trigger, or runs for 2^62 ms or more. Only the first mistake
-  that's found is reported.
+  rise, has an unknown control or kind of trigger, has a level or a time that's out of range, or
+  runs for 2^62 ms or more. Only the first mistake that's found is reported.

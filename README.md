@@ -47,16 +47,16 @@ int main() {
 | `timings()` | How long each cue lasts, and how long after its start the stage settles. |
 | `lit_swivels()` | Each cue that swivels a lit lamp, and when. It finds the snaps that your frames would miss. |
 
-- **Levels** run from 0 to 65535, and times are whole milliseconds. A cue's number has up to three
-  decimal places, and the numbers have to rise.
+- **Levels** run from 0 to 65535, and waits, delays and fades are whole milliseconds, from 0 to
+  2^32 - 1. A cue's number has up to three decimal places, and the numbers have to rise.
 - **A cue** has parts, each with its own delay and fade. Its own settings beat its presets, and a
   later preset beats an earlier one. It can take just some lamps from a preset.
 - **A follow-on** starts a set time after the cue before it starts or ends. So it can interrupt a
   fade, which it takes over from its current level when its own delay is up.
 - **To play,** call `stage_at` each frame with the time since GO. Follow-ons start as their time
   comes, and the next manual cue waits. For a GO before the stage has settled, compile again with
-  that cue's trigger as `after_start(ms)`, counted from the start of the cue before it. Keep the
-  original show for jumping.
+  that cue's trigger as `after_start(ms)`, counted from the start of the cue before it, which has to
+  have started. Keep the original show for jumping.
 
 With 2,000 moving lamps, 3,000 cues and 1.8 million changes, compiling takes about 0.4 s, and a
 stage about 1 ms.

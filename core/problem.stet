@@ -34,6 +34,9 @@ pub type Problem =
   // Stet's types rule out the rest, but C++'s don't, so it's cuelist.hpp that finds them.
   | unknown_control(BadSetting)
   | unknown_trigger(CueNumber)
+  | home_out_of_range(LampNumber)
+  | level_out_of_range(BadSetting)
+  | time_out_of_range(CueNumber)
 
 pub Problem is Shown {
   fn text(self) -> Text {
@@ -51,6 +54,9 @@ pub Problem is Shown {
       :show_too_long(cue) => "{name(cue)} ends too late for its time to be counted"
       :unknown_control(at) => "{at.source} sets an unknown control of lamp {at.lamp}"
       :unknown_trigger(cue) => "{name(cue)} has an unknown kind of trigger"
+      :home_out_of_range(lamp) => "lamp {lamp} has a home outside 0 to 65535"
+      :level_out_of_range(at) => "{at.source} sets lamp {at.lamp} to a level outside 0 to 65535"
+      :time_out_of_range(cue) => "{name(cue)} has a wait, delay or fade outside 0 to 4294967295 ms"
     }
   }
 }

@@ -7,6 +7,7 @@
 #include <optional>
 #include <stdexcept>
 #include <string>
+#include <utility>
 #include <vector>
 
 // Without this, the C types are hidden, and GCC warns about every class that holds one.
@@ -17,9 +18,6 @@
 
 namespace cuelist {
 
-using Lamp = cuelist_Lamp;
-using Setting = cuelist_Setting;
-using Trigger = cuelist_Trigger;
 using Reading = cuelist_Reading;
 using LampState = cuelist_LampState;
 using CueTiming = cuelist_CueTiming;
@@ -32,27 +30,50 @@ constexpr CueNumber operator""_cue(long double number) { return CueNumber(number
 
 constexpr uint16_t full = 65535;
 
-inline Lamp fixed_lamp(int64_t number) { return {.number = number, .home = {}}; }
+// A plot's levels and times are wider here than in cuelist.h, so that one that's out of range is
+// refused, and doesn't wrap round.
+struct Aim {
+  int64_t pan;
+  int64_t tilt;
+};
 
-inline Lamp moving_lamp(int64_t number, uint16_t home_pan, uint16_t home_tilt) {
-  return {.number = number, .home = {true, {.pan = home_pan, .tilt = home_tilt}}};
+struct Lamp {
+  int64_t number;
+  std::optional<Aim> home;
+};
+
+inline Lamp fixed_lamp(int64_t number) { return {.number = number, .home = std::nullopt}; }
+
+inline Lamp moving_lamp(int64_t number, int64_t home_pan, int64_t home_tilt) {
+  return {.number = number, .home = Aim{.pan = home_pan, .tilt = home_tilt}};
 }
 
-inline Setting intensity(int64_t lamp, uint16_t level) {
+struct Setting {
+  int64_t lamp;
+  cuelist_Control control;
+  int64_t level;
+};
+
+inline Setting intensity(int64_t lamp, int64_t level) {
   return {.lamp = lamp, .control = cuelist_Control_intensity, .level = level};
 }
 
-inline Setting pan(int64_t lamp, uint16_t level) {
+inline Setting pan(int64_t lamp, int64_t level) {
   return {.lamp = lamp, .control = cuelist_Control_pan, .level = level};
 }
 
-inline Setting tilt(int64_t lamp, uint16_t level) {
+inline Setting tilt(int64_t lamp, int64_t level) {
   return {.lamp = lamp, .control = cuelist_Control_tilt, .level = level};
 }
 
-inline Trigger manual() { return {.kind = cuelist_Trigger_manual, .after_start = 0}; }
-inline Trigger after_start(uint32_t ms) { return {.kind = cuelist_Trigger_after_start, .after_start = ms}; }
-inline Trigger after_end(uint32_t ms) { return {.kind = cuelist_Trigger_after_end, .after_end = ms}; }
+struct Trigger {
+  uint8_t kind;
+  int64_t wait_ms;
+};
+
+inline Trigger manual() { return {.kind = cuelist_Trigger_manual, .wait_ms = 0}; }
+inline Trigger after_start(int64_t ms) { return {.kind = cuelist_Trigger_after_start, .wait_ms = ms}; }
+inline Trigger after_end(int64_t ms) { return {.kind = cuelist_Trigger_after_end, .wait_ms = ms}; }
 
 struct Preset {
   int64_t number;
@@ -66,8 +87,8 @@ struct Recall {
 };
 
 struct Part {
-  uint32_t delay_ms = 0;
-  uint32_t fade_ms = 0;
+  int64_t delay_ms = 0;
+  int64_t fade_ms = 0;
   std::vector<Setting> settings = {};
   std::vector<Recall> recalls = {};
 };
@@ -126,11 +147,13 @@ struct BadQuestion : std::out_of_range {
 
 namespace detail {
 
-// Lays presets and cues out as C structs, which last while both this and they do. It throws BadPlot
-// for a tag that the library doesn't know, since the library would end the process.
+// Lays a plot out as C structs, which last while both this and the plot do. It throws BadPlot for a
+// number that doesn't fit them, and for an unknown tag, on which the library would end the process.
 class LentPlot {
  public:
-  LentPlot(const std::vector<Preset> &presets, const std::vector<Cue> &cues) {
+  LentPlot(const std::vector<Lamp> &lamps, const std::vector<Preset> &presets, const std::vector<Cue> &cues) {
+    for (const Lamp &lamp : lamps) lamps_.push_back({.number = lamp.number, .home = checked_home(lamp)});
+
     for (const Preset &preset : presets) {
       cuelist_Source source = {.kind = cuelist_Source_preset, .preset = preset.number};
       presets_.push_back({.number = preset.number, .settings = lend_settings(preset.settings, source)});
@@ -141,33 +164,61 @@ class LentPlot {
     }
   }
 
+  cuelist_LampSlice lamps() const { return {lamps_.data(), lamps_.size()}; }
   cuelist_PresetSlice presets() const { return {presets_.data(), presets_.size()}; }
   cuelist_CueSlice cues() const { return {cues_.data(), cues_.size()}; }
 
  private:
-  static cuelist_Trigger checked_trigger(const Cue &cue) {
-    if (cue.trigger.kind > cuelist_Trigger_after_end) {
-      throw BadPlot({.kind = cuelist_Problem_unknown_trigger, .unknown_trigger = cue.number});
+  static uint16_t checked_level(int64_t level, cuelist_Problem problem) {
+    if (!std::in_range<uint16_t>(level)) throw BadPlot(problem);
+    return uint16_t(level);
+  }
+
+  static uint32_t checked_ms(int64_t ms, const Cue &cue) {
+    if (!std::in_range<uint32_t>(ms)) {
+      throw BadPlot({.kind = cuelist_Problem_time_out_of_range, .time_out_of_range = cue.number});
     }
-    return cue.trigger;
+    return uint32_t(ms);
+  }
+
+  static cuelist_AimOrNone checked_home(const Lamp &lamp) {
+    if (!lamp.home) return {};
+    cuelist_Problem problem = {.kind = cuelist_Problem_home_out_of_range, .home_out_of_range = lamp.number};
+    return {true, {.pan = checked_level(lamp.home->pan, problem), .tilt = checked_level(lamp.home->tilt, problem)}};
+  }
+
+  static cuelist_Trigger checked_trigger(const Cue &cue) {
+    auto [kind, wait_ms] = cue.trigger;
+    switch (kind) {
+      case cuelist_Trigger_manual: return {.kind = kind, .after_start = 0};
+      case cuelist_Trigger_after_start: return {.kind = kind, .after_start = checked_ms(wait_ms, cue)};
+      case cuelist_Trigger_after_end: return {.kind = kind, .after_end = checked_ms(wait_ms, cue)};
+      default: throw BadPlot({.kind = cuelist_Problem_unknown_trigger, .unknown_trigger = cue.number});
+    }
+  }
+
+  static cuelist_Setting checked_setting(const Setting &setting, cuelist_Source source) {
+    cuelist_BadSetting place = {.source = source, .lamp = setting.lamp};
+    if (setting.control > cuelist_Control_tilt) {
+      throw BadPlot({.kind = cuelist_Problem_unknown_control, .unknown_control = place});
+    }
+
+    cuelist_Problem problem = {.kind = cuelist_Problem_level_out_of_range, .level_out_of_range = place};
+    return {.lamp = setting.lamp, .control = setting.control, .level = checked_level(setting.level, problem)};
   }
 
   cuelist_SettingList lend_settings(const std::vector<Setting> &settings, cuelist_Source source) {
-    for (const Setting &setting : settings) {
-      cuelist_BadSetting place = {.source = source, .lamp = setting.lamp};
-      if (setting.control > cuelist_Control_tilt) {
-        throw BadPlot({.kind = cuelist_Problem_unknown_control, .unknown_control = place});
-      }
-    }
-    return lend<cuelist_SettingList>(settings);
+    auto &checked = settings_.emplace_back();
+    for (const Setting &setting : settings) checked.push_back(checked_setting(setting, source));
+    return lend<cuelist_SettingList>(checked);
   }
 
   cuelist_PartList lend_parts(const Cue &cue) {
     cuelist_Source source = {.kind = cuelist_Source_cue, .cue = cue.number};
     auto &parts = parts_.emplace_back();
     for (const Part &part : cue.parts) {
-      parts.push_back({.delay_ms = part.delay_ms,
-                       .fade_ms = part.fade_ms,
+      parts.push_back({.delay_ms = checked_ms(part.delay_ms, cue),
+                       .fade_ms = checked_ms(part.fade_ms, cue),
                        .settings = lend_settings(part.settings, source),
                        .recalls = lend_recalls(part)});
     }
@@ -184,8 +235,10 @@ class LentPlot {
     return lend<cuelist_RecallList>(recalls);
   }
 
+  std::vector<cuelist_Lamp> lamps_;
   std::vector<cuelist_Preset> presets_;
   std::vector<cuelist_Cue> cues_;
+  std::vector<std::vector<cuelist_Setting>> settings_;
   std::vector<std::vector<cuelist_Part>> parts_;
   std::vector<std::vector<cuelist_Recall>> recalls_;
 };
@@ -198,9 +251,9 @@ class Show {
  public:
   // Throws BadPlot.
   Show(const std::vector<Lamp> &lamps, const std::vector<Preset> &presets, const std::vector<Cue> &cues) {
-    detail::LentPlot plot(presets, cues);
+    detail::LentPlot plot(lamps, presets, cues);
     auto storage = std::make_unique<cuelist_Show>();
-    auto compiled = cuelist_Show_compile({lamps.data(), lamps.size()}, plot.presets(), plot.cues());
+    auto compiled = cuelist_Show_compile(plot.lamps(), plot.presets(), plot.cues());
     if (compiled.kind == cuelist_ShowOrProblem_failed) throw BadPlot(compiled.failed);
 
     *storage = compiled.ok;

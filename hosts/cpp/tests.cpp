@@ -214,6 +214,20 @@ void every_level_is_exact_or_refused() {
   }
 }
 
+void every_home_is_exact_or_refused() {
+  for (int64_t level : edge_numbers()) {
+    for (auto [home_pan, home_tilt] : {std::pair<int64_t, int64_t>{level, 5}, {5, level}}) {
+      try {
+        LampState state = Show({moving_lamp(4, home_pan, home_tilt)}, {}, {{1_cue}}).stage_at(1_cue, 0).lamps[0];
+        CHECK(state.pan.level == home_pan && state.tilt.level == home_tilt);
+      } catch (const BadPlot &error) {
+        CHECK(level < 0 || level > 65535);
+        CHECK(error.what() == std::string("lamp 4 has a home outside 0 to 65535"));
+      }
+    }
+  }
+}
+
 void every_time_is_exact_or_refused() {
   for (int64_t ms : edge_numbers()) {
     Part delayed, faded;
@@ -280,6 +294,7 @@ int main() {
   every_control_and_trigger_is_accepted_or_refused();
   a_negative_wait_is_refused();
   every_level_is_exact_or_refused();
+  every_home_is_exact_or_refused();
   every_time_is_exact_or_refused();
   a_bad_question_throws();
   threads_share_a_show();
