@@ -15,6 +15,19 @@ compile() {
 compile tests
 dist/tests
 
+# Succeeds if the C++ on standard input compiles against the header.
+compiles() {
+  c++ -std=c++20 -fsyntax-only -Idist/c -include hosts/cpp/cuelist.hpp -x c++ -
+}
+
+# A number that no cue can have mustn't turn into another cue's.
+for number in 1.9996; do
+  if echo "using namespace cuelist; CueNumber cue = ${number}_cue;" | compiles 2> /dev/null; then
+    echo "${number}_cue was accepted" >&2
+    exit 1
+  fi
+done
+
 # cuelist_use_allocator is in the generated C, which needs the same macro as cuelist.hpp defines.
 cc -O2 -DSTET_HIDES_NOTHING -c dist/c/cuelist_rt.c -o dist/cuelist_rt.o
 compile leaks dist/cuelist_rt.o
