@@ -20,8 +20,21 @@ compiles() {
   c++ -std=c++20 -fsyntax-only -Idist/c -include hosts/cpp/cuelist.hpp -x c++ -
 }
 
+# A cue's number is just what's written, however it's padded with zeros.
+{
+  echo "using namespace cuelist;"
+  for whole in 0 1 7 10 12 777 1000 9223372036854775; do
+    for padded in "$whole" "00$whole"; do
+      for thousandths in 000 001 010 100 125 807; do
+        echo "static_assert($padded.${thousandths}_cue == ${whole}LL * 1000 + (1$thousandths - 1000));"
+      done
+      echo "static_assert(${padded}_cue == $whole.000_cue && $padded.5_cue == $whole.50000_cue);"
+    done
+  done
+} | compiles
+
 # A number that no cue can have mustn't turn into another cue's.
-for number in 1.9996; do
+for number in 1.9996 0.0001 1e-4 9223372036854775.808 18446744073709552; do
   if echo "using namespace cuelist; CueNumber cue = ${number}_cue;" | compiles 2> /dev/null; then
     echo "${number}_cue was accepted" >&2
     exit 1
