@@ -48,7 +48,8 @@ int main() {
 | `lit_swivels()` | Each cue that swivels a lit lamp, and when. It finds the snaps that your frames would miss. |
 
 - **Levels** run from 0 to 65535, and waits, delays and fades are whole milliseconds, from 0 to
-  2^32 - 1. A cue's number has up to three decimal places, and the numbers have to rise.
+  2^32 - 1. A cue's number has up to three decimal places, and the numbers have to rise. Write it
+  as `12.5_cue`, or read it from text with `parse_cue`.
 - **A cue** has parts, each with its own delay and fade. Its own settings beat its presets, and a
   later preset beats an earlier one. It can take just some lamps from a preset.
 - **A follow-on** starts a set time after the cue before it starts or ends. So it can interrupt a

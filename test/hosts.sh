@@ -28,7 +28,11 @@ compiles() {
       for thousandths in 000 001 010 100 125 807; do
         echo "static_assert($padded.${thousandths}_cue == ${whole}LL * 1000 + (1$thousandths - 1000));"
       done
-      echo "static_assert(${padded}_cue == $whole.000_cue && $padded.5_cue == $whole.50000_cue);"
+      echo "static_assert($padded.5_cue == $whole.50000_cue);"
+
+      # C++ itself has no integer token that starts with 0 and has an 8 or a 9.
+      case $padded in 0*[89]*) continue ;; esac
+      echo "static_assert(${padded}_cue == $whole.000_cue);"
     done
   done
 } | compiles
@@ -53,6 +57,7 @@ compile rehearse
   dist/rehearse 3 2.5
   dist/rehearse 7 0 || echo "exit $?"
   dist/rehearse 2 soon || echo "exit $?"
+  dist/rehearse 1.9996 0 || echo "exit $?"
 } > dist/rehearse.txt 2>&1
 diff - dist/rehearse.txt <<'END'
 cue 1    manual     5 s
@@ -74,6 +79,8 @@ lamp 3   0.0%  cue 2.2
 lamp 4  25.0%  cue 3, changing, SWIVELS WHILE LIT
 there's no cue 7
 exit 1
+usage: rehearse [CUE SECONDS]
+exit 2
 usage: rehearse [CUE SECONDS]
 exit 2
 END

@@ -7,6 +7,7 @@
 #include <optional>
 #include <stdexcept>
 #include <string>
+#include <string_view>
 #include <utility>
 #include <vector>
 
@@ -25,8 +26,32 @@ using LitSwivel = cuelist_LitSwivel;
 
 // Cue numbers count thousandths, so write them as 12_cue or 12.5_cue.
 using CueNumber = cuelist_Decimal3;
-constexpr CueNumber operator""_cue(unsigned long long number) { return CueNumber(number * 1000); }
-constexpr CueNumber operator""_cue(long double number) { return CueNumber(number * 1000 + 0.5L); }
+
+// Reads a number such as "12.5". It gives nothing for other text, or if no cue can have just that number.
+constexpr std::optional<CueNumber> parse_cue(std::string_view text) {
+  CueNumber number = 0, place = 1000;
+  bool has_point = false, has_digit = false;
+  for (char character : text) {
+    if (character == '.' && !has_point) {
+      has_point = true;
+      continue;
+    }
+
+    if (character < '0' || character > '9') return std::nullopt;
+    if (has_point) place /= 10;
+    if (place == 0 && character != '0') return std::nullopt;
+
+    CueNumber shift = has_point ? 1 : 10, worth = (character - '0') * place;
+    if (number > (INT64_MAX - worth) / shift) return std::nullopt;
+    number = number * shift + worth;
+    has_digit = true;
+  }
+
+  return has_digit ? std::optional(number) : std::nullopt;
+}
+
+// It doesn't compile unless the number is a plain decimal, with up to three places.
+consteval CueNumber operator""_cue(const char *text) { return parse_cue(text).value(); }
 
 constexpr uint16_t full = 65535;
 

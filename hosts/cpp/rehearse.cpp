@@ -45,7 +45,7 @@ Show storm_scene() {
 // Cue numbers and times both count thousandths.
 double units(int64_t thousandths) { return double(thousandths) / 1000; }
 
-std::optional<int64_t> parse_thousandths(const char *text) {
+std::optional<int64_t> seconds_to_ms(const char *text) {
   char *end = nullptr;
   double number = std::strtod(text, &end);
   if (end == text || *end != '\0' || !(std::abs(number) < 1e15)) return std::nullopt;
@@ -84,8 +84,8 @@ int main(int argc, char **argv) {
     return 0;
   }
 
-  auto cue = parse_thousandths(argv[1]);
-  auto elapsed_ms = argc == 3 ? parse_thousandths(argv[2]) : std::nullopt;
+  auto cue = parse_cue(argv[1]);
+  auto elapsed_ms = argc == 3 ? seconds_to_ms(argv[2]) : std::nullopt;
   if (!cue || !elapsed_ms) {
     std::fputs("usage: rehearse [CUE SECONDS]\n", stderr);
     return 2;

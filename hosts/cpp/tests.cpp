@@ -38,13 +38,15 @@ void levels_come_with_their_cues() {
   CHECK(stage.is_settled);
 }
 
-// Some of these fall just short of their thousandth in binary, so they have to be rounded.
 void cue_numbers_are_exact() {
   CHECK(0_cue == 0 && 12_cue == 12000 && 12.5_cue == 12500);
   CHECK(0.001_cue == 1 && 2.1_cue == 2100 && 999.999_cue == 999999);
   for (CueNumber thousandths = 0; thousandths < 1000000; thousandths++) {
-    CHECK(operator""_cue(thousandths / 1000.0L) == thousandths);
+    std::string places = std::to_string(1000 + thousandths % 1000).substr(1);
+    CHECK(parse_cue(std::to_string(thousandths / 1000) + "." + places) == thousandths);
   }
+
+  for (const char *text : {"", ".", "1.2.3", "12a", " 1", "1.0001"}) CHECK(!parse_cue(text));
 }
 
 using Levels = std::vector<uint16_t>;
