@@ -78,6 +78,7 @@ void a_recall_takes_just_its_own_lamps() {
   CHECK(levels_after({{.recalls = {only(7, {30, 1})}}}) == Levels({71, 0, 73}));
   CHECK(levels_after({{.recalls = {only(7, {1}), {8}}}}) == Levels({71, 82, 83}));
   CHECK(levels_after({{.recalls = {only(7, {})}}}) == Levels({0, 0, 0}));
+  CHECK(levels_after({{.recalls = {{.preset = 7, .only_lamps = {}}}}}) == Levels({0, 0, 0}));
 }
 
 void each_trigger_keeps_its_kind_and_its_wait() {
