@@ -81,6 +81,25 @@ void a_recall_takes_just_its_own_lamps() {
   CHECK(levels_after({{.recalls = {{.preset = 7, .only_lamps = {}}}}}) == Levels({0, 0, 0}));
 }
 
+void a_list_of_lamps_means_the_same_however_it_is_written() {
+  auto taken = [](const Recall &recall) { return levels_after({{.recalls = {recall}}}); };
+  const Levels all = {71, 72, 73}, nothing = {0, 0, 0}, two = {71, 0, 73};
+  using List = std::vector<int64_t>;
+
+  CHECK(taken({7}) == all && taken({7, std::nullopt}) == all && taken({7, std::optional<List>()}) == all);
+  CHECK(taken({7, List{1, 30}}) == two && taken({7, std::optional(List{1, 30})}) == two);
+  CHECK(taken({7, {{1, 30}}}) == two);
+  CHECK(taken({7, {}}) == nothing && taken({7, List()}) == nothing);
+
+  Recall edited = {7};
+  edited.only_lamps = {};
+  CHECK(taken(edited) == nothing);
+  edited.only_lamps = List{1, 30};
+  CHECK(taken(edited) == two);
+  edited.only_lamps = std::nullopt;
+  CHECK(taken(edited) == all);
+}
+
 void each_trigger_keeps_its_kind_and_its_wait() {
   Show show = sample();
   CHECK(show.stage_at(1_cue, 299).latest_cue == 1_cue && show.stage_at(1_cue, 300).latest_cue == 1.5_cue);
@@ -286,6 +305,7 @@ int main() {
   cue_numbers_are_exact();
   every_recall_is_passed_on_in_order();
   a_recall_takes_just_its_own_lamps();
+  a_list_of_lamps_means_the_same_however_it_is_written();
   each_trigger_keeps_its_kind_and_its_wait();
   the_longest_times_are_exact();
   timings_list_every_cue();
