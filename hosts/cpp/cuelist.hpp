@@ -2,6 +2,7 @@
 // no lighting logic. cuelist.h documents the fields.
 #pragma once
 
+#include <concepts>
 #include <cstdint>
 #include <memory>
 #include <optional>
@@ -105,10 +106,16 @@ struct Preset {
   std::vector<Setting> settings;
 };
 
+// The lamps that a recall takes, or std::nullopt for the whole preset. Braces always make a list, so
+// {} takes nothing, where a plain optional would take everything.
+struct OnlyLamps : std::optional<std::vector<int64_t>> {
+  OnlyLamps(std::initializer_list<int64_t> lamps) : optional(lamps) {}
+  OnlyLamps(const std::convertible_to<optional> auto &lamps) : optional(lamps) {}
+};
+
 struct Recall {
   int64_t preset;
-  // std::nullopt takes the whole preset, and so does a bare {}. An empty vector takes nothing.
-  std::optional<std::vector<int64_t>> only_lamps = std::nullopt;
+  OnlyLamps only_lamps = std::nullopt;
 };
 
 struct Part {

@@ -88,7 +88,7 @@ void a_list_of_lamps_means_the_same_however_it_is_written() {
 
   CHECK(taken({7}) == all && taken({7, std::nullopt}) == all && taken({7, std::optional<List>()}) == all);
   CHECK(taken({7, List{1, 30}}) == two && taken({7, std::optional(List{1, 30})}) == two);
-  CHECK(taken({7, {{1, 30}}}) == two);
+  CHECK(taken({7, {{1, 30}}}) == two && taken({7, {1, 30}}) == two && taken({7, {2}}) == Levels({0, 72, 0}));
   CHECK(taken({7, {}}) == nothing && taken({7, List()}) == nothing);
 
   Recall edited = {7};
