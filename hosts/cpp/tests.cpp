@@ -284,6 +284,12 @@ void a_bad_question_throws() {
   CHECK(refusal(1_cue, INT64_MIN) == "the elapsed time of -9223372036854775808 ms is negative");
 }
 
+void a_show_still_answers_once_moved_from() {
+  Show show = sample();
+  Show original = std::move(show);
+  CHECK(show.timings().size() == 4 && original.timings().size() == 4);
+}
+
 void threads_share_a_show() {
   const Show show = sample();
   std::vector<std::jthread> threads;
@@ -320,6 +326,7 @@ int main() {
   every_home_is_exact_or_refused();
   every_time_is_exact_or_refused();
   a_bad_question_throws();
+  a_show_still_answers_once_moved_from();
   threads_share_a_show();
   std::puts("The C++ tests passed.");
 }
