@@ -284,10 +284,16 @@ void a_bad_question_throws() {
   CHECK(refusal(1_cue, INT64_MIN) == "the elapsed time of -9223372036854775808 ms is negative");
 }
 
+// There's no way to get a Show that has no show in it.
 void a_show_still_answers_once_moved_from() {
-  Show show = sample();
-  Show original = std::move(show);
-  CHECK(show.timings().size() == 4 && original.timings().size() == 4);
+  static_assert(!std::is_default_constructible_v<Show>);
+
+  Show first = sample(), second = std::move(first), third({}, {}, {});
+  third = std::move(second);
+  for (const Show *show : {&first, &second, &third}) {
+    CHECK(show->timings().size() == 4 && show->lit_swivels().size() == 1);
+    CHECK(show->stage_at(3_cue, 0).latest_cue == 3_cue);
+  }
 }
 
 void threads_share_a_show() {
