@@ -295,6 +295,10 @@ class Show {
     });
   }
 
+  // Declaring these makes a move copy, so that no Show is ever left empty.
+  Show(const Show &) = default;
+  Show &operator=(const Show &) = default;
+
   // Throws BadQuestion.
   Stage stage_at(CueNumber cue, int64_t elapsed_ms) const {
     auto answer = cuelist_Show_stage_at(show_.get(), cue, elapsed_ms);
