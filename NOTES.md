@@ -27,7 +27,7 @@
 - A fade is a straight line, rounded toward the level that it began at.
 - A lamp is lit at any intensity above 0.
 - A fade is moving from its first instant until just before its last. A snap, which has no fade
-  time, is moving for its one millisecond.
+  time, is moving for its one millisecond, even if the stage counts as settled by then.
 - Changes that begin at the same instant happen in cue order, so a snap and then a fade is a flash.
   Snaps that cancel out in the same instant move nothing.
 - A cue that restates a level becomes responsible for it. For a preset's level, the cue that

@@ -75,6 +75,8 @@ themselves, for every plot that's accepted.
 - **A level holds.** A control is at home until a cue begins to change it. It then names that cue,
   and has the written level from the end of the fade, until a later cue begins to change it. No
   preset displaces a cue's own setting.
+- **A settled stage holds.** Once `is_settled` is true, no longer elapsed time changes a level or its
+  cue, and from the next millisecond nothing is moving.
 - **A fade doesn't jump.** It starts from wherever the earlier cues have put the control. If a control
   has no snaps, it never steps further in a millisecond than its quickest fade would over the whole
   range.

@@ -187,6 +187,29 @@ pub proof fn an_untouched_control_is_at_home(watched: Watched, asked: Size, elap
   played.an_untouched_control_is_at_home(watched.home(), watched.moves(cues.size), time)
 }
 
+// Once the stage has settled, no level changes, however long the operator waits before the next GO.
+pub proof fn a_settled_stage_holds(watched: Watched, asked: Size, elapsed_ms: Int, later_ms: Int) {
+  cues = watched.cues
+
+  require asked < cues.size, 0 <= elapsed_ms <= later_ms
+
+  stage = watched.show.stage_at(cues[asked].number, elapsed_ms)
+  later = watched.show.stage_at(cues[asked].number, later_ms)
+  claim if stage.is_settled {
+    later.is_settled
+      and watched.on(later).level == watched.on(stage).level
+      and watched.on(later).cue == watched.on(stage).cue
+  }
+
+  // Nothing is left in mid-fade, though a snap at the very end is moving for its millisecond.
+  claim if stage.is_settled and later_ms > elapsed_ms { not watched.on(later).is_moving }
+
+  shown_as_played(watched, asked, elapsed_ms)
+  shown_as_played(watched, asked, later_ms)
+  no_move_outlasts_its_sequence(watched, asked)
+  played.a_control_rests(watched.home(), watched.moves(cues.size), timeline.settled(cues, asked))
+}
+
 // At the first instant of a cue's fade, the control is just where the cues before it have put it.
 pub proof fn an_interruption_is_seamless(
   watched: Watched,

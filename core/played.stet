@@ -65,6 +65,16 @@ pub proof fn an_untouched_control_is_at_home(home: Level, moves: [Move], time: I
   claim level(home, moves, time) == home and responsible(moves, time) is none
 }
 
+pub proof fn a_control_rests(home: Level, moves: [Move], time: Int) {
+  require every move in moves { move.start + move.duration <= time or time + 1 < move.start }
+
+  claim level(home, moves, time + 1) == level(home, moves, time)
+  claim responsible(moves, time + 1) == responsible(moves, time)
+  claim not is_moving(home, moves, time + 1)
+
+  nothing_moves_between_fades(home, moves, time + 1)
+}
+
 // A fade changes nothing up to and including its first instant, whatever it interrupts.
 pub proof fn an_interruption_is_seamless(home: Level, moves: [Move], next: Move, time: Int) {
   require next.duration > 0, time <= next.start

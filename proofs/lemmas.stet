@@ -90,3 +90,25 @@ proof fn moves_fit_their_cues(watched: Watched, count: Int) {
 
   if count > 0 { moves_fit_their_cues(watched, count - 1) }
 }
+
+proof fn no_move_outlasts_its_sequence(watched: Watched, asked: Size) {
+  require asked < watched.cues.size
+
+  settled = timeline.settled(watched.cues, asked)
+  claim every move in watched.moves(watched.cues.size) {
+    move.start + move.duration <= settled or settled + 1 < move.start
+  }
+
+  moves_fit_their_cues(watched, watched.cues.size)
+  sequences_are_apart(watched, asked)
+}
+
+proof fn sequences_are_apart(watched: Watched, asked: Size) {
+  require asked < watched.cues.size
+  decreases watched.cues.size - asked
+
+  settled = watched.show.slots()[asked].settled
+  claim every slot in watched.show.slots() { slot.end <= settled or settled + 1 < slot.start }
+
+  if asked + 1 < watched.cues.size { sequences_are_apart(watched, asked + 1) }
+}
