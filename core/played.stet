@@ -71,8 +71,6 @@ pub proof fn a_control_rests(home: Level, moves: [Move], time: Int) {
   claim level(home, moves, time + 1) == level(home, moves, time)
   claim responsible(moves, time + 1) == responsible(moves, time)
   claim not is_moving(home, moves, time + 1)
-
-  nothing_moves_between_fades(home, moves, time + 1)
 }
 
 // A fade changes nothing up to and including its first instant, whatever it interrupts.
