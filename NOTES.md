@@ -9,9 +9,12 @@
 - **Who wins when an earlier cue's delay outlasts a later cue's?** The later cue does, and the
   earlier fade never runs. Otherwise an earlier cue would change a later one's level.
 - **How long does a lamp's motor take?** SPEC.md gives no speeds, so a lamp is taken to be where its
-  pan and tilt say. One that snaps round in the dark just before it lights isn't flagged.
+  pan and tilt say. One that snaps round in the dark just before it lights isn't flagged, and
+  nor is one that snaps round just as it starts to fade up, or in the instant that it's blacked out.
 - **Do lamps have colour, zoom or other controls?** SPEC.md names only levels and swivelling, so a
   lamp has intensity, pan and tilt. Any other control can be listed as a fixed lamp of its own.
+- **Should running out of memory throw?** It ends the rehearsal program. The header could throw
+  `std::bad_alloc` instead, if it gave each show a heap and made every call through `cuelist_TRY`.
 
 ## Rules that must always hold
 1. Jumping to a cue gives exactly the levels that playing there would give, with each manual cue

@@ -60,7 +60,8 @@ int main() {
   have started. Keep the original show for jumping.
 
 With 2,000 moving lamps, 3,000 cues and 1.8 million changes, compiling takes about 0.4 s, and a
-stage about 1 ms.
+stage about 1 ms. Compiling needs about 60 bytes for each change, and every level that a cue recalls
+is a change. So if all those cues recalled every control of that rig, it would need 1 GB.
 
 ## What's proved
 A *control* is one lamp's intensity, pan or tilt. proved.stet states most of these about the calls
@@ -86,7 +87,8 @@ themselves, for every plot that's accepted.
 - **The report agrees with the stage.** Jumping to an entry of `lit_swivels()` shows its lamp flagged.
   If any stage flags a lamp, the report has that lamp by then, under a cue that's still running.
 - **Only mistakes are refused.** A plot is accepted just when it has none of the mistakes in NOTES.md.
-  A question is refused just for an unknown cue or a negative time.
+  Finding an unknown control or trigger, or a number out of range, is the header's job, and is only
+  tested. A question is refused just for an unknown cue or a negative time.
 - **No plot or question makes the library panic.**
 
 ### Where the proofs stop
@@ -106,5 +108,6 @@ themselves, for every plot that's accepted.
 - **What a refusal says.** Each kind of mistake has an example, and most are also put at random places
   in generated plots.
 - **The C++ header.** test/hosts.sh tests that it passes on recalls, triggers and cue numbers intact,
+  that it refuses levels and times that are out of range and controls and triggers that are unknown,
   that it frees all that the library allocates, and that threads can share a show. It also runs the
   large shows, and prints their times without judging them.
