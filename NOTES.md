@@ -1,20 +1,10 @@
 # Notes
 
 ## Open questions
-- **What if the operator presses GO before the last cue has finished?** SPEC.md lets each manual cue
-  finish, so only a follow-on interrupts a fade. A caller gets an early GO by compiling again with
-  that cue as a follow-on, timed to the press. That can't be done while a follow-on before it has
-  yet to start, since a negative wait is refused. Should such a GO start that follow-on at once, skip
-  it, or be ignored?
-- **Who wins when an earlier cue's delay outlasts a later cue's?** The later cue does, and the
-  earlier fade never runs. Otherwise an earlier cue would change a later one's level.
-- **How long does a lamp's motor take?** SPEC.md gives no speeds, so a lamp is taken to be where its
-  pan and tilt say. One that snaps round in the dark just before it lights isn't flagged, and
-  nor is one that snaps round just as it starts to fade up, or in the instant that it's blacked out.
-- **Do lamps have colour, zoom or other controls?** SPEC.md names only levels and swivelling, so a
-  lamp has intensity, pan and tilt. Any other control can be listed as a fixed lamp of its own.
-- **Should running out of memory throw?** It ends the rehearsal program. The header could throw
-  `std::bad_alloc` instead, if it gave each show a heap and made every call through `cuelist_TRY`.
+- **What should an early GO do to a turn that's under way?** A caller gets an early GO by compiling
+  again with that cue as a follow-on. If the cue's turn no longer fits, the new show doesn't make it,
+  so the head goes back to where it began and then moves as written. Carrying on from where it had
+  got to would need a turn that's partly made.
 
 ## Rules that must always hold
 1. Jumping to a cue gives exactly the levels that playing there would give, with each manual cue
@@ -24,11 +14,18 @@
 4. The cue that's named for a level is the one that set it, or is fading it.
 5. No lamp swivels while lit without being flagged, and a dark or still lamp is never flagged.
 6. A mistake in the cue list is refused with its place, and never crashes the rehearsal program.
+7. A lamp is dark throughout its turn, which is over by the time its cue starts.
+8. Travel times never change an intensity, or the cue responsible for it, at any cue and elapsed time.
+
+In rules 1 to 5, a turn counts as its cue's change made early, and finishes before the next GO.
 
 ## Other rules
 - Before the first cue, every lamp is dark, and a moving lamp points at its home.
 - A fade is a straight line, rounded toward the level that it began at.
-- A lamp is lit at any intensity above 0.
+- A lamp has intensity, pan and tilt, and no colour or zoom. It's lit at any intensity above 0.
+- A later cue's change cancels an earlier cue's change to that control that's still in its delay.
+- An early GO is refused while a follow-on before it has yet to start.
+- A change that runs as written takes its written time, however slow the head.
 - A fade is moving from its first instant until just before its last. A snap, which has no fade
   time, is moving for its one millisecond, even if the stage counts as settled by then.
 - Changes that begin at the same instant happen in cue order, so a snap and then a fade is a flash.
@@ -40,7 +37,23 @@
 - A stage lists the lamps in the order that they were given, whatever their numbers. `lit_swivels` is
   in cue order, and lists a cue's lamps in that same order.
 - A plot is refused if it repeats a lamp's or a preset's number, names a lamp or a preset that doesn't
-  exist, aims a fixed lamp, sets a control twice in one preset or in one cue's own settings, takes a
-  lamp from a preset that doesn't set it, begins with a follow-on, has a cue number that doesn't
-  rise, has an unknown control or kind of trigger, has a level or a time that's out of range, or
-  runs for 2^62 ms or more. Only the first mistake that's found is reported.
+  exist, aims a fixed lamp or gives it a travel time, sets a control twice in one preset or in one
+  cue's own settings, takes a lamp from a preset that doesn't set it, begins with a follow-on, has a
+  cue number that doesn't rise, has an unknown control or kind of trigger, has a level or a time that's
+  out of range (a travel time runs from 1 to 2^32 - 1 ms), or runs for 2^62 ms or more with its turns.
+  Only the first mistake that's found is reported.
+
+### Turns
+- A cue wants a turn for a lamp with a travel time if the earlier cues leave it at intensity 0, and
+  this one sets or recalls both an intensity above 0 and a new pan or tilt. It wants none if the pan or
+  the tilt that wins is from a live part, even one that only restates a level.
+- A turn replaces the cue's pan and tilt changes, including one that only restates a level. They fade
+  together for travel time × the larger distance ÷ 65535 ms, rounded up.
+- It begins once the intensity stays 0, the first cue has started, and the last changes in cue order to
+  the pan and the tilt have ended. That goes by the earlier cues alone, with their own turns made.
+- A cue that's taken over before it has lit the lamp doesn't end the darkness. So a later cue's turn
+  can come straight after that cue's turn, before either cue has started.
+- The stage settles only when each turn that begins before the next manual cue has ended. Follow-ons
+  never wait, and a turn that would end after its cue starts isn't made.
+- From a turn's first instant, its cue is responsible for the controls that it sets. The lamp is
+  prepared for that cue until the cue starts, or the lamp's next turn begins.
