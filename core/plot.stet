@@ -12,6 +12,9 @@ pub data Lamp {
   number: LampNumber,
   // Where a moving lamp points before any cue aims it. A fixed lamp has none.
   home: Aim? = none,
+  // How long a moving lamp's head needs to go from 0 to 65535, which can't be 0. Only a lamp that
+  // has this is turned in the dark.
+  travel_ms: Milliseconds? = none,
 }
 
 pub type Control = intensity | pan | tilt

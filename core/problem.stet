@@ -31,12 +31,15 @@ pub type Problem =
   | unknown_preset(BadRecall)
   | lamp_not_in_preset(LampNotInPreset)
   | show_too_long(CueNumber)
-  // Stet's types rule out the rest, but C++'s don't, so it's cuelist.hpp that finds them.
+  // Stet's types rule out the next five, but C++'s don't, so it's cuelist.hpp that finds them.
   | unknown_control(BadSetting)
   | unknown_trigger(CueNumber)
   | home_out_of_range(LampNumber)
   | level_out_of_range(BadSetting)
   | time_out_of_range(CueNumber)
+  // New cases go last, so that C's numbers for the others stay the same.
+  | travel_out_of_range(LampNumber)
+  | fixed_lamp_travels(LampNumber)
 
 pub Problem is Shown {
   fn text(self) -> Text {
@@ -57,6 +60,8 @@ pub Problem is Shown {
       :home_out_of_range(lamp) => "lamp {lamp} has a home outside 0 to 65535"
       :level_out_of_range(at) => "{at.source} sets lamp {at.lamp} to a level outside 0 to 65535"
       :time_out_of_range(cue) => "{name(cue)} has a wait, delay or fade outside 0 to 4294967295 ms"
+      :travel_out_of_range(lamp) => "lamp {lamp} has a travel time outside 1 to 4294967295 ms"
+      :fixed_lamp_travels(lamp) => "lamp {lamp} has a travel time, but is fixed"
     }
   }
 }

@@ -89,6 +89,9 @@ pub fn Rig.new(lamps: [Lamp], presets: [Preset]) -> Rig fails Problem {
     invariant every at: Address { rig.moves(at) == [] }
 
     if rig.lamps.has(lamp.number) { fail :repeated_lamp(lamp.number) }
+    if lamp.travel_ms == 0 { fail :travel_out_of_range(lamp.number) }
+    if lamp.travel_ms is not none and lamp.home is none { fail :fixed_lamp_travels(lamp.number) }
+
     rig.lamps[lamp.number] = LampMoves { home: lamp.home }
     rig.written_lamps = proof_only(rig.written_lamps + [lamp])
   }

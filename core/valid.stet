@@ -15,8 +15,14 @@ pub spec fn is_valid_plot(lamps: [Lamp], presets: [Preset], cues: [Cue]) -> Bool
 
 pub spec fn are_valid_lamps(lamps: [Lamp]) -> Bool {
   every later in 0..lamps.size {
-    every earlier in 0..later { lamps[earlier].number != lamps[later].number }
+    has_valid_travel(lamps[later])
+      and every earlier in 0..later { lamps[earlier].number != lamps[later].number }
   }
+}
+
+pub spec fn has_valid_travel(lamp: Lamp) -> Bool {
+  travel_ms = lamp.travel_ms else return true
+  travel_ms >= 1 and lamp.home is not none
 }
 
 pub spec fn are_valid_presets(lamps: [Lamp], presets: [Preset]) -> Bool {

@@ -1,9 +1,9 @@
 // Puts one mistake somewhere in a generated plot, and expects the refusal to say just where it is.
 
-import ../core/plot { Lamp, Part, Preset, Recall, Setting }
+import ../core/plot { Aim, Lamp, Part, Preset, Recall, Setting }
 import ../core/problem { BadRecall, BadSetting, LampNotInPreset, Problem, Source }
 import ../cuelist { Show }
-import ./helpers { fade, lit, pan, tilt }
+import ./helpers { fade, lit, pan, refusal, tilt }
 import ./plots { CueCount, Plot, any_plot }
 
 // A lamp that no generated cue or preset sets.
@@ -66,4 +66,13 @@ test "a repeated number is named" (seed: u64, count: CueCount, pick: u8) {
 
   cue = plot.cues[pick % count]
   expect problem_in(Plot { ..plot, cues: plot.cues + [cue] }) == :cue_out_of_order(cue.number)
+}
+
+test "a travel time has to be above 0, and on a moving lamp" {
+  moving = Lamp { number: 7, home: Aim { pan: 0, tilt: 0 } }
+  expect refusal([Lamp { ..moving, travel_ms: each(1, 4_294_967_295) }], []) == "accepted"
+  expect refusal([Lamp { number: 1 }, Lamp { ..moving, travel_ms: 0 }], [])
+    == "lamp 7 has a travel time outside 1 to 4294967295 ms"
+  expect refusal([moving, Lamp { number: 8, travel_ms: 5 }], [])
+    == "lamp 8 has a travel time, but is fixed"
 }

@@ -66,12 +66,14 @@ struct Aim {
 struct Lamp {
   int64_t number;
   std::optional<Aim> home;
+  std::optional<int64_t> travel_ms = std::nullopt;
 };
 
 inline Lamp fixed_lamp(int64_t number) { return {.number = number, .home = std::nullopt}; }
 
-inline Lamp moving_lamp(int64_t number, int64_t home_pan, int64_t home_tilt) {
-  return {.number = number, .home = Aim{.pan = home_pan, .tilt = home_tilt}};
+inline Lamp moving_lamp(int64_t number, int64_t home_pan, int64_t home_tilt,
+                        std::optional<int64_t> travel_ms = std::nullopt) {
+  return {.number = number, .home = Aim{.pan = home_pan, .tilt = home_tilt}, .travel_ms = travel_ms};
 }
 
 struct Setting {
@@ -184,7 +186,9 @@ namespace detail {
 class LentPlot {
  public:
   LentPlot(const std::vector<Lamp> &lamps, const std::vector<Preset> &presets, const std::vector<Cue> &cues) {
-    for (const Lamp &lamp : lamps) lamps_.push_back({.number = lamp.number, .home = checked_home(lamp)});
+    for (const Lamp &lamp : lamps) {
+      lamps_.push_back({.number = lamp.number, .home = checked_home(lamp), .travel_ms = checked_travel(lamp)});
+    }
 
     for (const Preset &preset : presets) {
       cuelist_Source source = {.kind = cuelist_Source_preset, .preset = preset.number};
@@ -217,6 +221,14 @@ class LentPlot {
     if (!lamp.home) return {};
     cuelist_Problem problem = {.kind = cuelist_Problem_home_out_of_range, .home_out_of_range = lamp.number};
     return {true, {.pan = checked_level(lamp.home->pan, problem), .tilt = checked_level(lamp.home->tilt, problem)}};
+  }
+
+  static cuelist_U32OrNone checked_travel(const Lamp &lamp) {
+    if (!lamp.travel_ms) return {};
+    if (!std::in_range<uint32_t>(*lamp.travel_ms)) {
+      throw BadPlot({.kind = cuelist_Problem_travel_out_of_range, .travel_out_of_range = lamp.number});
+    }
+    return {true, uint32_t(*lamp.travel_ms)};
   }
 
   static cuelist_Trigger checked_trigger(const Cue &cue) {

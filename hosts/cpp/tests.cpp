@@ -268,6 +268,25 @@ void every_time_is_exact_or_refused() {
   }
 }
 
+std::string mistake_in_lamp(Lamp lamp) {
+  try {
+    Show show({fixed_lamp(1), lamp}, {}, {});
+    return "accepted";
+  } catch (const BadPlot &error) {
+    return error.what();
+  }
+}
+
+void every_travel_time_is_accepted_or_refused() {
+  for (int64_t ms : edge_numbers()) {
+    CHECK(mistake_in_lamp(moving_lamp(4, 0, 0, ms)) ==
+          (1 <= ms && ms <= 4294967295 ? "accepted" : "lamp 4 has a travel time outside 1 to 4294967295 ms"));
+  }
+
+  CHECK(mistake_in_lamp({4, std::nullopt}) == "accepted");
+  CHECK(mistake_in_lamp({4, std::nullopt, 3000}) == "lamp 4 has a travel time, but is fixed");
+}
+
 std::string refusal(CueNumber cue, int64_t elapsed_ms) {
   try {
     sample().stage_at(cue, elapsed_ms);
@@ -331,6 +350,7 @@ int main() {
   every_level_is_exact_or_refused();
   every_home_is_exact_or_refused();
   every_time_is_exact_or_refused();
+  every_travel_time_is_accepted_or_refused();
   a_bad_question_throws();
   a_show_still_answers_once_moved_from();
   threads_share_a_show();
