@@ -5,6 +5,7 @@
 must not panic
 
 import ./core/lamp { LampState, LampTracks }
+import ./core/moves { LampMoves }
 import ./core/plot { Cue, Lamp, Preset }
 import ./core/problem { BadQuestion, Problem }
 import ./core/rig { Rig }
@@ -58,14 +59,15 @@ export fn Show.compile(lamps: [Lamp], presets: [Preset], cues: [Cue]) -> Show fa
   schedule = Schedule.new(cues)
   for index, cue in cues {
     invariant rig.written_lamps == lamps and rig.written_presets == presets
-    invariant every at: Address { rig.moves(at) == written.moves(presets, cues, index, at) }
+    invariant every at: Address { rig.changes(at) == written.changes(presets, cues, index, at) }
     invariant every earlier in 0..index { valid.is_valid_cue(lamps, presets, cues[earlier]) }
 
     prove every at: Address { rig.is_free(at, schedule.slots[index]) }
     rig.add_cue(cue, schedule.slots[index])
   }
 
-  Show { schedule, lamps: rig.lamps.map((number, moves) => LampTracks.new(number, moves)) }
+  tracks = rig.lamps.map((number, lamp) => LampTracks.new(number, LampMoves.new(lamp, schedule)))
+  Show { schedule, lamps: tracks }
 }
 
 // Returns the stage `elapsed_ms` after a cue starts, as if the show had been played from the top

@@ -1,8 +1,8 @@
 // A compiled lamp, and its state at any time.
 
+import ./moves { LampMoves }
 import ./played
 import ./plot { Aim, Control, Cue, Lamp, LampNumber, Preset }
-import ./rig { LampMoves }
 import ./track { Reading, Track }
 import ./units { Time, end_of_time }
 import ./written { Address }

@@ -4,19 +4,18 @@
 import ./plot { Aim, Control, Cue, Lamp, LampNumber, Part, Preset, PresetNumber, Recall, Setting }
 import ./problem { BadRecall, BadSetting, LampNotInPreset, Problem, Source }
 import ./schedule { Slot }
-import ./track { Move }
 import ./valid
-import ./written { Address, Change }
+import ./written { Address, Change, CueChange }
 
-// One lamp's moves, in cue order. A cue has at most one in each list.
-pub data LampMoves {
+// One lamp's changes, in cue order. A cue has at most one in each list.
+pub data LampChanges {
   home: Aim?,
-  intensity: List<Move> = [],
-  pan: List<Move> = [],
-  tilt: List<Move> = [],
+  intensity: List<CueChange> = [],
+  pan: List<CueChange> = [],
+  tilt: List<CueChange> = [],
 }
 
-fn LampMoves.of(self, control: Control) -> edit List<Move> {
+fn LampChanges.of(self, control: Control) -> edit List<CueChange> {
   match control {
     :intensity => @intensity
     :pan => @pan
@@ -40,7 +39,7 @@ spec fn is_grouped(by_lamp: SettingsByLamp, settings: [Setting]) -> Bool {
 }
 
 pub type Rig {
-  pub readonly lamps: Map<LampNumber, LampMoves>,
+  pub readonly lamps: Map<LampNumber, LampChanges>,
   presets: Map<PresetNumber, SettingsByLamp>,
   // What the two maps were made from.
   pub readonly written_lamps: ProofOnly<List<Lamp>> = proof_only([]),
@@ -64,7 +63,7 @@ pub type Rig {
     }
   }
 
-pub spec fn Rig.moves(self, at: Address) -> [Move] {
+pub spec fn Rig.changes(self, at: Address) -> [CueChange] {
   lamp = @lamps.get(at.lamp) else return []
   match at.control {
     :intensity => lamp.intensity
@@ -80,19 +79,19 @@ pub fn Rig.new(lamps: [Lamp], presets: [Preset]) -> Rig fails Problem {
   }
 
   claim if succeeds {
-    every at: Address { result.moves(at) == [] }
+    every at: Address { result.changes(at) == [] }
   }
 
   var rig = Rig { lamps: Map(), presets: Map() }
   for done, lamp in lamps {
     invariant rig.written_lamps == lamps[..done]
-    invariant every at: Address { rig.moves(at) == [] }
+    invariant every at: Address { rig.changes(at) == [] }
 
     if rig.lamps.has(lamp.number) { fail :repeated_lamp(lamp.number) }
     if lamp.travel_ms == 0 { fail :travel_out_of_range(lamp.number) }
     if lamp.travel_ms is not none and lamp.home is none { fail :fixed_lamp_travels(lamp.number) }
 
-    rig.lamps[lamp.number] = LampMoves { home: lamp.home }
+    rig.lamps[lamp.number] = LampChanges { home: lamp.home }
     rig.written_lamps = proof_only(rig.written_lamps + [lamp])
   }
 
@@ -139,14 +138,13 @@ fn Rig.add_preset(edit self, preset: Preset) fails Problem {
   @written_presets = proof_only(@written_presets + [preset])
 }
 
-fn LampMoves.has(self, control: Control) -> Bool { control is :intensity or @home is not none }
+fn LampChanges.has(self, control: Control) -> Bool { control is :intensity or @home is not none }
 
 // Cues have to be added in order. The first setting to reach a control keeps it, so the cue's own
 // settings go first, and then its presets from the last to the first.
 pub fn Rig.add_cue(edit self, cue: Cue, slot: Slot) fails Problem {
   spec presets = old @written_presets
 
-  proved require slot.fits(cue)
   proved require every at: Address { @is_free(at, slot) }
 
   claim succeeds == valid.is_valid_cue(@written_lamps, presets, cue)
@@ -191,14 +189,14 @@ pub spec fn Rig.has_plot_of(self, other: Rig) -> Bool {
 }
 
 // True if the control has gained just this change since `before`. If the slot's cue already had a
-// move for it then, it has gained nothing.
+// change for it then, it has gained nothing.
 pub spec fn Rig.gained(self, before: Rig, at: Address, change: Change?, slot: Slot) -> Bool {
-  added = if before.is_free(at, slot) { written.placed(change, slot.cue, slot.start) } else { [] }
-  @moves(at) == before.moves(at) + added
+  added = if before.is_free(at, slot) { written.listed(change, slot.index) } else { [] }
+  @changes(at) == before.changes(at) + added
 }
 
 pub spec fn Rig.is_free(self, at: Address, slot: Slot) -> Bool {
-  @moves(at).last()?.cue != slot.cue
+  @changes(at).last()?.index != slot.index
 }
 
 // Of two changes that one cue offers a control, it keeps the first.
@@ -212,7 +210,6 @@ proof fn first_change_wins(
   slot: Slot,
 ) {
   require between.gained(before, at, first, slot), after.gained(between, at, second, slot)
-  require if first is some(change) { slot.start + change.delay_ms + change.fade_ms <= slot.end }
 
   about between.gained(before, at, first, slot), after.gained(between, at, second, slot)
 
@@ -223,8 +220,6 @@ fn Rig.add_settings(edit self, part: Part, slot: Slot) fails Problem {
   spec are_free = every setting in part.settings {
     (old self).is_free(written.address(setting), slot)
   }
-
-  proved require slot.has_room_for(part)
 
   claim succeeds == (are_free and valid.are_valid_settings(@written_lamps, part.settings))
   claim @has_plot_of(old self)
@@ -254,8 +249,6 @@ fn Rig.add_settings(edit self, part: Part, slot: Slot) fails Problem {
 
 fn Rig.add_recalls(edit self, part: Part, slot: Slot) fails Problem {
   spec presets = old @written_presets
-
-  proved require slot.has_room_for(part)
 
   claim succeeds == valid.are_valid_recalls(presets, part.recalls)
   claim @has_plot_of(old self)
@@ -331,10 +324,8 @@ fn Rig.recalled(self, recall: Recall, slot: Slot) -> List<Setting> fails Problem
   settings
 }
 
-// Returns false, and adds nothing, if this cue already has a move for the control.
+// Returns false, and adds nothing, if this cue already has a change for the control.
 fn Rig.add_if_free(edit self, setting: Setting, part: Part, slot: Slot) -> Bool fails Problem {
-  proved require slot.has_room_for(part)
-
   claim succeeds == valid.has_control(@written_lamps, setting)
   claim if succeeds { result == (old self).is_free(written.address(setting), slot) }
   claim @has_plot_of(old self)
@@ -348,10 +339,10 @@ fn Rig.add_if_free(edit self, setting: Setting, part: Part, slot: Slot) -> Bool 
   edit lamp = @lamps.get(setting.lamp) else fail :unknown_lamp(place)
   if not lamp.has(setting.control) { fail :fixed_lamp_aimed(place) }
 
-  edit moves = lamp.of(setting.control)
-  if moves.last()?.cue == slot.cue { return false }
+  edit changes = lamp.of(setting.control)
+  if changes.last()?.index == slot.index { return false }
 
-  start = slot.start + part.delay_ms
-  moves.push(Move { cue: slot.cue, start, duration: part.fade_ms, target: setting.level })
+  change = Change { delay_ms: part.delay_ms, fade_ms: part.fade_ms, level: setting.level }
+  changes.push(CueChange { index: slot.index, change })
   true
 }

@@ -9,6 +9,8 @@ import ./valid
 
 // A cue's place on the timeline.
 pub data Slot {
+  // The cue's position in the list.
+  index: Size,
   cue: CueNumber,
   is_manual: Bool,
   start: Time,
@@ -23,6 +25,7 @@ fn Slot.at_rest(self) -> Int { @settled + 1 }
 
 pub type Schedule { pub readonly slots: List<Slot> }
   claim is_in_order(@slots)
+  claim every index, slot in @slots { slot.index == index }
   claim every index in 1..@slots.size {
     @slots[index].is_manual or @slots[index].settled == @slots[index - 1].settled
   }
@@ -91,7 +94,7 @@ pub fn Schedule.new(cues: [Cue]) -> Schedule fails Problem {
         and slots[index].settled == timeline.times(cues, index).all_ended
     }
 
-    slots.push(next_slot(slots.last(), cue))
+    slots.push(next_slot(slots.last(), done, cue))
   }
 
   // So far, only the last cue of a sequence knows when all of it has ended.
@@ -111,7 +114,7 @@ pub fn Schedule.new(cues: [Cue]) -> Schedule fails Problem {
   Schedule { slots }
 }
 
-fn next_slot(previous: Slot?, cue: Cue) -> Slot fails Problem {
+fn next_slot(previous: Slot?, index: Size, cue: Cue) -> Slot fails Problem {
   claim if succeeds { result.fits(cue) }
   claim if succeeds and previous is some(before) {
     result.follows(before, cue.trigger)
@@ -124,7 +127,7 @@ fn next_slot(previous: Slot?, cue: Cue) -> Slot fails Problem {
   if end >= end_of_time { fail :show_too_long(cue.number) }
 
   settled = max(end, previous?.settled else 0)
-  Slot { cue: cue.number, is_manual: cue.trigger is :manual, start, end, settled }
+  Slot { index, cue: cue.number, is_manual: cue.trigger is :manual, start, end, settled }
 }
 
 fn start_after(previous: Slot?, cue: Cue) -> Int fails Problem {

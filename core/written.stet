@@ -1,5 +1,5 @@
-// Says what the written cues and presets ask of one control, as plainly as possible. None of this
-// is built. The moves that a Rig gathers are proved to agree with it.
+// Says what the written cues and presets ask of one control, as plainly as possible. None of these
+// functions is built. The changes that a Rig gathers are proved to agree with them.
 
 import ./plot { Control, Cue, Lamp, LampNumber, Part, Preset, PresetNumber, Recall, Setting }
 import ./timeline
@@ -39,6 +39,9 @@ pub spec fn recalled_level(presets: [Preset], recall: Recall, at: Address) -> Le
 // What a cue does to a control.
 pub data Change { delay_ms: Milliseconds, fade_ms: Milliseconds, level: Level }
 
+// A change, and the position in the list of the cue that makes it.
+pub data CueChange { index: Size, change: Change }
+
 // A level takes its timing from the part that sets or recalls it.
 pub spec fn timed(part: Part, level: Level?) -> Change? {
   Change { delay_ms: part.delay_ms, fade_ms: part.fade_ms, level: try level }
@@ -68,6 +71,18 @@ pub spec fn preset_change(presets: [Preset], parts: [Part], at: Address) -> Chan
 pub spec fn preset_level(presets: [Preset], recalls: [Recall], at: Address) -> Level? {
   first = try recalls.first()
   preset_level(presets, recalls[1..], at) else recalled_level(presets, first, at)
+}
+
+// The changes that the first `count` cues make, in cue order.
+pub spec fn changes(presets: [Preset], cues: [Cue], count: Size, at: Address) -> [CueChange] {
+  require count <= cues.size
+
+  if count == 0 { return [] }
+  changes(presets, cues, count - 1, at) + listed(change(presets, cues[count - 1], at), count - 1)
+}
+
+pub spec fn listed(asked: Change?, index: Size) -> [CueChange] {
+  if asked is some(found) { [CueChange { index, change: found }] } else { [] }
 }
 
 // The moves that the first `count` cues make, in cue order.
