@@ -56,7 +56,7 @@ export fn Show.compile(lamps: [Lamp], presets: [Preset], cues: [Cue]) -> Show fa
   claim if succeeds { result.plays(lamps, presets, cues) }
 
   var rig = Rig.new(lamps, presets)
-  schedule = Schedule.new(cues)
+  schedule = Schedule.new(cues, [])
   for index, cue in cues {
     invariant rig.written_lamps == lamps and rig.written_presets == presets
     invariant every at: Address { rig.changes(at) == written.changes(presets, cues, index, at) }

@@ -9,13 +9,15 @@ import ./valid
 
 // A cue's place on the timeline.
 pub data Slot {
-  // The cue's position in the list.
+  // The positions in the list of this cue, and of the manual cue that begins its sequence. A
+  // sequence is a manual cue and its follow-ons.
   index: Size,
+  go: Size,
   cue: CueNumber,
   is_manual: Bool,
   start: Time,
   end: Time,
-  // When every cue in this one's sequence has ended. A sequence is a manual cue and its follow-ons.
+  // When every cue in this one's sequence has ended, and every turn that begins in it.
   settled: Time,
 } where start <= end <= settled < end_of_time
 
@@ -25,7 +27,9 @@ fn Slot.at_rest(self) -> Int { @settled + 1 }
 
 pub type Schedule { pub readonly slots: List<Slot> }
   claim is_in_order(@slots)
-  claim every index, slot in @slots { slot.index == index }
+  claim every index, slot in @slots {
+    slot.index == index and slot.go <= index and @slots[slot.go].start <= slot.start
+  }
   claim every index in 1..@slots.size {
     @slots[index].is_manual or @slots[index].settled == @slots[index - 1].settled
   }
@@ -79,7 +83,9 @@ pub spec fn is_timed_as_played(slots: [Slot], cues: [Cue]) -> Bool {
   }
 }
 
-pub fn Schedule.new(cues: [Cue]) -> Schedule fails Problem {
+// `turning_ms` says, for each manual cue's position, how long after its GO the heads stop turning.
+// It may be empty, if they never turn.
+pub fn Schedule.new(cues: [Cue], turning_ms: [Int]) -> Schedule fails Problem {
   claim succeeds == valid.can_be_timed(cues)
   claim if succeeds { is_timed_as_written(result.slots, cues) }
   claim if succeeds { is_timed_as_played(result.slots, cues) }
@@ -94,7 +100,7 @@ pub fn Schedule.new(cues: [Cue]) -> Schedule fails Problem {
         and slots[index].settled == timeline.times(cues, index).all_ended
     }
 
-    slots.push(next_slot(slots.last(), done, cue))
+    slots.push(next_slot(slots.last(), done, cue, turning_ms.get(done) else 0))
   }
 
   // So far, only the last cue of a sequence knows when all of it has ended.
@@ -114,7 +120,7 @@ pub fn Schedule.new(cues: [Cue]) -> Schedule fails Problem {
   Schedule { slots }
 }
 
-fn next_slot(previous: Slot?, index: Size, cue: Cue) -> Slot fails Problem {
+fn next_slot(previous: Slot?, index: Size, cue: Cue, turning_ms: Int) -> Slot fails Problem {
   claim if succeeds { result.fits(cue) }
   claim if succeeds and previous is some(before) {
     result.follows(before, cue.trigger)
@@ -124,10 +130,12 @@ fn next_slot(previous: Slot?, index: Size, cue: Cue) -> Slot fails Problem {
 
   start = start_after(previous, cue)
   end = start + length(cue)
-  if end >= end_of_time { fail :show_too_long(cue.number) }
+  if end >= end_of_time or turning_ms >= end_of_time - start { fail :show_too_long(cue.number) }
 
-  settled = max(end, previous?.settled else 0)
-  Slot { index, cue: cue.number, is_manual: cue.trigger is :manual, start, end, settled }
+  is_manual = cue.trigger is :manual
+  go = if previous is some(before) and not is_manual { before.go } else { index }
+  settled = max(max(end, start + turning_ms), previous?.settled else 0)
+  Slot { index, go, cue: cue.number, is_manual, start, end, settled }
 }
 
 fn start_after(previous: Slot?, cue: Cue) -> Int fails Problem {
@@ -191,8 +199,12 @@ pub fn Schedule.locate(self, cue: CueNumber, elapsed_ms: Int) -> Position fails 
   if elapsed_ms < 0 { fail :negative_time(elapsed_ms) }
 
   time = slot.start + min(elapsed_ms, slot.at_rest() - slot.start)
-  started = @slots.partition_point(each => each.start <= time)
-  Position { time, latest_cue: @slots[started - 1].cue, is_settled: time >= slot.settled }
+  Position { time, latest_cue: @latest_at(time).cue, is_settled: time >= slot.settled }
+}
+
+// Returns the last cue to have started by this time. There has to be one.
+pub fn Schedule.latest_at(self, time: Int) -> Slot {
+  @slots[@slots.partition_point(each => each.start <= time) - 1]
 }
 
 fn Schedule.find(self, cue: CueNumber) -> Slot? {
@@ -203,4 +215,21 @@ fn Schedule.find(self, cue: CueNumber) -> Slot? {
 
   slot = try @slots.get(@slots.partition_point(each => each.cue < cue))
   if slot.cue == cue { slot } else { none }
+}
+
+// A time that's counted from the GO of the manual cue at position `go`. Unlike a Time, it stays the
+// same however long each GO has to wait for turns.
+pub data Instant { go: Size, elapsed_ms: Time }
+
+pub Instant is Ordered
+
+pub fn Schedule.instant_at(self, time: Time) -> Instant { @instant_in(@latest_at(time), time) }
+
+// This is quicker, if the time is known to be during the slot's cue.
+pub fn Schedule.instant_in(self, slot: Slot, time: Time) -> Instant {
+  Instant { go: slot.go, elapsed_ms: time - @slots[slot.go].start }
+}
+
+pub fn Schedule.time_of(self, instant: Instant) -> Int {
+  @slots[instant.go].start + instant.elapsed_ms
 }
