@@ -11,12 +11,14 @@ import ./core/problem { BadQuestion, Problem }
 import ./core/rig { Rig }
 import ./core/schedule { Position, Schedule, Slot, is_timed_as_played, is_timed_as_written }
 import ./core/swivels { LitSwivel }
+import ./core/turn_report { WantedTurn }
+import ./core/turns { Turns }
 import ./core/units { CueNumber }
 import ./core/valid
 import ./core/written { Address }
 
 // A compiled cue list. It never changes, so several threads may ask about it at once.
-pub type Show { schedule: Schedule, lamps: List<LampTracks> }
+pub type Show { schedule: Schedule, lamps: List<LampTracks>, turns_by_lamp: List<Turns> }
 
 // These let the proofs in proved.stet read a show.
 pub spec fn Show.slots(self) -> [Slot] { @schedule.slots }
@@ -28,7 +30,8 @@ pub data Stage {
   lamps: List<LampState>,
   // The last cue to have started. It's the one that was asked about, or a follow-on after it.
   latest_cue: CueNumber,
-  // True once the manual cue and all its follow-ons have ended. No level changes until the next GO.
+  // True once the manual cue and all its follow-ons have ended, and so have the turns that begin
+  // before the next manual cue. No level changes until the next GO.
   is_settled: Bool,
 }
 
@@ -38,7 +41,8 @@ pub data CueTiming {
   is_manual: Bool,
   // Until its own last part ends.
   length_ms: Int,
-  // Until the stage is settled, which includes the follow-ons and any earlier cue that's running.
+  // Until the stage is settled, which includes the follow-ons, any earlier cue that's running, and
+  // the turns that begin before the next manual cue.
   settles_after_ms: Int,
 }
 
@@ -56,18 +60,22 @@ export fn Show.compile(lamps: [Lamp], presets: [Preset], cues: [Cue]) -> Show fa
   claim if succeeds { result.plays(lamps, presets, cues) }
 
   var rig = Rig.new(lamps, presets)
-  schedule = Schedule.new(cues, [])
+  without_turns = Schedule.new(cues, [])
   for index, cue in cues {
     invariant rig.written_lamps == lamps and rig.written_presets == presets
     invariant every at: Address { rig.changes(at) == written.changes(presets, cues, index, at) }
     invariant every earlier in 0..index { valid.is_valid_cue(lamps, presets, cues[earlier]) }
 
-    prove every at: Address { rig.is_free(at, schedule.slots[index]) }
-    rig.add_cue(cue, schedule.slots[index])
+    prove every at: Address { rig.is_free(at, without_turns.slots[index]) }
+    rig.add_cue(cue, without_turns.slots[index])
   }
 
+  var turns_by_lamp = List<Turns>()
+  for _, lamp in rig.lamps { turns_by_lamp.push(turns.plan(lamp, without_turns)) }
+
+  schedule = Schedule.new(cues, turns.turning_ms(turns_by_lamp, cues.size))
   tracks = rig.lamps.map((number, lamp) => LampTracks.new(number, LampMoves.new(lamp, schedule)))
-  Show { schedule, lamps: tracks }
+  Show { schedule, lamps: tracks, turns_by_lamp }
 }
 
 // Returns the stage `elapsed_ms` after a cue starts, as if the show had been played from the top
@@ -100,6 +108,12 @@ export fn Show.timings(self) -> List<CueTiming> {
 // snaps and brief overlaps that a caller's frames could fall either side of. The list is in cue
 // order. A cue's lamps are in the order that they were given to `compile`, whatever their numbers.
 export fn Show.lit_swivels(self) -> List<LitSwivel> { swivels.find_all(@schedule, @lamps) }
+
+// Lists every turn that a cue wants, whether or not there's time to make it. The list is in cue
+// order, and a cue's lamps are in the order that they were given to `compile`.
+export fn Show.turns(self) -> List<WantedTurn> {
+  turn_report.list_all(@schedule, @lamps, @turns_by_lamp)
+}
 
 // Describes a mistake in the plot, for the person who has to mend it.
 export fn problem_text(problem: Problem) -> Text { "{problem}" }

@@ -94,8 +94,12 @@ pub proof fn no_setting_is_lost(
 ) {
   require valid.is_valid_cue(lamps, presets, cue), cue.parts.has(part), part.settings.has(setting)
 
-  claim written.change(presets, cue, written.address(setting))
-    == Change { delay_ms: part.delay_ms, fade_ms: part.fade_ms, level: setting.level }
+  claim written.change(presets, cue, written.address(setting)) == Change {
+    delay_ms: part.delay_ms,
+    fade_ms: part.fade_ms,
+    level: setting.level,
+    is_live: part.is_live,
+  }
 
   if cue.parts.find(part) is some(index) {
     own_change_stays(cue.parts, index + 1, written.address(setting))

@@ -18,7 +18,7 @@ pub fn LampMoves.new(lamp: LampChanges, schedule: Schedule) -> LampMoves {
   }
 }
 
-fn as_written(asked: CueChange, schedule: Schedule) -> Move {
+pub fn as_written(asked: CueChange, schedule: Schedule) -> Move {
   CueChange { index, change } = asked
   slot = schedule.slots[index]
   start = slot.start + change.delay_ms

@@ -38,6 +38,8 @@ pub data Part {
   settings: List<Setting> = [],
   // A cue's own settings beat its presets, and a later preset beats an earlier one, across parts.
   recalls: List<Recall> = [],
+  // True for a sweep that's meant to be seen. Its pans and tilts are never made early, in the dark.
+  is_live: Bool = false,
 }
 
 // What starts a cue. A manual cue waits for the operator. A follow-on starts by itself, this many

@@ -4,12 +4,14 @@
 import ./plot { Aim, Control, Cue, Lamp, LampNumber, Part, Preset, PresetNumber, Recall, Setting }
 import ./problem { BadRecall, BadSetting, LampNotInPreset, Problem, Source }
 import ./schedule { Slot }
+import ./units { Milliseconds }
 import ./valid
 import ./written { Address, Change, CueChange }
 
 // One lamp's changes, in cue order. A cue has at most one in each list.
 pub data LampChanges {
   home: Aim?,
+  travel_ms: Milliseconds?,
   intensity: List<CueChange> = [],
   pan: List<CueChange> = [],
   tilt: List<CueChange> = [],
@@ -47,7 +49,9 @@ pub type Rig {
 }
   claim @lamps.size == @written_lamps.size and every index, lamp in @written_lamps {
     entry = @lamps.entry_list()[index]
-    entry.key == lamp.number and entry.value.home == lamp.home
+    entry.key == lamp.number
+      and entry.value.home == lamp.home
+      and entry.value.travel_ms == lamp.travel_ms
   }
   claim every _, by_lamp in @presets {
     every _, of_lamp in by_lamp {
@@ -91,7 +95,7 @@ pub fn Rig.new(lamps: [Lamp], presets: [Preset]) -> Rig fails Problem {
     if lamp.travel_ms == 0 { fail :travel_out_of_range(lamp.number) }
     if lamp.travel_ms is not none and lamp.home is none { fail :fixed_lamp_travels(lamp.number) }
 
-    rig.lamps[lamp.number] = LampChanges { home: lamp.home }
+    rig.lamps[lamp.number] = LampChanges { home: lamp.home, travel_ms: lamp.travel_ms }
     rig.written_lamps = proof_only(rig.written_lamps + [lamp])
   }
 
@@ -342,7 +346,8 @@ fn Rig.add_if_free(edit self, setting: Setting, part: Part, slot: Slot) -> Bool 
   edit changes = lamp.of(setting.control)
   if changes.last()?.index == slot.index { return false }
 
-  change = Change { delay_ms: part.delay_ms, fade_ms: part.fade_ms, level: setting.level }
+  Part { delay_ms, fade_ms, is_live, .. } = part
+  change = Change { delay_ms, fade_ms, level: setting.level, is_live }
   changes.push(CueChange { index: slot.index, change })
   true
 }

@@ -37,14 +37,14 @@ pub spec fn recalled_level(presets: [Preset], recall: Recall, at: Address) -> Le
 }
 
 // What a cue does to a control.
-pub data Change { delay_ms: Milliseconds, fade_ms: Milliseconds, level: Level }
+pub data Change { delay_ms: Milliseconds, fade_ms: Milliseconds, level: Level, is_live: Bool }
 
 // A change, and the position in the list of the cue that makes it.
 pub data CueChange { index: Size, change: Change }
 
 // A level takes its timing from the part that sets or recalls it.
 pub spec fn timed(part: Part, level: Level?) -> Change? {
-  Change { delay_ms: part.delay_ms, fade_ms: part.fade_ms, level: try level }
+  Change { delay_ms: part.delay_ms, fade_ms: part.fade_ms, level: try level, is_live: part.is_live }
 }
 
 // A cue's own settings beat its presets.
@@ -103,7 +103,7 @@ pub spec fn moves(presets: [Preset], cues: [Cue], count: Int, at: Address) -> [M
 pub spec fn placed(asked: Change?, cue: CueNumber, cue_start: Int) -> [Move] {
   require cue_start >= 0
 
-  Change { delay_ms, fade_ms, level } = asked else return []
+  Change { delay_ms, fade_ms, level, .. } = asked else return []
   if cue_start + delay_ms + fade_ms >= end_of_time { return [] }
   [Move { cue, start: cue_start + delay_ms, duration: fade_ms, target: level }]
 }

@@ -125,6 +125,7 @@ struct Part {
   int64_t fade_ms = 0;
   std::vector<Setting> settings = {};
   std::vector<Recall> recalls = {};
+  bool is_live = false;
 };
 
 struct Cue {
@@ -264,7 +265,8 @@ class LentPlot {
       parts.push_back({.delay_ms = checked_ms(part.delay_ms, cue),
                        .fade_ms = checked_ms(part.fade_ms, cue),
                        .settings = lend_settings(part.settings, source),
-                       .recalls = lend_recalls(part)});
+                       .recalls = lend_recalls(part),
+                       .is_live = part.is_live});
     }
     return lend<cuelist_PartList>(parts);
   }

@@ -1,0 +1,125 @@
+// Examples of moving in black. In most, a lamp comes on, goes out, and comes up somewhere else.
+
+import ../core/plot { Aim, Cue, Lamp, Part, Preset, Recall, Trigger }
+import ../core/turn_report { TurnOutcome, TurnStart, WantedTurn }
+import ../core/units { CueNumber }
+import ../cuelist { Show }
+import ./helpers { fade, lit, pan, tilt }
+
+const head = Lamp { number: 1, home: Aim { pan: 0, tilt: 0 }, travel_ms: 3000 }
+const entrance = fade(4000, [lit(1, 65535), pan(1, 43690), tilt(1, 10000)])
+
+const on = Cue { number: 1, parts: [fade(0, [lit(1, 65535)])] }
+const out = Cue { number: 2, parts: [fade(2000, [lit(1, 0)])] }
+const up = Cue { number: 3, parts: [entrance] }
+
+fn show_of(cues: [Cue]) -> Show { Show.compile([head], [], cues) }
+
+fn following(cue: Cue, trigger: Trigger) -> Cue { Cue { ..cue, trigger } }
+
+fn turn(cue: CueNumber, length_ms: Int, outcome: TurnOutcome) -> WantedTurn {
+  WantedTurn { cue, lamp: 1, length_ms, outcome }
+}
+
+fn begins(cue: CueNumber, elapsed_ms: Int) -> TurnOutcome { :made(TurnStart { cue, elapsed_ms }) }
+
+// How long the cue lasts, and how long it takes to settle.
+fn timing(show: Show, cue: CueNumber) -> (Int, Int) {
+  found = show.timings().first_where(each => each.cue == cue) else panic("no cue")
+  (found.length_ms, found.settles_after_ms)
+}
+
+test "a head turns as soon as its lamp is dark, and the stage waits for it" {
+  show = show_of([on, out, up])
+  expect show.turns() == [turn(3, 2000, begins(2, 2000))]
+  expect timing(show, 2) == (2000, 4000)
+}
+
+test "a live part, or a lamp with no travel time, runs as written" {
+  live = Cue { number: 3, parts: [Part { ..entrance, is_live: true }] }
+  untimed = Lamp { ..head, travel_ms: none }
+  show = each(show_of([on, out, live]), Show.compile([untimed], [], [on, out, up]))
+  expect show.turns() == []
+  expect timing(show, 2) == (2000, 2000)
+}
+
+test "a turn may end just as its follow-on starts" {
+  show = show_of([on, out, following(up, :after_end(2000))])
+  expect show.turns() == [turn(3, 2000, begins(2, 2000))]
+}
+
+test "a turn that would end after its follow-on starts isn't made" {
+  show = show_of([on, out, following(up, :after_end(1999))])
+  expect show.turns() == [turn(3, 2000, :too_late(1))]
+}
+
+test "restating intensity 0 doesn't hold a turn up" {
+  restate = Cue { number: 2.5, trigger: :after_end(500), parts: [fade(1000, [lit(1, 0)])] }
+  show = show_of([on, out, restate, up])
+  expect show.turns() == [turn(3, 2000, begins(2, 2000))]
+  expect timing(show, 2.5) == (1000, 1500)
+}
+
+test "a turn waits for an earlier cue's pan, and starts from where that ends" {
+  show = show_of([on, out, Cue { number: 2.5, parts: [fade(1000, [pan(1, 65535)])] }, up])
+  expect show.turns() == [turn(3, 1000, begins(2.5, 1000))]
+  expect timing(show, 2) == (2000, 2000) and timing(show, 2.5) == (1000, 2000)
+}
+
+test "a fade up that was taken over doesn't hold a turn up" {
+  slow = Cue { number: 1, parts: [fade(60_000, [lit(1, 65535)])] }
+  show = show_of([slow, following(out, :after_start(1000)), following(up, :after_end(2000))])
+  expect show.turns() == [turn(3, 2000, begins(2, 2000))]
+}
+
+const look = Preset { number: 7, settings: [lit(1, 65535), pan(1, 100)] }
+const recall_look = Cue { number: 2, parts: [Part { recalls: [Recall { preset: 7 }] }] }
+
+test "a lamp that has never been lit turns as the first cue starts, for recalled levels too" {
+  show = Show.compile([head], [look], [Cue { number: 1 }, recall_look])
+  expect show.turns() == [turn(2, 5, begins(1, 0))]
+  expect timing(show, 1) == (0, 5)
+}
+
+test "there's no time to turn before the first cue" {
+  show = Show.compile([head], [look], [recall_look])
+  expect show.turns() == [turn(2, 5, :too_late(5))]
+}
+
+test "a lamp that's left at intensity 1 isn't turned" {
+  show = show_of([on, Cue { number: 2, parts: [fade(2000, [lit(1, 1)])] }, up])
+  expect show.turns() == []
+}
+
+test "a cue wants no turn unless it both lights the lamp and aims it somewhere new" {
+  part =
+    each(fade(5, [lit(1, 9), pan(1, 0)]), fade(5, [lit(1, 0), pan(1, 9)]), fade(5, [pan(1, 9)]))
+  expect show_of([on, out, Cue { number: 3, parts: [part] }]).turns() == []
+}
+
+test "a live part stops a turn only if its pan or its tilt wins" {
+  aim = fade(5, [pan(1, 65535)])
+  beaten = Part { recalls: [Recall { preset: 7 }], is_live: true }
+  expect Show.compile([head], [look], [on, out, Cue { number: 3, parts: [aim, beaten] }]).turns()
+    == [turn(3, 3000, begins(2, 2000))]
+
+  restated = Part { settings: [lit(1, 9), tilt(1, 0)], is_live: true }
+  expect show_of([on, out, Cue { number: 3, parts: [aim, restated] }]).turns() == []
+}
+
+test "a turn waits for a change that only restates a level, even of a control that it leaves alone" {
+  restate = Cue { number: 1, parts: [fade(700, [tilt(1, 0)], delay_ms: 50)] }
+  expect Show.compile([head], [look], [restate, recall_look]).turns()
+    == [turn(2, 5, begins(1, 750))]
+}
+
+test "the report is in cue order, and then in the order that the lamps were given" {
+  rig = [20, 30, 10].map(number => Lamp { ..head, number })
+  cues = [
+    Cue { number: 1, parts: [fade(0, [lit(10, 1), pan(10, 1), lit(30, 1), pan(30, 9000)])] },
+    Cue { number: 2, parts: [fade(0, [lit(20, 1), tilt(20, 1)])] },
+  ]
+
+  report = Show.compile(rig, [], cues).turns()
+  expect report.map(each => (each.cue, each.lamp)) == [(1, 30), (1, 10), (2, 20)]
+}
