@@ -74,7 +74,11 @@ export fn Show.compile(lamps: [Lamp], presets: [Preset], cues: [Cue]) -> Show fa
   for _, lamp in rig.lamps { turns_by_lamp.push(turns.plan(lamp, without_turns)) }
 
   schedule = Schedule.new(cues, turns.turning_ms(turns_by_lamp, cues.size))
-  tracks = rig.lamps.map((number, lamp) => LampTracks.new(number, LampMoves.new(lamp, schedule)))
+  var tracks = List<LampTracks>()
+  for number, lamp in rig.lamps {
+    tracks.push(LampTracks.new(number, LampMoves.new(lamp, turns_by_lamp[tracks.size], schedule)))
+  }
+
   Show { schedule, lamps: tracks, turns_by_lamp }
 }
 

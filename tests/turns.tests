@@ -1,8 +1,11 @@
 // Examples of moving in black. In most, a lamp comes on, goes out, and comes up somewhere else.
 
+import ../core/lamp { LampState }
 import ../core/plot { Aim, Cue, Lamp, Part, Preset, Recall, Trigger }
+import ../core/swivels { LitSwivel }
+import ../core/track { Reading }
 import ../core/turn_report { TurnOutcome, TurnStart, WantedTurn }
-import ../core/units { CueNumber }
+import ../core/units { CueNumber, Level }
 import ../cuelist { Show }
 import ./helpers { fade, lit, pan, tilt }
 
@@ -29,10 +32,37 @@ fn timing(show: Show, cue: CueNumber) -> (Int, Int) {
   (found.length_ms, found.settles_after_ms)
 }
 
+fn state(show: Show, cue: CueNumber, elapsed_ms: Int) -> LampState {
+  show.stage_at(cue, elapsed_ms).lamps[0]
+}
+
+fn still(level: Level, cue: CueNumber?) -> Reading { Reading { level, cue, is_moving: false } }
+
+fn moving(level: Level, cue: CueNumber) -> Reading { Reading { level, cue, is_moving: true } }
+
+fn sweeps_as_written(show: Show) -> Bool {
+  lamp = state(show, 3, 1000)
+  lamp.pan == moving(10922, 3) and lamp.tilt == moving(2500, 3) and lamp.swivels_while_lit
+}
+
 test "a head turns as soon as its lamp is dark, and the stage waits for it" {
   show = show_of([on, out, up])
   expect show.turns() == [turn(3, 2000, begins(2, 2000))]
   expect timing(show, 2) == (2000, 4000)
+  expect show.lit_swivels() == []
+
+  before = state(show, 2, 1999)
+  expect before.intensity.level == 33
+  expect before.pan == still(0, none) and before.tilt == still(0, none)
+
+  during = state(show, 2, 3000)
+  expect during.intensity == still(0, 2)
+  expect during.pan == moving(21845, 3) and during.tilt == moving(5000, 3)
+  expect show.stage_at(2, 3000).latest_cue == 2 and not show.stage_at(2, 3000).is_settled
+
+  after = state(show, 3, 1000)
+  expect after.intensity.level == 16383
+  expect after.pan == still(43690, 3) and after.tilt == still(10000, 3)
 }
 
 test "a live part, or a lamp with no travel time, runs as written" {
@@ -41,6 +71,7 @@ test "a live part, or a lamp with no travel time, runs as written" {
   show = each(show_of([on, out, live]), Show.compile([untimed], [], [on, out, up]))
   expect show.turns() == []
   expect timing(show, 2) == (2000, 2000)
+  expect sweeps_as_written(show)
 }
 
 test "a turn may end just as its follow-on starts" {
@@ -51,6 +82,7 @@ test "a turn may end just as its follow-on starts" {
 test "a turn that would end after its follow-on starts isn't made" {
   show = show_of([on, out, following(up, :after_end(1999))])
   expect show.turns() == [turn(3, 2000, :too_late(1))]
+  expect sweeps_as_written(show)
 }
 
 test "restating intensity 0 doesn't hold a turn up" {
@@ -58,12 +90,17 @@ test "restating intensity 0 doesn't hold a turn up" {
   show = show_of([on, out, restate, up])
   expect show.turns() == [turn(3, 2000, begins(2, 2000))]
   expect timing(show, 2.5) == (1000, 1500)
+  expect state(show, 2.5, 500).intensity == still(0, 2.5)
+  expect state(show, 2.5, 500).pan == moving(21845, 3)
 }
 
 test "a turn waits for an earlier cue's pan, and starts from where that ends" {
   show = show_of([on, out, Cue { number: 2.5, parts: [fade(1000, [pan(1, 65535)])] }, up])
   expect show.turns() == [turn(3, 1000, begins(2.5, 1000))]
   expect timing(show, 2) == (2000, 2000) and timing(show, 2.5) == (1000, 2000)
+  expect state(show, 2, Int.max_value()).pan == still(0, none)
+  expect state(show, 2, Int.max_value()).tilt == still(0, none)
+  expect state(show, 2.5, 1500).pan.level == 54613 and state(show, 2.5, 1500).tilt.level == 5000
 }
 
 test "a fade up that was taken over doesn't hold a turn up" {
@@ -79,16 +116,19 @@ test "a lamp that has never been lit turns as the first cue starts, for recalled
   show = Show.compile([head], [look], [Cue { number: 1 }, recall_look])
   expect show.turns() == [turn(2, 5, begins(1, 0))]
   expect timing(show, 1) == (0, 5)
+  expect state(show, 1, 2).pan == moving(40, 2) and state(show, 1, 2).tilt == still(0, none)
 }
 
 test "there's no time to turn before the first cue" {
   show = Show.compile([head], [look], [recall_look])
   expect show.turns() == [turn(2, 5, :too_late(5))]
+  expect show.lit_swivels() == [LitSwivel { cue: 2, lamp: 1, elapsed_ms: 0 }]
 }
 
 test "a lamp that's left at intensity 1 isn't turned" {
   show = show_of([on, Cue { number: 2, parts: [fade(2000, [lit(1, 1)])] }, up])
   expect show.turns() == []
+  expect show.lit_swivels() == [LitSwivel { cue: 3, lamp: 1, elapsed_ms: 0 }]
 }
 
 test "a cue wants no turn unless it both lights the lamp and aims it somewhere new" {
@@ -111,6 +151,23 @@ test "a turn waits for a change that only restates a level, even of a control th
   restate = Cue { number: 1, parts: [fade(700, [tilt(1, 0)], delay_ms: 50)] }
   expect Show.compile([head], [look], [restate, recall_look]).turns()
     == [turn(2, 5, begins(1, 750))]
+}
+
+// Cue 3 stops cue 2 from ever lighting the lamp.
+fn two_turns_in_a_row() -> Show {
+  show_of([
+    Cue { number: 1 },
+    Cue { number: 2, parts: [fade(0, [lit(1, 9), pan(1, 65535)], delay_ms: 10)] },
+    Cue { number: 3, trigger: :after_start(5), parts: [fade(0, [lit(1, 0)])] },
+    Cue { number: 4, parts: [fade(0, [lit(1, 9), tilt(1, 21845)])] },
+  ])
+}
+
+test "a turn can come straight after the turn of a cue that never lights the lamp" {
+  show = two_turns_in_a_row()
+  expect show.turns() == [turn(2, 3000, begins(1, 0)), turn(4, 1000, begins(1, 3000))]
+  expect timing(show, 1) == (0, 4000)
+  expect state(show, 2, 0).pan == still(65535, 2) and state(show, 2, 0).tilt == still(21845, 4)
 }
 
 test "the report is in cue order, and then in the order that the lamps were given" {
