@@ -89,13 +89,13 @@ export fn Show.stage_at(self, cue: CueNumber, elapsed_ms: Int) -> Stage fails Ba
   claim succeeds == (elapsed_ms >= 0 and @schedule.slots.any(slot => slot.cue == cue))
   claim if succeeds {
     position = @schedule.locate(cue, elapsed_ms)
-    result.lamps == @lamps.map(lamp => lamp.state_at(position.time))
+    result.lamps == @lamps.map(lamp => lamp.state_at(position.time, position.latest_cue))
       and result.latest_cue == position.latest_cue
       and result.is_settled == position.is_settled
   }
 
   Position { time, latest_cue, is_settled } = @schedule.locate(cue, elapsed_ms)
-  Stage { lamps: @lamps.map(lamp => lamp.state_at(time)), latest_cue, is_settled }
+  Stage { lamps: @lamps.map(lamp => lamp.state_at(time, latest_cue)), latest_cue, is_settled }
 }
 
 // Lists the cues in order.

@@ -307,7 +307,11 @@ pub proof fn a_reported_swivel_is_on_stage(watched: Watched, swivel: LitSwivel) 
     if watched.show.slots().first_where(each => swivel.happens(each, tracks)) is some(slot) {
       time = slot.start + swivel.elapsed_ms
       swivels_within_its_cue(watched, swivel.cue, time)
-      flagged_if_swivelled(tracks, time)
+      flagged_if_swivelled(
+        tracks,
+        time,
+        watched.show.stage_at(swivel.cue, swivel.elapsed_ms).latest_cue,
+      )
     }
   }
 }
@@ -327,7 +331,11 @@ pub proof fn a_flagged_lamp_is_reported(watched: Watched, asked: Size, elapsed_m
   }
 
   tracks = watched.show.tracks()[watched.lamp_index]
-  flagged_if_swivelled(tracks, time)
+  flagged_if_swivelled(
+    tracks,
+    time,
+    watched.show.stage_at(cues[asked].number, elapsed_ms).latest_cue,
+  )
   prove every cue: CueNumber {
     if swivels.is_lit_swivel(tracks, cue, time) {
       any slot in watched.show.slots() { slot.cue == cue and slot.start <= time <= slot.end }

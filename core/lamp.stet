@@ -4,7 +4,7 @@ import ./moves { LampMoves }
 import ./played
 import ./plot { Aim, Control, Cue, Lamp, LampNumber, Preset }
 import ./track { Reading, Track }
-import ./units { Time, end_of_time }
+import ./units { CueNumber, Time, end_of_time }
 import ./written { Address }
 
 // A fixed lamp's pan and tilt are 0, with no cue responsible.
@@ -15,6 +15,8 @@ pub data LampState {
   tilt: Reading,
   // True if the intensity is above 0, and the pan or the tilt is moving.
   swivels_while_lit: Bool,
+  // The cue that the head is turning for, or has turned for, until that cue starts.
+  prepared_for: CueNumber?,
 }
 
 pub data LampTracks { number: LampNumber, intensity: Track, pan: Track, tilt: Track }
@@ -52,7 +54,8 @@ pub fn LampTracks.new(number: LampNumber, moves: LampMoves) -> LampTracks {
   }
 }
 
-pub fn LampTracks.state_at(self, time: Time) -> LampState {
+// `latest_cue` is the last cue to have started by this time.
+pub fn LampTracks.state_at(self, time: Time, latest_cue: CueNumber) -> LampState {
   claim result.lamp == @number and result.intensity == @intensity.reading_at(time)
   claim result.pan == @pan.reading_at(time) and result.tilt == @tilt.reading_at(time)
   claim result.swivels_while_lit
@@ -62,17 +65,27 @@ pub fn LampTracks.state_at(self, time: Time) -> LampState {
   pan = @pan.reading_at(time)
   tilt = @tilt.reading_at(time)
   swivels_while_lit = intensity.level > 0 and (pan.is_moving or tilt.is_moving)
-  LampState { lamp: @number, intensity, pan, tilt, swivels_while_lit }
+
+  // Only a turn gives a control to a cue that has yet to start, and turns come in cue order.
+  aimed_by = max(pan.cue else latest_cue, tilt.cue else latest_cue)
+  prepared_for = if aimed_by > latest_cue { aimed_by } else { none }
+  LampState { lamp: @number, intensity, pan, tilt, swivels_while_lit, prepared_for }
 }
 
 // If a lamp is lit for two milliseconds running, and points somewhere else in the second, it's
 // flagged in at least one of them.
-pub proof fn no_swivel_is_missed(number: LampNumber, moves: LampMoves, time: Time) {
+pub proof fn no_swivel_is_missed(
+  number: LampNumber,
+  moves: LampMoves,
+  time: Time,
+  cue_before: CueNumber,
+  cue_after: CueNumber,
+) {
   require moves.home is not none, time < end_of_time
 
   claim is_flagged_if_turned(
-    LampTracks.new(number, moves).state_at(time),
-    LampTracks.new(number, moves).state_at(time + 1),
+    LampTracks.new(number, moves).state_at(time, cue_before),
+    LampTracks.new(number, moves).state_at(time + 1, cue_after),
   )
 
   // Whichever of the two has turned is moving at one of those times.

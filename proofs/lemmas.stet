@@ -61,8 +61,8 @@ proof fn own_change_stays(parts: [Part], count: Int, at: Address) {
   }
 }
 
-proof fn flagged_if_swivelled(tracks: LampTracks, time: Time) {
-  claim tracks.state_at(time).swivels_while_lit
+proof fn flagged_if_swivelled(tracks: LampTracks, time: Time, latest_cue: CueNumber) {
+  claim tracks.state_at(time, latest_cue).swivels_while_lit
     == any cue: CueNumber { swivels.is_lit_swivel(tracks, cue, time) }
 
   // Whichever of the two is moving, some cue is moving it.

@@ -141,7 +141,7 @@ fn Desk.record(edit self, movers: [(Address, CueNumber)]) {
     }
 
     (pan, tilt) = (@read((lamp, :pan), movers), @read((lamp, :tilt), movers))
-    states.push(LampState { lamp, intensity, pan, tilt, swivels_while_lit })
+    states.push(LampState { lamp, intensity, pan, tilt, swivels_while_lit, prepared_for: none })
   }
 
   latest_cue = @cues[@ends.size - 1].number

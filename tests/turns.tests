@@ -170,6 +170,27 @@ test "a turn can come straight after the turn of a cue that never lights the lam
   expect state(show, 2, 0).pan == still(65535, 2) and state(show, 2, 0).tilt == still(21845, 4)
 }
 
+fn prepared(show: Show, cue: CueNumber, times: [Int]) -> List<CueNumber?> {
+  times.map(elapsed_ms => state(show, cue, elapsed_ms).prepared_for)
+}
+
+test "a lamp is prepared from its turn's first instant until its cue starts" {
+  show = show_of([on, out, up])
+  expect prepared(show, 2, [1999, 2000, 3000, Int.max_value()]) == [none, 3, 3, 3]
+  expect prepared(show, 3, [0, 1000]) == [none, none]
+  expect prepared(show_of([on, out, following(up, :after_end(2000))]), 2, [3999, 4000]) == [3, none]
+}
+
+test "a turn that isn't made prepares nothing" {
+  show = show_of([on, out, following(up, :after_end(1999))])
+  expect prepared(show, 2, List.filled_by(9000, ms => ms)).all(cue => cue is none)
+}
+
+test "a lamp stops being prepared for a cue when its next turn begins" {
+  expect prepared(two_turns_in_a_row(), 1, [0, 2999, 3000]) == [2, 2, 4]
+  expect prepared(two_turns_in_a_row(), 2, [0, 99]) == [4, 4]
+}
+
 test "the report is in cue order, and then in the order that the lamps were given" {
   rig = [20, 30, 10].map(number => Lamp { ..head, number })
   cues = [
