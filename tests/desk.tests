@@ -2,16 +2,22 @@
 // that jumping is compared with, so it shares none of the library's code.
 
 import ../core/lamp { LampState }
-import ../core/plot { Aim, Control, Cue, Lamp, Preset }
+import ../core/plot { Aim, Control, Cue, Lamp, Part, Preset }
 import ../core/swivels { LitSwivel }
 import ../core/track { Reading }
+import ../core/turn_report { TurnOutcome, TurnStart, WantedTurn }
 import ../core/units { CueNumber }
 import ../cuelist { Stage }
 
 type Address = (Int, Control)
 
 // A cue's change to one control. It waits for `delay` ticks, and then fades.
-data Change { cue: CueNumber, delay: Int, fade: Int, target: Int }
+data Change { cue: CueNumber, delay: Int, fade: Int, target: Int, is_live: Bool = false }
+
+// A turn for the cue at `index`. It begins `delay` ticks after the cue at `after` starts.
+data Turn { index: Int, lamp: Int, after: Int, delay: Int, fade: Int }
+
+fn Turn.sets(self, address: Address) -> Bool { address.0 == @lamp and address.1 is not :intensity }
 
 data Fader { level: Int, from: Int = 0, age: Int = 0, change: Change? = none }
 
@@ -20,22 +26,48 @@ pub data Recording {
   frames: List<Stage> = [],
   starts: List<Int> = [],
   swivels: List<LitSwivel> = [],
+  turns: List<WantedTurn> = [],
 }
 
 type Desk {
   lamps: List<Lamp>,
   presets: List<Preset>,
   cues: List<Cue>,
+  // The turns to make, in cue order.
+  turns: List<Turn>,
   faders: Map<Address, Fader> = Map(),
   waiting: List<(Address, Change)> = [],
   // The frame at which each cue that has started will end.
   ends: List<Int> = [],
+  // The frame at which each control's last change, in cue order, ends.
+  change_ends: Map<Address, Int> = Map(),
   recording: Recording = Recording {},
 }
 
 // The operator presses GO once the stage has been still for `pause` frames.
 pub fn play(lamps: [Lamp], presets: [Preset], cues: [Cue], pause: Int) -> Recording {
-  var desk = Desk { lamps, presets, cues }
+  var made = List<Turn>(), report = List<WantedTurn>()
+  for index, cue in cues {
+    earlier = run(lamps, presets, cues[..index], made, pause)
+    for lamp in lamps {
+      turn = earlier.wanted_turn(lamp, cue) else continue
+
+      // The way to see if there's time for a turn is to try it.
+      trial = run(lamps, presets, cues[..index + 1], made + [turn], pause)
+      late =
+        (trial.begins(turn) else panic("not begun")) + turn.fade - trial.recording.starts[index]
+      start = TurnStart { cue: cues[turn.after].number, elapsed_ms: turn.delay }
+      outcome: TurnOutcome = if late > 0 { :too_late(late) } else { :made(start) }
+      report.push(WantedTurn { cue: cue.number, lamp: lamp.number, length_ms: turn.fade, outcome })
+      if late <= 0 { made.push(turn) }
+    }
+  }
+
+  Recording { ..run(lamps, presets, cues, made, pause).recording, turns: report }
+}
+
+fn run(lamps: [Lamp], presets: [Preset], cues: [Cue], turns: [Turn], pause: Int) -> Desk {
+  var desk = Desk { lamps, presets, cues, turns }
   for lamp in lamps {
     home = lamp.home else Aim { pan: 0, tilt: 0 }
     desk.faders[(lamp.number, :intensity)] = Fader { level: 0 }
@@ -50,8 +82,38 @@ pub fn play(lamps: [Lamp], presets: [Preset], cues: [Cue], pause: Int) -> Record
     for _ in 0..pause { desk.tick() }
   }
 
-  desk.recording
+  desk
 }
+
+// The turn that a cue would want, if it came after all those that this desk has played.
+fn Desk.wanted_turn(self, lamp: Lamp, cue: Cue) -> Turn? {
+  travel = Int(try lamp.travel_ms)
+  changes = @changes_in(cue)
+  if @read((lamp.number, :intensity), []).level > 0 { return none }
+  if (try changes.get((lamp.number, :intensity))).target == 0 { return none }
+
+  last_lit = @recording.frames.find_last_where(frame => {
+    frame.lamps.any(state => state.lamp == lamp.number and state.intensity.level > 0)
+  })
+
+  var frame = (last_lit else -1) + 1, distance = 0
+  for control in [Control.pan, Control.tilt] {
+    address = (lamp.number, control)
+    frame = max(frame, @change_ends.get(address) else 0)
+    change = changes.get(address) else continue
+    if change.is_live { return none }
+    distance = max(distance, (change.target - @read(address, []).level).abs())
+  }
+
+  if distance == 0 { return none }
+  after = @recording.starts.find_last_where(start => start <= frame) else 0
+  delay = frame - (@recording.starts.get(after) else 0)
+  fade = (travel * distance + 65534) / 65535
+  Turn { index: @cues.size, lamp: lamp.number, after, delay, fade }
+}
+
+// The frame at which the turn begins, once that's known.
+fn Desk.begins(self, turn: Turn) -> Int? { (try @recording.starts.get(turn.after)) + turn.delay }
 
 fn Desk.now(self) -> Int { @recording.frames.size }
 
@@ -66,13 +128,17 @@ fn Desk.follow_on_due(self) -> Int? {
   }
 }
 
-fn Desk.is_settled(self) -> Bool { @follow_on_due() is none and @ends.all(end => end <= @now()) }
+fn Desk.is_settled(self) -> Bool {
+  @follow_on_due() is none
+    and @ends.all(end => end <= @now())
+    and not @turns.any(turn => @begins(turn) is some(frame) and @now() < frame + turn.fade)
+}
 
-fn Desk.start(edit self, cue: Cue) {
-  var changes = Map<Address, Change>(), own = Map<Address, Change>(), end = @now()
+fn Desk.changes_in(self, cue: Cue) -> Map<Address, Change> {
+  var changes = Map<Address, Change>(), own = Map<Address, Change>()
   for part in cue.parts {
-    end = max(end, @now() + part.delay_ms + part.fade_ms)
-    timed = Change { cue: cue.number, delay: part.delay_ms, fade: part.fade_ms, target: 0 }
+    Part { delay_ms, fade_ms, is_live, .. } = part
+    timed = Change { cue: cue.number, delay: delay_ms, fade: fade_ms, target: 0, is_live }
     for setting in part.settings {
       own[(setting.lamp, setting.control)] = Change { ..timed, target: setting.level }
     }
@@ -87,9 +153,30 @@ fn Desk.start(edit self, cue: Cue) {
   }
 
   for address, change in own { changes[address] = change }
-  for address, change in changes { @waiting.push((address, change)) }
+  changes
+}
+
+fn Desk.start(edit self, cue: Cue) {
+  index = @ends.size
   @recording.starts.push(@now())
-  @ends.push(end)
+  @ends.push(@now() + (cue.parts.map(part => Int(part.delay_ms) + part.fade_ms).max() else 0))
+
+  for address, change in @changes_in(cue) {
+    own_turn = @turns.first_where(turn => turn.index == index and turn.sets(address))
+    if own_turn is some(turn) {
+      @change_ends[address] = (@begins(turn) else panic("not begun")) + turn.fade
+    } else {
+      @change_ends[address] = @now() + change.delay + change.fade
+      @waiting.push((address, change))
+    }
+  }
+
+  for turn in @turns.filter(each => each.after == index) {
+    for address, change in @changes_in(@cues[turn.index]) {
+      early = Change { ..change, delay: turn.delay, fade: turn.fade }
+      if turn.sets(address) { @waiting.push((address, early)) }
+    }
+  }
 }
 
 // Starts the changes that are due, records a frame, and moves on a millisecond.
@@ -141,11 +228,20 @@ fn Desk.record(edit self, movers: [(Address, CueNumber)]) {
     }
 
     (pan, tilt) = (@read((lamp, :pan), movers), @read((lamp, :tilt), movers))
-    states.push(LampState { lamp, intensity, pan, tilt, swivels_while_lit, prepared_for: none })
+    prepared_for = @prepared_for(lamp)
+    states.push(LampState { lamp, intensity, pan, tilt, swivels_while_lit, prepared_for })
   }
 
   latest_cue = @cues[@ends.size - 1].number
   @recording.frames.push(Stage { lamps: states, latest_cue, is_settled: @is_settled() })
+}
+
+fn Desk.prepared_for(self, lamp: Int) -> CueNumber? {
+  latest = try @turns.last_where(turn => {
+    turn.lamp == lamp and @begins(turn) is some(frame) and frame <= @now()
+  })
+
+  if latest.index < @ends.size { none } else { @cues[latest.index].number }
 }
 
 fn Desk.read(self, address: Address, movers: [(Address, CueNumber)]) -> Reading {

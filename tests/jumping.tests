@@ -1,6 +1,6 @@
 // Compares jumping with playing, on small shows in which the cues keep getting in each other's way.
 
-import ../core/plot { Cue, Part, Trigger }
+import ../core/plot { Cue, Lamp, Part, Trigger }
 import ../core/units { CueNumber, Level }
 import ../cuelist { Show }
 import ./desk
@@ -32,6 +32,27 @@ test "the report has exactly the lit swivels that playing shows" (seed: u64, cou
   expect Show.compile(lamps, presets, cues).lit_swivels() == seen
 }
 
+test "the report has exactly the turns that playing finds" (
+  seed: u64,
+  count: CueCount,
+  pause: Pause,
+) {
+  Plot { lamps, presets, cues } = any_plot(seed, count)
+  expect Show.compile(lamps, presets, cues).turns() == desk.play(lamps, presets, cues, pause).turns
+}
+
+test "travel times change no intensity" (seed: u64, count: CueCount) {
+  Plot { lamps, presets, cues } = any_plot(seed, count)
+  show = Show.compile(lamps, presets, cues)
+  untimed = Show.compile(lamps.map(lamp => Lamp { ..lamp, travel_ms: none }), presets, cues)
+  for timing in show.timings() {
+    for elapsed in 0..timing.settles_after_ms + 2 {
+      expect show.stage_at(timing.cue, elapsed).lamps.map(lamp => lamp.intensity)
+        == untimed.stage_at(timing.cue, elapsed).lamps.map(lamp => lamp.intensity)
+    }
+  }
+}
+
 test "a GO changes no level unless the cue has a snap" (seed: u64, count: CueCount) {
   Plot { lamps, presets, cues: generated } = any_plot(seed, count)
   var cues = copy generated
@@ -48,9 +69,23 @@ test "a GO changes no level unless the cue has a snap" (seed: u64, count: CueCou
     }
 
     without = Show.compile(lamps, presets, cues[..index])
-    expect all_levels(show, cues[index].number, 0)
-      == all_levels(without, cues[index - 1].number, elapsed)
+    var expected = all_levels(without, cues[index - 1].number, elapsed)
+
+    // `without` lacks the turns that have been made early, for this cue and later ones.
+    for position, levels in all_levels(show, cues[index - 1].number, elapsed) {
+      if has_turned_ahead(show, lamps[position].number, cues[index].number) {
+        expected[position] = (expected[position].0, levels.1, levels.2)
+      }
+    }
+
+    expect all_levels(show, cues[index].number, 0) == expected
   }
+}
+
+fn has_turned_ahead(show: Show, lamp: Int, cue: CueNumber) -> Bool {
+  show.turns().any(turn => {
+    turn.lamp == lamp and turn.outcome is :made(start) and start.cue < cue <= turn.cue
+  })
 }
 
 fn all_levels(show: Show, cue: CueNumber, elapsed_ms: Int) -> List<(Level, Level, Level)> {
@@ -68,7 +103,9 @@ test "the last cue's level stands, however long the times are" (steps: List<Step
     cues.push(Cue { number: CueNumber.units(index + 1), trigger: step.trigger, parts: [part] })
   }
 
-  show = Show.compile(three_lamps, two_presets, cues)
+  var lamps = copy three_lamps
+  lamps[1].travel_ms = each(none, 4_294_967_295)
+  show = Show.compile(lamps, two_presets, cues)
   level = steps.last()?.level else 0
   expect all_levels(show, CueNumber.units(steps.size), Int.max_value())[1] == (level, level, 3)
   for swivel in show.lit_swivels() {

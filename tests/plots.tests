@@ -32,6 +32,7 @@ const controls: List<Setting> = [
 // Low levels make rounding decide whether a lamp is lit, and zero times make ties.
 const levels: [Level; 6] = [0, 0, 1, 3, 1000, 65535]
 const times: [u32; 7] = [0, 0, 0, 1, 2, 5, 11]
+const travel_times: [u32?; 6] = [none, none, 1, 3, 8, 70]
 
 fn any_time(edit rng: random.Rng) -> u32 { times[rng.below(times.size)] }
 
@@ -66,6 +67,7 @@ fn any_parts(edit rng: random.Rng, presets: [Preset]) -> List<Part> {
   var parts = List<Part>()
   for _ in 0..rng.below(4) {
     var part = Part { delay_ms: any_time(edit rng), fade_ms: any_time(edit rng) }
+    part.is_live = rng.below(8) == 0
     while rng.below(4) == 0 { part.recalls.push(any_recall(edit rng, presets)) }
     parts.push(part)
   }
@@ -85,6 +87,9 @@ pub fn any_plot(seed: u64, count: CueCount) -> Plot {
   for number in 2..4 { presets.push(any_preset(edit rng, number)) }
   rng.shuffle(edit lamps)
   rng.shuffle(edit presets)
+  for edit lamp in lamps {
+    if lamp.home is not none { lamp.travel_ms = travel_times[rng.below(travel_times.size)] }
+  }
 
   var cues = List<Cue>()
   for index in 0..count {
