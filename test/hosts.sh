@@ -66,17 +66,25 @@ cue 2.1  follow-on  0 s
 cue 2.2  follow-on  2 s
 cue 3    manual     4 s
 cue 4    manual     10 s
+cue 5    manual     2 s
+cue 6    manual     0 s
+cue 6.1  follow-on  0 s
+cue 5 needs 2.4 s to turn lamp 5 in the dark, from 0 s into cue 1
+cue 6.1 needs 1.8 s to turn lamp 5 in the dark, which would end 0.8 s too late
 cue 3 swivels lamp 4 while it's lit, 2.001 s in
+cue 6.1 swivels lamp 5 while it's lit, 0 s in
 in cue 2.2, running
 lamp 1  19.9%  cue 2.2, changing
 lamp 2  80.0%  cue 1
 lamp 3  50.0%  cue 2.2, changing
 lamp 4   0.0%
+lamp 5   0.0%, prepared for cue 5
 in cue 3, running
 lamp 1   0.0%  cue 2.2
 lamp 2  80.0%  cue 1
 lamp 3   0.0%  cue 2.2
 lamp 4  25.0%  cue 3, changing, SWIVELS WHILE LIT
+lamp 5   0.0%, prepared for cue 5
 there's no cue 7
 exit 1
 usage: rehearse [CUE SECONDS]

@@ -24,6 +24,7 @@ using Reading = cuelist_Reading;
 using LampState = cuelist_LampState;
 using CueTiming = cuelist_CueTiming;
 using LitSwivel = cuelist_LitSwivel;
+using WantedTurn = cuelist_WantedTurn;
 
 // Cue numbers count thousandths, so write them as 12_cue or 12.5_cue.
 using CueNumber = cuelist_Decimal3;
@@ -328,6 +329,10 @@ class Show {
 
   std::vector<LitSwivel> lit_swivels() const {
     return detail::to_vector(cuelist_Show_lit_swivels(show_.get()), cuelist_drop_LitSwivelList);
+  }
+
+  std::vector<WantedTurn> turns() const {
+    return detail::to_vector(cuelist_Show_turns(show_.get()), cuelist_drop_WantedTurnList);
   }
 
  private:

@@ -50,7 +50,7 @@ bool throws(Work work) {
 
 // Only lamp 1 exists, so aiming any other is refused once the rest has been compiled.
 Show show_that_aims(int64_t lamp) {
-  return Show({moving_lamp(1, 0, 0)}, {{7, {intensity(1, full)}}}, {
+  return Show({moving_lamp(1, 0, 0, 3000)}, {{7, {intensity(1, full), tilt(1, 9)}}}, {
     {1_cue, manual(), {{.recalls = {{7}}}}},
     {2_cue, manual(), {{.fade_ms = 10, .settings = {pan(lamp, 9)}}}},
   });
@@ -61,6 +61,7 @@ void answers_are_freed() {
   CHECK(frees_what_it_allocates([&] { show.stage_at(2_cue, 5); }));
   CHECK(frees_what_it_allocates([&] { show.timings(); }));
   CHECK(frees_what_it_allocates([&] { show.lit_swivels(); }));
+  CHECK(frees_what_it_allocates([&] { show.turns(); }));
 }
 
 void refusals_are_freed() {
