@@ -19,13 +19,13 @@ auto timed(const char *name, Work work) {
 }
 
 // Each cue sets the intensity of a tenth of the lamps, and aims them from a preset.
-void a_large_rig() {
+void a_large_rig(std::optional<int64_t> travel_ms) {
   constexpr int lamp_count = 2000, cue_count = 3000, group_size = 200, preset_count = 100;
   std::mt19937 random(1);
   auto any_level = [&] { return uint16_t(random() % 2 ? random() : 0); };
 
   std::vector<Lamp> lamps;
-  for (int lamp = 0; lamp < lamp_count; lamp++) lamps.push_back(moving_lamp(lamp, 0, 0));
+  for (int lamp = 0; lamp < lamp_count; lamp++) lamps.push_back(moving_lamp(lamp, 0, 0, travel_ms));
 
   std::vector<Preset> presets;
   for (int number = 0; number < preset_count; number++) {
@@ -51,7 +51,7 @@ void a_large_rig() {
   Show show = timed("compile 2,000 lamps and 3,000 cues, with 1.8 million changes",
                     [&] { return Show(lamps, presets, cues); });
 
-  // When a manual cue's turn comes, each lamp is at the last level that it was given.
+  // By the next manual cue, each lamp is at the last level that it was given.
   std::vector<uint16_t> tracked(lamp_count);
   timed("ask for 1,000 stages", [&] {
     for (int number = 0; number < cue_count; number++) {
@@ -70,10 +70,19 @@ void a_large_rig() {
     const LitSwivel &swivel = swivels[index];
     CHECK(show.stage_at(swivel.cue, swivel.elapsed_ms).lamps[swivel.lamp].swivels_while_lit);
   }
+
+  auto turns = timed("list the turns", [&] { return show.turns(); });
+  CHECK(travel_ms ? turns.size() > 100000 : turns.empty());
+  for (size_t index = 0; index < turns.size(); index += 1000) {
+    const WantedTurn &turn = turns[index];
+    if (turn.outcome.kind != cuelist_TurnOutcome_made) continue;
+    LampState state = show.stage_at(turn.outcome.made.cue, turn.outcome.made.elapsed_ms).lamps[turn.lamp];
+    CHECK(state.intensity.level == 0 && state.prepared_for.is_some && state.prepared_for.value == turn.cue);
+  }
 }
 
 // Every cue interrupts the one before it, with the longest fade that there is.
-void one_long_sequence() {
+void one_long_sequence(std::optional<int64_t> travel_ms) {
   constexpr int cue_count = 500000;
   std::vector<Cue> cues;
   for (int number = 1; number <= cue_count; number++) {
@@ -81,15 +90,36 @@ void one_long_sequence() {
     cues.push_back({number * 1_cue, number == 1 ? manual() : after_start(number % 2), {part}});
   }
 
-  Show show = timed("compile 500,000 follow-ons", [&] { return Show({moving_lamp(1, 0, 0)}, {}, cues); });
+  Show show = timed("compile 500,000 follow-ons", [&] { return Show({moving_lamp(1, 0, 0, travel_ms)}, {}, cues); });
   Stage stage = show.stage_at(1_cue, INT64_MAX);
   CHECK(stage.latest_cue == cue_count * 1_cue && stage.lamps[0].pan.level == uint16_t(cue_count));
+  CHECK(timed("list the lit swivels", [&] { return show.lit_swivels(); }).empty());
+}
+
+// Each cue that would light the lamp is cancelled at once, so all the turns queue up in the first cue.
+void one_long_darkness() {
+  constexpr int64_t turn_count = 250000, travel_ms = UINT32_MAX;
+  std::vector<Cue> cues = {{0_cue}};
+  for (int number = 1; number <= turn_count; number++) {
+    cues.push_back({number * 1_cue, manual(), {{.settings = {intensity(1, full), pan(1, number % 2 * full)}}}});
+    cues.push_back({number * 1_cue + 0.5_cue, after_start(0), {{.settings = {intensity(1, 0)}}}});
+  }
+
+  Show show = timed("compile 250,000 of the longest turns, back to back",
+                    [&] { return Show({moving_lamp(1, 0, 0, travel_ms)}, {}, cues); });
+  CHECK(show.timings()[0].settles_after_ms == turn_count * travel_ms);
+  CHECK(timed("list the turns", [&] { return show.turns(); }).size() == turn_count);
   CHECK(timed("list the lit swivels", [&] { return show.lit_swivels(); }).empty());
 }
 
 }  // namespace
 
 int main() {
-  a_large_rig();
-  one_long_sequence();
+  for (std::optional<int64_t> travel_ms : {std::optional<int64_t>(), std::optional<int64_t>(3000)}) {
+    std::puts(travel_ms ? "With travel times:" : "Without travel times:");
+    a_large_rig(travel_ms);
+    one_long_sequence(travel_ms);
+  }
+
+  one_long_darkness();
 }
