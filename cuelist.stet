@@ -12,6 +12,7 @@ import ./core/rig { Rig }
 import ./core/schedule { Position, Schedule, Slot, is_timed_as_played, is_timed_as_written }
 import ./core/swivels { LitSwivel }
 import ./core/turn_report { WantedTurn }
+import ./core/turning { LampPlot, turning_times }
 import ./core/turns { Turns }
 import ./core/units { CueNumber }
 import ./core/valid
@@ -19,6 +20,8 @@ import ./core/written { Address }
 
 // A compiled cue list. It never changes, so several threads may ask about it at once.
 pub type Show { schedule: Schedule, lamps: List<LampTracks>, turns_by_lamp: List<Turns> }
+  claim @turns_by_lamp.size == @lamps.size
+  claim every each in @turns_by_lamp { turns.are_within(each, @schedule) }
 
 // These let the proofs in proved.stet read a show.
 pub spec fn Show.slots(self) -> [Slot] { @schedule.slots }
@@ -49,9 +52,14 @@ pub data CueTiming {
 // True if the show has the plot's cues and lamps, in order, and they do what playing it would.
 pub spec fn Show.plays(self, lamps: [Lamp], presets: [Preset], cues: [Cue]) -> Bool {
   is_timed_as_written(@schedule.slots, cues)
-    and is_timed_as_played(@schedule.slots, cues)
+    and is_timed_as_played(@schedule.slots, cues, turning_times(lamps, presets, cues))
     and @lamps.size == lamps.size
-    and every index, tracks in @lamps { tracks.plays(lamps[index], presets, cues) }
+    and @turns_by_lamp.size == lamps.size
+    and every index, lamp in lamps {
+      plot = LampPlot { lamp, presets, cues }
+      @lamps[index].plays(plot, turning_times(lamps, presets, cues))
+        and turns.are_plotted(@turns_by_lamp[index], plot, cues.size)
+    }
 }
 
 // The cues are in the order that they're played, and their numbers have to rise.
@@ -70,13 +78,52 @@ export fn Show.compile(lamps: [Lamp], presets: [Preset], cues: [Cue]) -> Show fa
     rig.add_cue(cue, without_turns.slots[index])
   }
 
-  var turns_by_lamp = List<Turns>()
-  for _, lamp in rig.lamps { turns_by_lamp.push(turns.plan(lamp, without_turns)) }
+  Show.with_turns(rig, cues, without_turns)
+}
 
-  schedule = Schedule.new(cues, turns.turning_ms(turns_by_lamp, cues.size))
+// Plans the turns, holds each GO back for them, and then puts every change on that timeline.
+fn Show.with_turns(rig: Rig, cues: [Cue], without_turns: Schedule) -> Show fails Problem {
+  spec lamps = rig.written_lamps
+  spec presets = rig.written_presets
+
+  proved require is_timed_as_played(without_turns.slots, cues, []) and valid.are_valid_lamps(lamps)
+  proved require every position, lamp in lamps {
+    rig.lamps.value_at(position).are_from(LampPlot { lamp, presets, cues })
+  }
+
+  claim succeeds == valid.can_be_timed(cues, turning_times(lamps, presets, cues))
+  claim if succeeds { result.plays(lamps, presets, cues) }
+
+  var turns_by_lamp = List<Turns>(), turning_ms = List.filled(cues.size, 0)
+  for position in 0..rig.lamps.size {
+    invariant turns_by_lamp.size == position and every done, each in turns_by_lamp {
+      turns.are_plotted(each, LampPlot { lamp: lamps[done], presets, cues }, cues.size)
+    }
+
+    invariant turning_ms.size == cues.size and every go, ms in turning_ms {
+      ms == turning.turning_after(lamps, presets, cues, go, position)
+    }
+
+    spec plot = LampPlot { lamp: lamps[position], presets, cues }
+    proof turning.every_turn_can_be_timed(lamps, presets, cues, position)
+    planned = turns.plan(rig.lamps.value_at(position), without_turns, proof_only(plot))
+    turns.wait_for(edit turning_ms, planned, proof_only(plot))
+    turns_by_lamp.push(planned)
+  }
+
+  prove turning_ms == turning_times(lamps, presets, cues)
+  schedule = Schedule.new(cues, turning_ms)
   var tracks = List<LampTracks>()
-  for number, lamp in rig.lamps {
-    tracks.push(LampTracks.new(number, LampMoves.new(lamp, turns_by_lamp[tracks.size], schedule)))
+  for position, planned in turns_by_lamp {
+    invariant tracks.size == position and every done, each in tracks {
+      each.plays(LampPlot { lamp: lamps[done], presets, cues }, turning_ms)
+    }
+
+    spec plot = LampPlot { lamp: lamps[position], presets, cues }
+    proof turning.every_lamp_is_waited_for(lamps, presets, cues, position)
+    changes = rig.lamps.value_at(position)
+    moves = LampMoves.new(changes, planned, schedule, proof_only(plot), proof_only(turning_ms))
+    tracks.push(LampTracks.new(rig.lamps.key_at(position), moves))
   }
 
   Show { schedule, lamps: tracks, turns_by_lamp }

@@ -11,7 +11,8 @@ import ./core/plot { Control, Cue, Lamp, Part, Preset, Setting }
 import ./core/swivels { LitSwivel }
 import ./core/timeline
 import ./core/track { Move, Reading, Track }
-import ./core/units { CueNumber, Level, Time }
+import ./core/turning { LampPlot, turning_times }
+import ./core/units { CueNumber, Level, Milliseconds, Time, end_of_time }
 import ./core/valid
 import ./core/written { Address, Change }
 import ./cuelist { Show, Stage }
@@ -24,24 +25,14 @@ spec fn reading(state: LampState, control: Control) -> Reading {
   }
 }
 
-spec fn all_moves(lamp: Lamp, control: Control, presets: [Preset], cues: [Cue]) -> [Move] {
-  written.moves(presets, cues, cues.size, Address { lamp: lamp.number, control })
-}
-
 // True if playing the cues from the top would leave the lamp in this state at this time.
-spec fn is_as_played(
-  state: LampState,
-  lamp: Lamp,
-  presets: [Preset],
-  cues: [Cue],
-  time: Int,
-) -> Bool {
+spec fn is_as_played(state: LampState, plot: LampPlot, turning_ms: [Int], time: Int) -> Bool {
   is_turning = state.pan.is_moving or state.tilt.is_moving
-  state.lamp == lamp.number
+  state.lamp == plot.lamp.number
     and state.swivels_while_lit == (state.intensity.level > 0 and is_turning)
     and every control: Control {
-      home = written.home(lamp, control)
-      moves = all_moves(lamp, control, presets, cues)
+      home = written.home(plot.lamp, control)
+      moves = plot.moves(turning_ms, control, plot.cues.size)
       reading(state, control).level == played.level(home, moves, time)
         and reading(state, control).cue == played.responsible(moves, time)
         and reading(state, control).is_moving == played.is_moving(home, moves, time)
@@ -58,28 +49,30 @@ pub proof fn jumping_gives_what_playing_gives(
   require asked < cues.size, elapsed_ms >= 0
 
   claim if Show.compile(lamps, presets, cues) returns show {
+    turning_ms = turning_times(lamps, presets, cues)
     stage = show.stage_at(cues[asked].number, elapsed_ms)
-    time = timeline.instant(cues, asked, elapsed_ms)
+    time = timeline.instant(cues, turning_ms, asked, elapsed_ms)
     stage.lamps.size == lamps.size
       and (every index, state in stage.lamps {
-        is_as_played(state, lamps[index], presets, cues, time)
+        is_as_played(state, LampPlot { lamp: lamps[index], presets, cues }, turning_ms, time)
       })
-      and stage.is_settled == (time >= timeline.settled(cues, asked))
+      and stage.is_settled == (time >= timeline.settled(cues, turning_ms, asked))
       and cues.any(cue => cue.number == stage.latest_cue)
       and every index, cue in cues {
-        (cue.number <= stage.latest_cue) == (timeline.times(cues, index).start <= time)
+        (cue.number <= stage.latest_cue) == (timeline.times(cues, turning_ms, index).start <= time)
       }
   }
 }
 
 pub proof fn timings_are_as_played(lamps: [Lamp], presets: [Preset], cues: [Cue]) {
   claim if Show.compile(lamps, presets, cues) returns show {
+    turning_ms = turning_times(lamps, presets, cues)
     show.timings().size == cues.size and every index, timing in show.timings() {
-      start = timeline.times(cues, index).start
+      start = timeline.times(cues, turning_ms, index).start
       timing.cue == cues[index].number
         and timing.is_manual == (cues[index].trigger is :manual)
         and timing.length_ms == timeline.length(cues[index].parts)
-        and timing.settles_after_ms == timeline.settled(cues, index) - start
+        and timing.settles_after_ms == timeline.settled(cues, turning_ms, index) - start
     }
   }
 }
@@ -124,17 +117,50 @@ spec fn Watched.address(self) -> Address {
   Address { lamp: @lamps[@lamp_index].number, control: @control }
 }
 
-spec fn Watched.change_in(self, index: Int) -> Change? {
-  require 0 <= index < @cues.size
-
-  written.change(@presets, @cues[index], @address())
+spec fn Watched.plot(self) -> LampPlot {
+  LampPlot { lamp: @lamps[@lamp_index], presets: @presets, cues: @cues }
 }
 
-// True if the cue changes the control, and has started and waited out its delay by this time.
-spec fn Watched.has_begun(self, index: Int, time: Int) -> Bool {
+spec fn Watched.turning_ms(self) -> [Int] { turning_times(@lamps, @presets, @cues) }
+
+spec fn Watched.start_of(self, index: Int) -> Int {
   require 0 <= index < @cues.size
 
-  @change_in(index) is some(change) and timeline.times(@cues, index).start + change.delay_ms <= time
+  timeline.times(@cues, @turning_ms(), index).start
+}
+
+spec fn Watched.settled(self, index: Int) -> Int {
+  require 0 <= index < @cues.size
+
+  timeline.settled(@cues, @turning_ms(), index)
+}
+
+spec fn Watched.instant(self, asked: Int, elapsed_ms: Int) -> Int {
+  require 0 <= asked < @cues.size
+
+  timeline.instant(@cues, @turning_ms(), asked, elapsed_ms)
+}
+
+spec data TimedChange { start: Int, fade_ms: Milliseconds, level: Level }
+
+// What the cue does to the control, and when. A turn counts as its cue's change, made early.
+spec fn Watched.change_in(self, index: Size) -> TimedChange? {
+  require index < @cues.size
+
+  Change { delay_ms, fade_ms, level, .. } = try written.change(@presets, @cues[index], @address())
+  if @control is not :intensity and @plot().made_turn(index) is some(turn) {
+    start = timeline.time_of(@cues, @turning_ms(), turn.start)
+    return TimedChange { start, fade_ms: turn.length_ms, level }
+  }
+
+  TimedChange { start: @start_of(index) + delay_ms, fade_ms, level }
+}
+
+// True if the cue changes the control, and has begun to by this time.
+spec fn Watched.has_begun(self, index: Size, time: Int) -> Bool {
+  require index < @cues.size
+
+  @change_in(index) is some(change) and change.start <= time
 }
 
 spec fn Watched.home(self) -> Level { written.home(@lamps[@lamp_index], @control) }
@@ -142,7 +168,7 @@ spec fn Watched.home(self) -> Level { written.home(@lamps[@lamp_index], @control
 spec fn Watched.moves(self, count: Int) -> [Move] {
   require 0 <= count <= @cues.size
 
-  written.moves(@presets, @cues, count, @address())
+  @plot().moves(@turning_ms(), @control, count)
 }
 
 spec fn Watched.on(self, stage: Stage) -> Reading {
@@ -158,15 +184,14 @@ pub proof fn a_level_holds(watched: Watched, setter: Size, asked: Size, elapsed_
 
   require setter < cues.size, asked < cues.size, elapsed_ms >= 0
 
-  time = timeline.instant(cues, asked, elapsed_ms)
+  time = watched.instant(asked, elapsed_ms)
 
   require watched.has_begun(setter, time)
   require every later in setter + 1..cues.size { not watched.has_begun(later, time) }
 
   shown = watched.on(watched.show.stage_at(cues[asked].number, elapsed_ms))
   claim shown.cue == cues[setter].number
-  claim if watched.change_in(setter) is some(change)
-      and time >= timeline.times(cues, setter).start + change.delay_ms + change.fade_ms {
+  claim if watched.change_in(setter) is some(change) and time >= change.start + change.fade_ms {
     shown.level == change.level
   }
 
@@ -179,7 +204,7 @@ pub proof fn an_untouched_control_is_at_home(watched: Watched, asked: Size, elap
 
   require asked < cues.size, elapsed_ms >= 0
 
-  time = timeline.instant(cues, asked, elapsed_ms)
+  time = watched.instant(asked, elapsed_ms)
 
   require every index in 0..cues.size { not watched.has_begun(index, time) }
 
@@ -210,8 +235,8 @@ pub proof fn a_settled_stage_holds(watched: Watched, asked: Size, elapsed_ms: In
 
   shown_as_played(watched, asked, elapsed_ms)
   shown_as_played(watched, asked, later_ms)
-  no_move_outlasts_its_sequence(watched, asked)
-  played.a_control_rests(watched.home(), watched.moves(cues.size), timeline.settled(cues, asked))
+  no_move_outlasts_its_sequence(watched, asked, cues.size)
+  played.a_control_rests(watched.home(), watched.moves(cues.size), watched.settled(asked))
 }
 
 // At the first instant of a cue's fade, the control is just where the cues before it have put it.
@@ -225,11 +250,9 @@ pub proof fn an_interruption_is_seamless(
 
   require setter < cues.size, asked < cues.size, elapsed_ms >= 0
 
-  time = timeline.instant(cues, asked, elapsed_ms)
+  time = watched.instant(asked, elapsed_ms)
 
-  require watched.change_in(setter) is some(change)
-    and change.fade_ms > 0
-    and time == timeline.times(cues, setter).start + change.delay_ms
+  require watched.change_in(setter) is some(change) and change.fade_ms > 0 and time == change.start
   require every later in setter + 1..cues.size { not watched.has_begun(later, time) }
 
   claim watched.on(watched.show.stage_at(cues[asked].number, elapsed_ms)).level
@@ -256,7 +279,7 @@ pub proof fn nothing_jumps(watched: Watched, quickest: Int, asked: Size, elapsed
   shown_as_played(watched, asked, elapsed_ms)
   shown_as_played(watched, asked, elapsed_ms + 1)
   slow_through(watched, cues.size, quickest)
-  time = timeline.instant(cues, asked, elapsed_ms)
+  time = watched.instant(asked, elapsed_ms)
   played.nothing_jumps(watched.home(), watched.moves(cues.size), quickest, time)
 }
 
@@ -275,7 +298,7 @@ pub proof fn no_swivel_is_missed(watched: Watched, asked: Size, elapsed_ms: Int)
 
   shown_as_played(watched, asked, elapsed_ms)
   shown_as_played(watched, asked, elapsed_ms + 1)
-  time = timeline.instant(cues, asked, elapsed_ms)
+  time = watched.instant(asked, elapsed_ms)
   played.every_change_is_moving(watched.home(), watched.moves(cues.size), time)
 }
 
@@ -287,7 +310,7 @@ pub proof fn a_still_control_is_not_moving(watched: Watched, asked: Size, elapse
   require asked < cues.size, elapsed_ms >= 0
 
   shown = watched.on(watched.show.stage_at(cues[asked].number, elapsed_ms))
-  time = timeline.instant(cues, asked, elapsed_ms)
+  time = watched.instant(asked, elapsed_ms)
   moves = watched.moves(cues.size)
   has_stayed = shown.level == played.level(watched.home(), moves, time - 1)
   claim if has_stayed and played.fades_only_to(shown.level, moves, time) { not shown.is_moving }
@@ -323,7 +346,7 @@ pub proof fn a_flagged_lamp_is_reported(watched: Watched, asked: Size, elapsed_m
   require asked < cues.size, elapsed_ms >= 0
 
   state = watched.show.stage_at(cues[asked].number, elapsed_ms).lamps[watched.lamp_index]
-  time = timeline.instant(cues, asked, elapsed_ms)
+  time = watched.instant(asked, elapsed_ms)
   claim if state.swivels_while_lit and watched.show.lit_swivels() returns report {
     any slot in watched.show.slots() {
       slot.start <= time <= slot.end and swivels.is_reported(report, slot, state.lamp, time)

@@ -2,10 +2,11 @@
 
 import ./moves { LampMoves }
 import ./played
-import ./plot { Aim, Control, Cue, Lamp, LampNumber, Preset }
+import ./plot { Aim, Control, LampNumber }
 import ./track { Reading, Track }
+import ./turning { LampPlot }
 import ./units { CueNumber, Time, end_of_time }
-import ./written { Address }
+import ./written
 
 // A fixed lamp's pan and tilt are 0, with no cue responsible.
 pub data LampState {
@@ -30,10 +31,10 @@ spec fn LampTracks.track(self, control: Control) -> Track {
 }
 
 // True if each track gives what playing the written cues would do to the lamp, at every instant.
-pub spec fn LampTracks.plays(self, lamp: Lamp, presets: [Preset], cues: [Cue]) -> Bool {
-  @number == lamp.number and every control: Control {
-    moves = written.moves(presets, cues, cues.size, Address { lamp: lamp.number, control })
-    @track(control).plays(written.home(lamp, control), moves)
+pub spec fn LampTracks.plays(self, plot: LampPlot, turning_ms: [Int]) -> Bool {
+  @number == plot.lamp.number and every control: Control {
+    moves = plot.moves(turning_ms, control, plot.cues.size)
+    @track(control).plays(written.home(plot.lamp, control), moves)
   }
 }
 

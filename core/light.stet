@@ -1,41 +1,74 @@
 // Keeps track of when one lamp is lit, as its cues are added one by one. A Track could say too, but
 // only by searching back through every fade that has left the lamp dark.
 
+import ./played
 import ./track { Move }
+import ./turning
 import ./units { Time, end_of_time }
 
 // It doesn't include its end.
 data Span { start: Time, end: Time } where start < end
 
 // The times at which the intensity is above 0.
-pub type Light { spans: List<Span> }
-  claim every later in 0..@spans.size {
-    every earlier in 0..later { @spans[earlier].end <= @spans[later].start }
-  }
+pub type Light {
+  spans: List<Span>,
+  // The intensity's moves that have been added.
+  pub readonly moves: ProofOnly<List<Move>> = proof_only([]),
+}
+  claim every time in 0..end_of_time { covers(@spans, time) == (played.level(0, @moves, time) > 0) }
+  claim are_in_order(@spans)
 
-pub fn Light.new() -> Light { Light { spans: [] } }
+spec fn are_in_order(spans: [Span]) -> Bool {
+  every later in 0..spans.size {
+    every earlier in 0..later { spans[earlier].end <= spans[later].start }
+  }
+}
+
+spec fn covers(spans: [Span], time: Int) -> Bool {
+  any span in spans { span.start <= time < span.end }
+}
+
+pub fn Light.new() -> Light {
+  claim result.moves == []
+
+  Light { spans: [] }
+}
 
 // Returns the first time from which the intensity stays 0, or the end of time if it never does.
-pub fn Light.dark_from(self) -> Time { @spans.last()?.end else 0 }
+pub fn Light.dark_from(self) -> Time {
+  claim result == turning.dark_from(@moves, end_of_time)
+
+  @spans.last()?.end else 0
+}
 
 // Moves have to be added in cue order.
 pub fn Light.add(edit self, move: Move) {
-  was_lit = @forget_from(move.start)
+  claim @moves == old @moves + [move]
+
+  was_lit = cut_off(edit @spans, move.start)
   if move.target > 0 {
     first_step_ms = if was_lit { 0 } else { Int(move.duration).ceil_div(move.target) }
     @spans.push(Span { start: move.start + first_step_ms, end: end_of_time })
   } else if was_lit and move.duration > 0 {
     @spans.push(Span { start: move.start, end: move.start + move.duration })
   }
+
+  @moves = proof_only(@moves + [move])
 }
 
-// Leaves the lamp dark from this time on. Returns true if it would have been lit at this time.
-fn Light.forget_from(edit self, time: Time) -> Bool {
-  @spans.truncate(@spans.partition_point(span => span.start <= time))
-  last = @spans.last() else return false
+// Removes this time and all later ones. Returns true if the spans had this time.
+fn cut_off(edit spans: List<Span>, time: Time) -> Bool {
+  proved require are_in_order(spans)
+
+  claim result == covers(old spans, time)
+  claim are_in_order(spans) and every span in spans { span.end <= time }
+  claim every other in 0..time { covers(spans, other) == covers(old spans, other) }
+
+  spans.truncate(spans.partition_point(span => span.start <= time))
+  last = spans.last() else return false
   if last.end <= time { return false }
 
-  _ = @spans.pop()
-  if last.start < time { @spans.push(Span { start: last.start, end: time }) }
+  _ = spans.pop()
+  if last.start < time { spans.push(Span { start: last.start, end: time }) }
   true
 }

@@ -1,34 +1,79 @@
 // Puts a lamp's changes on the timeline, with its turns made.
 
-import ./plot { Aim }
+import ./plot { Aim, Control }
 import ./rig { LampChanges }
-import ./schedule { Schedule }
+import ./schedule { Schedule, is_timed_as_played }
 import ./track { Move }
-import ./turns { Turns, made }
+import ./turning { LampPlot }
+import ./turns { Turns, are_plotted, made }
 import ./written { CueChange }
 
 // One lamp's moves, in cue order.
 pub data LampMoves { home: Aim?, intensity: List<Move>, pan: List<Move>, tilt: List<Move> }
 
-pub fn LampMoves.new(lamp: LampChanges, turns: Turns, schedule: Schedule) -> LampMoves {
+pub fn LampMoves.new(
+  lamp: LampChanges,
+  turns: Turns,
+  schedule: Schedule,
+  plot: ProofOnly<LampPlot>,
+  turning_ms: ProofOnly<List<Int>>,
+) -> LampMoves {
+  proved require is_timed_as_played(schedule.slots, plot.cues, turning_ms)
+  proved require lamp.are_from(plot) and are_plotted(turns, plot, plot.cues.size)
+  proved require plot.is_waited_for(turning_ms)
+
+  claim result.home == lamp.home
+  claim result.intensity == plot.moves(turning_ms, :intensity, plot.cues.size)
+  claim result.pan == plot.moves(turning_ms, :pan, plot.cues.size)
+  claim result.tilt == plot.moves(turning_ms, :tilt, plot.cues.size)
+
   LampMoves {
     home: lamp.home,
-    intensity: lamp.intensity.map(each => as_written(each, schedule)),
-    pan: lamp.pan.map(each => as_turned(each, turns, schedule)),
-    tilt: lamp.tilt.map(each => as_turned(each, turns, schedule)),
+    intensity: place(lamp.intensity, :intensity, turns, schedule, plot, turning_ms),
+    pan: place(lamp.pan, :pan, turns, schedule, plot, turning_ms),
+    tilt: place(lamp.tilt, :tilt, turns, schedule, plot, turning_ms),
   }
 }
 
+fn place(
+  changes: [CueChange],
+  control: Control,
+  turns: Turns,
+  schedule: Schedule,
+  plot: ProofOnly<LampPlot>,
+  turning_ms: ProofOnly<List<Int>>,
+) -> List<Move> {
+  proved require is_timed_as_played(schedule.slots, plot.cues, turning_ms)
+  proved require changes == plot.changes_before(control, plot.cues.size)
+  proved require are_plotted(turns, plot, plot.cues.size) and plot.is_waited_for(turning_ms)
+
+  claim result == plot.moves(turning_ms, control, plot.cues.size)
+
+  var moves = List<Move>()
+  moves.reserve(changes.size)
+  for done, asked in changes {
+    invariant moves == plot.moves(turning_ms, control, written.cues_covered(changes, done))
+
+    var move = as_written(asked, schedule)
+    if control is not :intensity and made(turns, asked.index) is some(turn) {
+      move = Move { ..move, start: schedule.time_of(turn.start), duration: turn.length_ms }
+    }
+
+    proof turning.nothing_between(plot, turning_ms, control, done)
+    prove plot.placed(turning_ms, control, asked.index) == [move]
+    moves.push(move)
+  }
+
+  proof turning.nothing_between(plot, turning_ms, control, changes.size)
+  moves
+}
+
 pub fn as_written(asked: CueChange, schedule: Schedule) -> Move {
+  proved require schedule.slots.get(asked.index) is some(own)
+    and own.start + asked.change.delay_ms + asked.change.fade_ms <= own.end
+
   CueChange { index, change } = asked
   slot = schedule.slots[index]
   start = slot.start + change.delay_ms
   Move { cue: slot.cue, start, duration: change.fade_ms, target: change.level }
-}
-
-// A turn replaces the delay and the fade of its cue's pan or tilt.
-fn as_turned(asked: CueChange, turns: Turns, schedule: Schedule) -> Move {
-  move = as_written(asked, schedule)
-  turn = made(turns, asked.index) else return move
-  Move { ..move, start: schedule.time_of(turn.start), duration: turn.length_ms }
 }

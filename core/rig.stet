@@ -4,6 +4,7 @@
 import ./plot { Aim, Control, Cue, Lamp, LampNumber, Part, Preset, PresetNumber, Recall, Setting }
 import ./problem { BadRecall, BadSetting, LampNotInPreset, Problem, Source }
 import ./schedule { Slot }
+import ./turning { LampPlot }
 import ./units { Milliseconds }
 import ./valid
 import ./written { Address, Change, CueChange }
@@ -23,6 +24,15 @@ fn LampChanges.of(self, control: Control) -> edit List<CueChange> {
     :pan => @pan
     :tilt => @tilt
   }
+}
+
+// True if these are all the changes that the plot asks of its lamp.
+pub spec fn LampChanges.are_from(self, plot: LampPlot) -> Bool {
+  @home == plot.lamp.home
+    and @travel_ms == plot.lamp.travel_ms
+    and @intensity == plot.changes_before(:intensity, plot.cues.size)
+    and @pan == plot.changes_before(:pan, plot.cues.size)
+    and @tilt == plot.changes_before(:tilt, plot.cues.size)
 }
 
 type SettingsByLamp = Map<LampNumber, List<Setting>>

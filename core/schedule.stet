@@ -3,7 +3,7 @@
 
 import ./plot { Cue, Part, Trigger }
 import ./problem { BadQuestion, Problem }
-import ./timeline
+import ./timeline { Mark }
 import ./units { CueNumber, Time, end_of_time }
 import ./valid
 
@@ -75,29 +75,32 @@ pub spec fn is_timed_as_written(slots: [Slot], cues: [Cue]) -> Bool {
 }
 
 // Each cue starts, ends and settles just when it would if the show were played.
-pub spec fn is_timed_as_played(slots: [Slot], cues: [Cue]) -> Bool {
+pub spec fn is_timed_as_played(slots: [Slot], cues: [Cue], turning_ms: [Int]) -> Bool {
   slots.size == cues.size and every index in 0..cues.size {
-    slots[index].start == timeline.times(cues, index).start
-      and slots[index].end == timeline.times(cues, index).end
-      and slots[index].settled == timeline.settled(cues, index)
+    slots[index].cue == cues[index].number
+      and slots[index].start == timeline.times(cues, turning_ms, index).start
+      and slots[index].go == timeline.times(cues, turning_ms, index).go
+      and slots[index].end == timeline.times(cues, turning_ms, index).end
+      and slots[index].settled == timeline.settled(cues, turning_ms, index)
   }
 }
 
 // `turning_ms` says, for each manual cue's position, how long after its GO the heads stop turning.
 // It may be empty, if they never turn.
 pub fn Schedule.new(cues: [Cue], turning_ms: [Int]) -> Schedule fails Problem {
-  claim succeeds == valid.can_be_timed(cues)
+  claim succeeds == valid.can_be_timed(cues, turning_ms)
   claim if succeeds { is_timed_as_written(result.slots, cues) }
-  claim if succeeds { is_timed_as_played(result.slots, cues) }
+  claim if succeeds { is_timed_as_played(result.slots, cues, turning_ms) }
 
   var slots = List<Slot>()
   for done, cue in cues {
     invariant is_in_order(slots) and is_timed_as_written(slots, cues[..done])
     invariant done == 0 or cues[0].trigger is :manual
     invariant every index in 0..done {
-      slots[index].start == timeline.times(cues, index).start
-        and slots[index].end == timeline.times(cues, index).end
-        and slots[index].settled == timeline.times(cues, index).all_ended
+      slots[index].start == timeline.times(cues, turning_ms, index).start
+        and slots[index].go == timeline.times(cues, turning_ms, index).go
+        and slots[index].end == timeline.times(cues, turning_ms, index).end
+        and slots[index].settled == timeline.times(cues, turning_ms, index).all_ended
     }
 
     slots.push(next_slot(slots.last(), done, cue, turning_ms.get(done) else 0))
@@ -108,9 +111,9 @@ pub fn Schedule.new(cues: [Cue], turning_ms: [Int]) -> Schedule fails Problem {
     invariant every other in 0..slots.size {
       slots[other].settled
         == if other < index - 1 {
-          timeline.times(cues, other).all_ended
+          timeline.times(cues, turning_ms, other).all_ended
         } else {
-          timeline.settled(cues, other)
+          timeline.settled(cues, turning_ms, other)
         }
     }
 
@@ -202,8 +205,13 @@ pub fn Schedule.locate(self, cue: CueNumber, elapsed_ms: Int) -> Position fails 
   Position { time, latest_cue: @latest_at(time).cue, is_settled: time >= slot.settled }
 }
 
-// Returns the last cue to have started by this time. There has to be one.
+// Returns the last cue to have started by this time.
 pub fn Schedule.latest_at(self, time: Int) -> Slot {
+  proved require any slot in @slots { slot.start <= time }
+
+  claim result.index < @slots.size and result == @slots[result.index]
+  claim every index, slot in @slots { (slot.start <= time) == (index <= result.index) }
+
   @slots[@slots.partition_point(each => each.start <= time) - 1]
 }
 
@@ -223,13 +231,23 @@ pub data Instant { go: Size, elapsed_ms: Time }
 
 pub Instant is Ordered
 
-pub fn Schedule.instant_at(self, time: Time) -> Instant { @instant_in(@latest_at(time), time) }
+pub spec fn Instant.mark(self) -> Mark { Mark { go: @go, elapsed_ms: @elapsed_ms } }
+
+pub fn Schedule.instant_at(self, time: Time) -> Instant {
+  proved require @slots.size > 0 and @slots[0].start <= time
+
+  @instant_in(@latest_at(time), time)
+}
 
 // This is quicker, if the time is known to be during the slot's cue.
 pub fn Schedule.instant_in(self, slot: Slot, time: Time) -> Instant {
+  proved require @slots.has(slot) and slot.start <= time
+
   Instant { go: slot.go, elapsed_ms: time - @slots[slot.go].start }
 }
 
 pub fn Schedule.time_of(self, instant: Instant) -> Int {
+  proved require instant.go < @slots.size
+
   @slots[instant.go].start + instant.elapsed_ms
 }

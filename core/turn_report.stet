@@ -3,7 +3,7 @@
 import ./lamp { LampTracks }
 import ./plot { LampNumber }
 import ./schedule { Schedule }
-import ./turns { Turn, Turns }
+import ./turns { Turn, Turns, are_within }
 import ./units { CueNumber }
 
 // A cue's wish to have a lamp aimed before it comes up.
@@ -17,6 +17,8 @@ pub data TurnStart { cue: CueNumber, elapsed_ms: Int }
 
 // `by_lamp` has each lamp's turns, in the same order as `lamps`.
 pub fn list_all(schedule: Schedule, lamps: [LampTracks], by_lamp: [Turns]) -> List<WantedTurn> {
+  proved require by_lamp.size == lamps.size and every each in by_lamp { are_within(each, schedule) }
+
   var report = List<WantedTurn>()
   for position, turns in by_lamp {
     for index, turn in turns {
@@ -34,6 +36,8 @@ pub fn list_all(schedule: Schedule, lamps: [LampTracks], by_lamp: [Turns]) -> Li
 }
 
 fn outcome(turn: Turn, schedule: Schedule) -> TurnOutcome {
+  proved require turn.start.go < schedule.slots.size
+
   if not turn.is_made() { return :too_late(turn.late_ms) }
 
   time = schedule.time_of(turn.start)

@@ -2,10 +2,13 @@
 
 import ./light { Light }
 import ./moves
+import ./plot { Control }
 import ./problem { Problem }
 import ./rig { LampChanges }
-import ./schedule { Instant, Schedule, Slot }
+import ./schedule { Instant, Schedule, Slot, is_timed_as_played }
+import ./turning { LampPlot, PlottedTurn }
 import ./units { Level, Milliseconds, end_of_time }
+import ./valid
 import ./written { CueChange }
 
 pub data Turn {
@@ -23,43 +26,107 @@ fn Turn.end_ms(self) -> Int { @start.elapsed_ms + @length_ms }
 // One lamp's wanted turns, by the positions of their cues.
 pub type Turns = Map<Size, Turn>
 
+pub spec fn Turn.plotted(self) -> PlottedTurn {
+  PlottedTurn { start: @start.mark(), length_ms: @length_ms, late_ms: @late_ms }
+}
+
+// True if these are just the turns that the plot's first `count` cues want.
+pub spec fn are_plotted(turns: Turns, plot: LampPlot, count: Int) -> Bool {
+  require count <= plot.cues.size
+
+  every index: Size {
+    turns.get(index)?.plotted() == if index < count { plot.turn(index) } else { none }
+  }
+}
+
+// True if the schedule has every cue that the turns refer to.
+pub spec fn are_within(turns: Turns, schedule: Schedule) -> Bool {
+  every index, turn in turns {
+    index < schedule.slots.size and turn.start.go < schedule.slots.size
+  }
+}
+
+spec fn can_be_timed(turns: Turns) -> Bool {
+  every _, turn in turns { not turn.is_made() or turn.end_ms() < end_of_time }
+}
+
 pub fn made(turns: Turns, index: Size) -> Turn? {
   turn = try turns.get(index)
   if turn.is_made() { turn } else { none }
 }
 
 // The schedule is the one in which no GO waits for a turn.
-pub fn plan(lamp: LampChanges, schedule: Schedule) -> Turns fails Problem {
+pub fn plan(lamp: LampChanges, schedule: Schedule, plot: ProofOnly<LampPlot>) -> Turns
+    fails Problem {
+  proved require is_timed_as_played(schedule.slots, plot.cues, [])
+  proved require lamp.are_from(plot) and valid.has_valid_travel(plot.lamp)
+
+  claim if succeeds { are_plotted(result, plot, plot.cues.size) }
+  claim succeeds or any index in 0..plot.cues.size {
+    plot.made_turn(index) is some(turn) and turn.end().elapsed_ms >= end_of_time
+  }
+
   var turns: Turns = Map()
   if lamp.travel_ms is none { return turns }
 
   var light = Light.new(), is_left_dark = true
-  for asked in lamp.intensity {
+  for done, asked in lamp.intensity {
+    spec count = written.cues_covered(lamp.intensity, done)
+
+    invariant are_plotted(turns, plot, count) and can_be_timed(turns)
+    invariant light.moves == plot.moves([], :intensity, count)
+    invariant is_left_dark == (done == 0 or lamp.intensity[done - 1].change.level == 0)
+
+    proof turning.nothing_between(plot, [], :intensity, done)
+    proof turning.changes_around(plot, :intensity, asked.index, done)
+    prove are_plotted(turns, plot, asked.index)
     slot = schedule.slots[asked.index]
     comes_up = is_left_dark and asked.change.level > 0
-    if comes_up and wanted(lamp, slot, light, turns, schedule) is some(turn) {
+    if comes_up and wanted(lamp, slot, light, turns, schedule, plot) is some(turn) {
       if turn.is_made() and turn.end_ms() >= end_of_time { fail :show_too_long(slot.cue) }
       turns[asked.index] = turn
     }
 
-    light.add(moves.as_written(asked, schedule))
+    move = moves.as_written(asked, schedule)
+    prove plot.placed([], :intensity, asked.index) == [move]
+    light.add(move)
     is_left_dark = asked.change.level == 0
   }
 
+  proof turning.nothing_between(plot, [], :intensity, lamp.intensity.size)
   turns
 }
 
 // Returns the turn, if any, for a cue that brings up a dark lamp. `light` and `turns` are those of
 // the earlier cues.
-fn wanted(lamp: LampChanges, slot: Slot, light: Light, turns: Turns, schedule: Schedule) -> Turn? {
+fn wanted(
+  lamp: LampChanges,
+  slot: Slot,
+  light: Light,
+  turns: Turns,
+  schedule: Schedule,
+  plot: ProofOnly<LampPlot>,
+) -> Turn? {
+  proved require is_timed_as_played(schedule.slots, plot.cues, [])
+    and schedule.slots.get(slot.index) == slot
+  proved require lamp.are_from(plot) and valid.has_valid_travel(plot.lamp)
+  proved require are_plotted(turns, plot, slot.index) and can_be_timed(turns)
+  proved require light.moves == plot.moves([], :intensity, slot.index) and plot.comes_up(slot.index)
+
+  claim result?.plotted() == plot.turn(slot.index)
+
   home = try lamp.home
   travel_ms = try lamp.travel_ms
-  pan = Axis.new(home.pan, lamp.pan, slot.index, turns, schedule)
-  tilt = Axis.new(home.tilt, lamp.tilt, slot.index, turns, schedule)
+  pan = Axis.new(home.pan, lamp.pan, slot.index, turns, schedule, plot, proof_only(:pan))
+  tilt = Axis.new(home.tilt, lamp.tilt, slot.index, turns, schedule, plot, proof_only(:tilt))
   distance = max(pan.distance, tilt.distance)
   if distance == 0 or pan.is_live or tilt.is_live { return none }
 
   length_ms = Milliseconds((Int(travel_ms) * distance).ceil_div(65535))
+  prove plot.turn_length(slot.index) == length_ms
+  proof turning.intensity_runs_as_written(plot, [], slot.index)
+  prove light.dark_from() == turning.dark_from(plot.moves([], :intensity, slot.index), end_of_time)
+  prove schedule.instant_at(light.dark_from()).mark() == plot.goes_dark(slot.index)
   start = max(schedule.instant_at(light.dark_from()), max(pan.free_from, tilt.free_from))
 
   // A turn can't be late if there's a GO to wait for it.
@@ -83,12 +150,29 @@ fn Axis.new(
   index: Size,
   turns: Turns,
   schedule: Schedule,
+  plot: ProofOnly<LampPlot>,
+  control: ProofOnly<Control>,
 ) -> Axis {
+  proved require is_timed_as_played(schedule.slots, plot.cues, []) and index < plot.cues.size
+  proved require home == written.home(plot.lamp, control)
+  proved require changes == plot.changes_before(control, plot.cues.size)
+  proved require are_plotted(turns, plot, index) and can_be_timed(turns)
+
+  claim result.distance == plot.distance(control, index)
+  claim result.is_live == plot.is_live(control, index)
+  claim result.free_from.mark() == plot.free_from(control, index)
+
   var axis = Axis {}, from = home
   earlier = changes.partition_point(each => each.index < index)
+  proof turning.changes_around(plot, control, index, earlier)
   if changes.get(earlier - 1) is some(last) {
     from = last.change.level
-    axis.free_from = end_of(last, turns, schedule)
+    axis.free_from = if made(turns, last.index) is some(turn) {
+      Instant { ..turn.start, elapsed_ms: turn.end_ms() }
+    } else {
+      move = moves.as_written(last, schedule)
+      schedule.instant_in(schedule.slots[last.index], move.start + move.duration)
+    }
   }
 
   if changes.get(earlier) is some(own) and own.index == index {
@@ -99,24 +183,30 @@ fn Axis.new(
   axis
 }
 
-fn end_of(asked: CueChange, turns: Turns, schedule: Schedule) -> Instant {
-  if made(turns, asked.index) is some(turn) {
-    return Instant { ..turn.start, elapsed_ms: turn.end_ms() }
-  }
+// `turning_ms` says, for each manual cue's position, how long after its GO the heads stop turning.
+// This lengthens it for one more lamp's turns.
+pub fn wait_for(edit turning_ms: List<Int>, turns: Turns, plot: ProofOnly<LampPlot>) {
+  proved require turning_ms.size == plot.cues.size and are_plotted(turns, plot, plot.cues.size)
 
-  move = moves.as_written(asked, schedule)
-  schedule.instant_in(schedule.slots[asked.index], move.start + move.duration)
-}
-
-// Returns, for each manual cue's position, how long after its GO the heads stop turning.
-pub fn turning_ms(by_lamp: [Turns], cue_count: Size) -> List<Int> {
-  var longest = List.filled(cue_count, 0)
-  for turns in by_lamp {
-    for _, turn in turns {
-      go = turn.start.go
-      if turn.is_made() { longest[go] = max(longest[go], turn.end_ms()) }
+  claim turning_ms.size == plot.cues.size
+  claim every go, before in old turning_ms {
+    if before >= 0 {
+      turning_ms[go] == max(before, plot.turning_after(go, plot.cues.size))
     }
   }
 
-  longest
+  for index, turn in turns {
+    invariant turning_ms.size == plot.cues.size
+    invariant every go, before in old turning_ms {
+      before <= turning_ms[go] <= max(before, plot.turning_after(go, plot.cues.size))
+    }
+
+    invariant every other, done in turns {
+      _rest.has(other) or not done.is_made() or done.end_ms() <= turning_ms[done.start.go]
+    }
+
+    if not turn.is_made() { continue }
+    prove plot.turn_ends_after(turn.start.go, index) == turn.end_ms()
+    turning_ms[turn.start.go] = max(turning_ms[turn.start.go], turn.end_ms())
+  }
 }

@@ -3,13 +3,15 @@
 
 import ./plot { Cue, Lamp, Part, Preset, Recall, Setting }
 import ./timeline
+import ./turning
 import ./units { end_of_time }
 import ./written
 
 pub spec fn is_valid_plot(lamps: [Lamp], presets: [Preset], cues: [Cue]) -> Bool {
   are_valid_lamps(lamps)
     and are_valid_presets(lamps, presets)
-    and can_be_timed(cues)
+    and can_be_timed(cues, [])
+    and can_be_timed(cues, turning.turning_times(lamps, presets, cues))
     and every cue in cues { is_valid_cue(lamps, presets, cue) }
 }
 
@@ -46,10 +48,10 @@ pub spec fn has_control(lamps: [Lamp], setting: Setting) -> Bool {
   }
 }
 
-// The first cue is manual, the numbers rise, and no cue runs off the timeline.
-pub spec fn can_be_timed(cues: [Cue]) -> Bool {
+// The first cue is manual, the numbers rise, and no cue or turn runs off the timeline.
+pub spec fn can_be_timed(cues: [Cue], turning_ms: [Int]) -> Bool {
   every index, cue in cues {
-    timeline.times(cues, index).end < end_of_time
+    timeline.times(cues, turning_ms, index).all_ended < end_of_time
       and if index == 0 { cue.trigger is :manual } else { cues[index - 1].number < cue.number }
   }
 }

@@ -74,19 +74,46 @@ pub spec fn preset_level(presets: [Preset], recalls: [Recall], at: Address) -> L
 }
 
 // The changes that the first `count` cues make, in cue order.
-pub spec fn changes(presets: [Preset], cues: [Cue], count: Size, at: Address) -> [CueChange] {
-  require count <= cues.size
+pub spec fn changes(presets: [Preset], cues: [Cue], count: Int, at: Address) -> [CueChange] {
+  require 0 <= count <= cues.size
+
+  claim every each in result {
+    each.index < count and change(presets, cues[each.index], at) == each.change
+  }
+
+  claim every index in 0..min(count, Size.max_items()) {
+    change(presets, cues[index], at) is none or any each in result { each.index == index }
+  }
+
+  claim every later in 0..result.size {
+    every earlier in 0..later { result[earlier].index < result[later].index }
+  }
 
   if count == 0 { return [] }
   changes(presets, cues, count - 1, at) + listed(change(presets, cues[count - 1], at), count - 1)
 }
 
-pub spec fn listed(asked: Change?, index: Size) -> [CueChange] {
+// How many cues it takes to make the first `count` of these changes.
+pub spec fn cues_covered(all: [CueChange], count: Int) -> Int {
+  require 0 <= count <= all.size
+
+  if count == 0 { 0 } else { all[count - 1].index + 1 }
+}
+
+pub spec fn listed(asked: Change?, index: Int) -> [CueChange] {
+  // Only a proof's list can have more cues than a Size can count.
+  if not 0 <= index <= 1 << 56 { return [] }
   if asked is some(found) { [CueChange { index, change: found }] } else { [] }
 }
 
-// The moves that the first `count` cues make, in cue order.
-pub spec fn moves(presets: [Preset], cues: [Cue], count: Int, at: Address) -> [Move] {
+// The moves that the first `count` cues make if their changes run as written, in cue order.
+pub spec fn moves(
+  presets: [Preset],
+  cues: [Cue],
+  turning_ms: [Int],
+  count: Int,
+  at: Address,
+) -> [Move] {
   require 0 <= count <= cues.size
 
   claim every move in result {
@@ -95,8 +122,11 @@ pub spec fn moves(presets: [Preset], cues: [Cue], count: Int, at: Address) -> [M
 
   if count == 0 { return [] }
   cue = cues[count - 1]
-  moves(presets, cues, count - 1, at)
-    + placed(change(presets, cue, at), cue.number, timeline.times(cues, count - 1).start)
+  moves(presets, cues, turning_ms, count - 1, at) + placed(
+    change(presets, cue, at),
+    cue.number,
+    timeline.times(cues, turning_ms, count - 1).start,
+  )
 }
 
 // Puts a cue's change on the timeline, if it has one. A plot that runs off the timeline is refused.

@@ -8,12 +8,36 @@ proof fn shown_as_played(watched: Watched, asked: Size, elapsed_ms: Int) {
   require asked < cues.size, elapsed_ms >= 0
 
   stage = watched.show.stage_at(cues[asked].number, elapsed_ms)
-  time = timeline.instant(cues, asked, elapsed_ms)
+  time = watched.instant(asked, elapsed_ms)
   moves = watched.moves(cues.size)
   claim stage.lamps.size == watched.lamps.size
   claim watched.on(stage).level == played.level(watched.home(), moves, time)
   claim watched.on(stage).cue == played.responsible(moves, time)
   claim watched.on(stage).is_moving == played.is_moving(watched.home(), moves, time)
+}
+
+proof fn is_timed(watched: Watched) {
+  claim watched.plot().is_timed_by(watched.turning_ms())
+
+  turning.every_lamp_is_waited_for(watched.lamps, watched.presets, watched.cues, watched.lamp_index)
+}
+
+// The last of `count` cues adds a move just if it changes the control.
+proof fn one_more_cue(watched: Watched, count: Size) {
+  require 0 < count <= watched.cues.size
+
+  claim if watched.change_in(count - 1) is some(TimedChange { start, fade_ms, level }) {
+    0 <= start
+      and start + fade_ms < end_of_time
+      and watched.moves(count)
+        == watched.moves(count - 1)
+          + [Move { cue: watched.cues[count - 1].number, start, duration: fade_ms, target: level }]
+  } else {
+    watched.moves(count) == watched.moves(count - 1)
+  }
+
+  is_timed(watched)
+  turning.ends_in_time(watched.plot(), watched.turning_ms(), count - 1)
 }
 
 proof fn holds_through(watched: Watched, setter: Size, count: Int, time: Int) {
@@ -25,11 +49,11 @@ proof fn holds_through(watched: Watched, setter: Size, count: Int, time: Int) {
   claim played.responsible(watched.moves(count), time) == cues[setter].number
   claim played.level(watched.home(), watched.moves(count), time)
     == played.level(watched.home(), watched.moves(setter + 1), time)
-  claim if watched.change_in(setter) is some(change)
-      and time >= timeline.times(cues, setter).start + change.delay_ms + change.fade_ms {
+  claim if watched.change_in(setter) is some(change) and time >= change.start + change.fade_ms {
     played.level(watched.home(), watched.moves(count), time) == change.level
   }
 
+  one_more_cue(watched, count)
   if count > setter + 1 { holds_through(watched, setter, count - 1, time) }
 }
 
@@ -39,7 +63,10 @@ proof fn untouched_through(watched: Watched, count: Int, time: Int) {
 
   claim every move in watched.moves(count) { time < move.start }
 
-  if count > 0 { untouched_through(watched, count - 1, time) }
+  if count > 0 {
+    one_more_cue(watched, count)
+    untouched_through(watched, count - 1, time)
+  }
 }
 
 proof fn slow_through(watched: Watched, count: Int, quickest: Int) {
@@ -50,7 +77,10 @@ proof fn slow_through(watched: Watched, count: Int, quickest: Int) {
 
   claim every move in watched.moves(count) { move.duration >= quickest }
 
-  if count > 0 { slow_through(watched, count - 1, quickest) }
+  if count > 0 {
+    one_more_cue(watched, count)
+    slow_through(watched, count - 1, quickest)
+  }
 }
 
 proof fn own_change_stays(parts: [Part], count: Int, at: Address) {
@@ -75,40 +105,76 @@ proof fn swivels_within_its_cue(watched: Watched, cue: CueNumber, time: Time) {
 
   claim any slot in watched.show.slots() { slot.cue == cue and slot.start <= time <= slot.end }
 
-  moves_fit_their_cues(Watched { ..watched, control: :pan }, watched.cues.size)
-  moves_fit_their_cues(Watched { ..watched, control: :tilt }, watched.cues.size)
+  prove is_lit(watched, time)
+
+  lit_moves_fit_their_cues(Watched { ..watched, control: :pan }, watched.cues.size, time)
+  lit_moves_fit_their_cues(Watched { ..watched, control: :tilt }, watched.cues.size, time)
 }
 
-proof fn moves_fit_their_cues(watched: Watched, count: Int) {
-  require 0 <= count <= watched.cues.size
+spec fn is_lit(watched: Watched, time: Int) -> Bool {
+  moves = watched.plot().moves(watched.turning_ms(), :intensity, watched.cues.size)
+  played.level(0, moves, time) > 0
+}
+
+// A move that's under way while the lamp is lit can't be a turn.
+proof fn lit_moves_fit_their_cues(watched: Watched, count: Size, time: Time) {
+  require count <= watched.cues.size, is_lit(watched, time)
 
   claim every move in watched.moves(count) {
-    any slot in watched.show.slots() {
-      slot.cue == move.cue and slot.start <= move.start and move.start + move.duration <= slot.end
+    if move.start <= time < move.start + max(move.duration, 1) {
+      any slot in watched.show.slots() { slot.cue == move.cue and slot.start <= time <= slot.end }
     }
   }
 
-  if count > 0 { moves_fit_their_cues(watched, count - 1) }
+  if count > 0 {
+    lit_moves_fit_their_cues(watched, count - 1, time)
+    one_more_cue(watched, count)
+    a_lit_change_fits_its_cue(watched, count - 1, time)
+  }
 }
 
-proof fn no_move_outlasts_its_sequence(watched: Watched, asked: Size) {
-  require asked < watched.cues.size
+proof fn a_lit_change_fits_its_cue(watched: Watched, index: Size, time: Time) {
+  require index < watched.cues.size, is_lit(watched, time)
 
-  settled = timeline.settled(watched.cues, asked)
-  claim every move in watched.moves(watched.cues.size) {
+  slot = watched.show.slots()[index]
+  claim if watched.change_in(index) is some(change)
+      and change.start <= time < change.start + max(change.fade_ms, 1) {
+    slot.start <= time <= slot.end
+  }
+
+  is_timed(watched)
+  if watched.plot().made_turn(index) is some(turn) {
+    turning.is_dark_while_turning(watched.plot(), watched.turning_ms(), index, turn, time)
+  }
+}
+
+proof fn no_move_outlasts_its_sequence(watched: Watched, asked: Size, count: Size) {
+  require asked < watched.cues.size, count <= watched.cues.size
+
+  settled = watched.settled(asked)
+  claim every move in watched.moves(count) {
     move.start + move.duration <= settled or settled + 1 < move.start
   }
 
-  moves_fit_their_cues(watched, watched.cues.size)
-  sequences_are_apart(watched, asked)
+  if count > 0 {
+    no_move_outlasts_its_sequence(watched, asked, count - 1)
+    one_more_cue(watched, count)
+    no_change_outlasts_its_sequence(watched, asked, count - 1)
+  }
 }
 
-proof fn sequences_are_apart(watched: Watched, asked: Size) {
-  require asked < watched.cues.size
-  decreases watched.cues.size - asked
+proof fn no_change_outlasts_its_sequence(watched: Watched, asked: Size, index: Size) {
+  require asked < watched.cues.size, index < watched.cues.size
 
-  settled = watched.show.slots()[asked].settled
-  claim every slot in watched.show.slots() { slot.end <= settled or settled + 1 < slot.start }
+  settled = watched.settled(asked)
+  claim if watched.change_in(index) is some(change) {
+    change.start + change.fade_ms <= settled or settled + 1 < change.start
+  }
 
-  if asked + 1 < watched.cues.size { sequences_are_apart(watched, asked + 1) }
+  is_timed(watched)
+  timeline.compare_cues(watched.cues, watched.turning_ms(), index, asked)
+  if watched.plot().made_turn(index) is some(turn) {
+    turning.ends_in_time(watched.plot(), watched.turning_ms(), index)
+    timeline.compare_cues(watched.cues, watched.turning_ms(), turn.start.go, asked)
+  }
 }

@@ -1,0 +1,330 @@
+// Lemmas about the turns that a plot wants.
+
+part of turning
+
+// The cues between two of a control's changes leave it alone. `done` changes come before them.
+pub proof fn nothing_between(plot: LampPlot, turning_ms: [Int], control: Control, done: Size) {
+  all = plot.changes_before(control, plot.cues.size)
+
+  require plot.cues.size <= Size.max_items(), done <= all.size
+
+  from = written.cues_covered(all, done)
+  to = all.get(done)?.index else plot.cues.size
+  claim from <= to and every index in from..to { plot.change(control, index) is none }
+  claim plot.moves(turning_ms, control, to) == plot.moves(turning_ms, control, from)
+
+  prove every index in from..to { plot.change(control, index) is none }
+  left_alone(plot, turning_ms, control, from, to)
+}
+
+proof fn left_alone(plot: LampPlot, turning_ms: [Int], control: Control, from: Size, to: Size) {
+  require from <= to <= plot.cues.size
+  require every index in from..to { plot.change(control, index) is none }
+
+  claim plot.moves(turning_ms, control, to) == plot.moves(turning_ms, control, from)
+  claim plot.changes_before(control, to) == plot.changes_before(control, from)
+
+  if from < to { left_alone(plot, turning_ms, control, from, to - 1) }
+}
+
+// If `count` of a control's changes come before a cue, they give its last change and the cue's own.
+pub proof fn changes_around(plot: LampPlot, control: Control, index: Size, count: Size) {
+  all = plot.changes_before(control, plot.cues.size)
+
+  require index < plot.cues.size <= Size.max_items(), count <= all.size
+  require written.cues_covered(all, count) <= index <= (all.get(count)?.index else index)
+
+  claim plot.changes_before(control, index).last() == all.get(count - 1)
+  claim plot.change(control, index)
+    == if all.get(count) is some(own) and own.index == index { own.change } else { none }
+
+  nothing_between(plot, [], control, count)
+  left_alone(plot, [], control, written.cues_covered(all, count), index)
+}
+
+pub proof fn intensity_runs_as_written(plot: LampPlot, turning_ms: [Int], count: Size) {
+  require count <= plot.cues.size
+
+  claim plot.moves(turning_ms, :intensity, count)
+    == written.moves(plot.presets, plot.cues, turning_ms, count, plot.address(:intensity))
+
+  if count > 0 { intensity_runs_as_written(plot, turning_ms, count - 1) }
+}
+
+pub proof fn every_lamp_is_waited_for(
+  lamps: [Lamp],
+  presets: [Preset],
+  cues: [Cue],
+  position: Int,
+) {
+  require 0 <= position < lamps.size
+
+  plot = LampPlot { lamp: lamps[position], presets, cues }
+  claim plot.is_waited_for(turning_times(lamps, presets, cues))
+
+  prove every index in 0..cues.size {
+    if plot.made_turn(index) is some(turn) {
+      plot.turn_ends_after(turn.start.go, index)
+        <= turning_after(lamps, presets, cues, turn.start.go, lamps.size)
+    }
+  } by {
+    no_lamp_turns_longer(
+      lamps,
+      presets,
+      cues,
+      plot.made_turn(index)?.start.go else 0,
+      position,
+      lamps.size,
+    )
+  }
+}
+
+pub proof fn every_turn_can_be_timed(lamps: [Lamp], presets: [Preset], cues: [Cue], position: Int) {
+  require 0 <= position < lamps.size
+
+  plot = LampPlot { lamp: lamps[position], presets, cues }
+  turning_ms = turning_times(lamps, presets, cues)
+  claim every index in 0..cues.size {
+    if plot.made_turn(index) is some(turn) and valid.can_be_timed(cues, turning_ms) {
+      turn.end().elapsed_ms
+        <= timeline.times(cues, turning_ms, turn.start.go).all_ended
+        < end_of_time
+    }
+  }
+
+  every_lamp_is_waited_for(lamps, presets, cues, position)
+}
+
+proof fn no_lamp_turns_longer(
+  lamps: [Lamp],
+  presets: [Preset],
+  cues: [Cue],
+  go: Int,
+  position: Int,
+  count: Int,
+) {
+  require 0 <= position < count <= lamps.size
+
+  plot = LampPlot { lamp: lamps[position], presets, cues }
+  claim plot.turning_after(go, cues.size) <= turning_after(lamps, presets, cues, go, count)
+
+  if position < count - 1 {
+    no_lamp_turns_longer(lamps, presets, cues, go, position, count - 1)
+  }
+}
+
+// True if the cues fit on the timeline, both with these waits for the lamp's turns and without.
+pub spec fn LampPlot.is_timed_by(self, turning_ms: [Int]) -> Bool {
+  @is_waited_for(turning_ms)
+    and valid.can_be_timed(@cues, turning_ms)
+    and valid.can_be_timed(@cues, [])
+}
+
+// What the last of `count` cues does to the intensity.
+proof fn intensity_step(plot: LampPlot, turning_ms: [Int], count: Size, time: Int) {
+  require 0 < count <= plot.cues.size, valid.can_be_timed(plot.cues, turning_ms)
+
+  index = count - 1
+  before = plot.moves(turning_ms, :intensity, index)
+  after = plot.moves(turning_ms, :intensity, count)
+  progress = timeline.progress(plot.cues, turning_ms, index, time)
+  claim if plot.change(:intensity, index) is some(change) and progress >= change.delay_ms {
+    from = played.level(0, before, timeline.instant(plot.cues, turning_ms, index, change.delay_ms))
+    played.responsible(after, time) == plot.cues[index].number
+      and played.level(0, after, time) == faded(from, change, progress - change.delay_ms)
+  } else {
+    played.responsible(after, time) == played.responsible(before, time)
+      and played.level(0, after, time) == played.level(0, before, time)
+  }
+
+  if plot.change(:intensity, index) is some(change) {
+    prove change.delay_ms + change.fade_ms <= timeline.length(plot.cues[index].parts)
+    start = timeline.times(plot.cues, turning_ms, index).start + change.delay_ms
+    prove start == timeline.instant(plot.cues, turning_ms, index, change.delay_ms)
+    move = Move {
+      cue: plot.cues[index].number,
+      start,
+      duration: change.fade_ms,
+      target: change.level,
+    }
+
+    prove plot.placed(turning_ms, :intensity, index) == [move]
+    prove after == before + [move]
+  } else {
+    prove plot.placed(turning_ms, :intensity, index) == []
+    prove after == before
+  }
+}
+
+spec fn faded(from: Int, change: Change, elapsed_ms: Int) -> Int {
+  opaque
+
+  require elapsed_ms >= 0
+
+  if elapsed_ms >= change.fade_ms { return change.level }
+  from + (change.level - from) * elapsed_ms / change.fade_ms
+}
+
+pub proof fn turns_change_no_intensity(
+  plot: LampPlot,
+  turning_ms: [Int],
+  count: Size,
+  asked: Size,
+  elapsed_ms: Int,
+) {
+  require count <= plot.cues.size, asked < plot.cues.size, elapsed_ms >= 0
+  require valid.can_be_timed(plot.cues, turning_ms), valid.can_be_timed(plot.cues, [])
+
+  moves = plot.moves(turning_ms, :intensity, count)
+  time = timeline.instant(plot.cues, turning_ms, asked, elapsed_ms)
+  plain_moves = plot.moves([], :intensity, count)
+  plain_time = timeline.instant(plot.cues, [], asked, elapsed_ms)
+  claim played.level(0, moves, time) == played.level(0, plain_moves, plain_time)
+  claim played.responsible(moves, time) == played.responsible(plain_moves, plain_time)
+
+  if count > 0 {
+    last = count - 1
+    timeline.turns_change_no_progress(plot.cues, turning_ms, last, asked, elapsed_ms)
+    intensity_step(plot, turning_ms, count, time)
+    intensity_step(plot, [], count, plain_time)
+    turns_change_no_intensity(plot, turning_ms, last, asked, elapsed_ms)
+
+    // The last cue's fade starts from the same level too.
+    if plot.change(:intensity, last) is some(change) {
+      turns_change_no_intensity(plot, turning_ms, last, last, change.delay_ms)
+    }
+  }
+}
+
+proof fn intensity_is_left(plot: LampPlot, count: Size, time: Int) {
+  require count <= plot.cues.size, valid.can_be_timed(plot.cues, [])
+  require count == 0 or timeline.times(plot.cues, [], count - 1).all_ended <= time
+
+  claim played.level(0, plot.moves([], :intensity, count), time)
+    == plot.level_before(:intensity, count)
+
+  if count > 0 { intensity_is_left(plot, count - 1, time) }
+}
+
+// A lamp that the earlier cues leave at 0 goes dark during one of them, and stays dark.
+proof fn goes_dark_for_good(plot: LampPlot, index: Size, time: Int) {
+  require index < plot.cues.size, valid.can_be_timed(plot.cues, []), plot.comes_up(index)
+
+  moves = plot.moves([], :intensity, index)
+  dark = dark_from(moves, end_of_time)
+  latest = timeline.latest(plot.cues, [], plot.cues.size, dark)
+  previous = max(index - 1, 0)
+  claim plot.goes_dark(index) == timeline.mark_at(plot.cues, dark)
+  claim timeline.times(plot.cues, [], latest).go <= timeline.times(plot.cues, [], previous).go
+  claim dark <= timeline.settled(plot.cues, [], latest) + 1
+  claim if time >= dark { played.level(0, moves, time) == 0 }
+
+  ended = timeline.times(plot.cues, [], previous).all_ended
+  intensity_runs_as_written(plot, [], index)
+  intensity_is_left(plot, index, max(ended, dark - 1))
+  intensity_is_left(plot, index, max(ended, time))
+  prove dark <= ended
+  timeline.no_time_is_skipped(plot.cues, latest, previous, dark)
+  timeline.compare_cues(plot.cues, [], latest, previous)
+}
+
+// A turn is counted from the GO of the cue before its own, or from an earlier one.
+pub proof fn begins_among_earlier_cues(plot: LampPlot, index: Size) {
+  require index < plot.cues.size, valid.can_be_timed(plot.cues, [])
+  decreases index
+
+  claim if plot.turn(index) is some(turn) {
+    turn.start.go == timeline.times(plot.cues, [], turn.start.go).go
+      and turn.start.go <= timeline.times(plot.cues, [], max(index - 1, 0)).go
+  }
+
+  if plot.turn(index) is not none {
+    goes_dark_for_good(plot, index, 0)
+    if plot.changes_before(:pan, index).last() is some(last) {
+      begins_among_earlier_cues(plot, last.index)
+      timeline.sequences_are_apart(plot.cues, [], last.index, index - 1)
+    }
+
+    if plot.changes_before(:tilt, index).last() is some(last) {
+      begins_among_earlier_cues(plot, last.index)
+      timeline.sequences_are_apart(plot.cues, [], last.index, index - 1)
+    }
+  }
+}
+
+pub proof fn ends_in_time(plot: LampPlot, turning_ms: [Int], index: Size) {
+  require index < plot.cues.size, plot.is_timed_by(turning_ms)
+
+  claim if plot.made_turn(index) is some(turn) {
+    end = timeline.time_of(plot.cues, turning_ms, turn.end())
+    end <= timeline.times(plot.cues, turning_ms, turn.start.go).all_ended
+      and end <= timeline.times(plot.cues, turning_ms, index).start
+  }
+
+  if plot.made_turn(index) is some(turn) {
+    begins_among_earlier_cues(plot, index)
+    timeline.starts_with_its_go(plot.cues, turning_ms, index)
+    timeline.compare_cues(plot.cues, turning_ms, turn.start.go, index)
+  }
+}
+
+pub proof fn is_dark_while_turning(
+  plot: LampPlot,
+  turning_ms: [Int],
+  index: Size,
+  turn: PlottedTurn,
+  time: Int,
+) {
+  cues = plot.cues
+
+  require index < cues.size, plot.is_timed_by(turning_ms), plot.made_turn(index) == turn
+
+  now = Mark {
+    ..turn.start,
+    elapsed_ms: time - timeline.times(cues, turning_ms, turn.start.go).start,
+  }
+
+  is_turning = turn.start.elapsed_ms <= now.elapsed_ms < turn.end().elapsed_ms
+  claim if is_turning {
+    played.level(0, plot.moves(turning_ms, :intensity, cues.size), time) == 0
+  }
+
+  // Only the earlier cues have started, and they give what they'd give with no turns.
+  if is_turning {
+    ends_in_time(plot, turning_ms, index)
+    later_cues_wait(plot, turning_ms, index, cues.size, time)
+    prove timeline.instant(cues, turning_ms, now.go, now.elapsed_ms) == time
+    turns_change_no_intensity(plot, turning_ms, index, now.go, now.elapsed_ms)
+    begins_among_earlier_cues(plot, index)
+    stays_dark(plot, index, now)
+  }
+}
+
+proof fn stays_dark(plot: LampPlot, index: Size, now: Mark) {
+  cues = plot.cues
+
+  require index < cues.size, valid.can_be_timed(cues, []), plot.comes_up(index)
+  require 0 <= now.go < cues.size, now.go == timeline.times(cues, [], now.go).go
+  require now.elapsed_ms >= 0, not now.is_before(plot.goes_dark(index))
+
+  moves = plot.moves([], :intensity, index)
+  time = timeline.instant(cues, [], now.go, now.elapsed_ms)
+  claim played.level(0, moves, time) == 0
+
+  goes_dark_for_good(plot, index, time)
+  latest = timeline.latest(cues, [], cues.size, dark_from(moves, end_of_time))
+  timeline.compare_cues(cues, [], latest, now.go)
+}
+
+proof fn later_cues_wait(plot: LampPlot, turning_ms: [Int], index: Size, count: Size, time: Int) {
+  require index <= count <= plot.cues.size, index < plot.cues.size
+  require time < timeline.times(plot.cues, turning_ms, index).start
+
+  claim played.level(0, plot.moves(turning_ms, :intensity, count), time)
+    == played.level(0, plot.moves(turning_ms, :intensity, index), time)
+
+  if index < count {
+    timeline.sequences_are_apart(plot.cues, turning_ms, index, count - 1)
+    later_cues_wait(plot, turning_ms, index, count - 1, time)
+  }
+}

@@ -1,0 +1,210 @@
+// Says which turns the written cues want, when each begins, and what that makes of a lamp's moves.
+// None of this is built. The turns that are planned and made are proved to agree with it.
+//
+// `index` is a cue's position in the list.
+
+part proofs/turning
+
+import ./played
+import ./plot { Control, Cue, Lamp, Preset }
+import ./timeline { Mark, later }
+import ./track { Move }
+import ./units { Level, Milliseconds, end_of_time }
+import ./valid
+import ./written { Address, Change, CueChange }
+
+// The plot, as it bears on one lamp.
+pub spec data LampPlot { lamp: Lamp, presets: List<Preset>, cues: List<Cue> }
+
+pub spec fn LampPlot.address(self, control: Control) -> Address {
+  Address { lamp: @lamp.number, control }
+}
+
+pub spec fn LampPlot.change(self, control: Control, index: Int) -> Change? {
+  written.change(@presets, try @cues.get(index), @address(control))
+}
+
+pub spec fn LampPlot.changes_before(self, control: Control, index: Int) -> [CueChange] {
+  require 0 <= index <= @cues.size
+
+  written.changes(@presets, @cues, index, @address(control))
+}
+
+// Where the earlier cues leave the control, once they've been played to their end.
+pub spec fn LampPlot.level_before(self, control: Control, index: Int) -> Level {
+  require 0 <= index <= @cues.size
+
+  @changes_before(control, index).last()?.change.level else written.home(@lamp, control)
+}
+
+// How far the cue takes the control from there.
+pub spec fn LampPlot.distance(self, control: Control, index: Int) -> Level {
+  require 0 <= index < @cues.size
+
+  change = @change(control, index) else return 0
+  Level((Int(change.level) - @level_before(control, index)).abs())
+}
+
+pub spec fn LampPlot.is_live(self, control: Control, index: Int) -> Bool {
+  @change(control, index) is some(change) and change.is_live
+}
+
+// True if the cue brings the lamp up from dark.
+pub spec fn LampPlot.comes_up(self, index: Int) -> Bool {
+  require 0 <= index < @cues.size
+
+  @level_before(:intensity, index) == 0 and @change(:intensity, index) is some(up) and up.level > 0
+}
+
+// How long the cue's turn is, or none if it wants no turn.
+pub spec fn LampPlot.turn_length(self, index: Int) -> Milliseconds? {
+  require 0 <= index < @cues.size
+
+  travel_ms = try @lamp.travel_ms
+  distance = max(@distance(:pan, index), @distance(:tilt, index))
+  is_live = @is_live(:pan, index) or @is_live(:tilt, index)
+  if not @comes_up(index) or distance == 0 or is_live { return none }
+
+  Milliseconds((Int(travel_ms) * distance + 65534) / 65535)
+}
+
+// The first time from which the intensity stays 0 until `end`.
+pub spec fn dark_from(moves: [Move], end: Int) -> Int {
+  require end >= 0
+
+  claim 0 <= result <= end
+  claim every time in result..end { played.level(0, moves, time) == 0 }
+  claim result == 0 or played.level(0, moves, result - 1) > 0
+
+  if end == 0 or played.level(0, moves, end - 1) > 0 { end } else { dark_from(moves, end - 1) }
+}
+
+// When the earlier cues leave the lamp dark for good.
+pub spec fn LampPlot.goes_dark(self, index: Int) -> Mark {
+  require 0 <= index < @cues.size
+
+  moves = written.moves(@presets, @cues, [], index, @address(:intensity))
+  timeline.mark_at(@cues, dark_from(moves, end_of_time))
+}
+
+// When the last of the earlier cues' changes to the control ends, with their own turns made.
+pub spec fn LampPlot.free_from(self, control: Control, index: Int) -> Mark {
+  require 0 <= index < @cues.size
+  decreases (index, 0)
+
+  claim 0 <= result.go < @cues.size and result.elapsed_ms >= 0
+
+  last = @changes_before(control, index).last() else return Mark { go: 0, elapsed_ms: 0 }
+  if @turn(last.index) is some(turn) and turn.late_ms == 0 { return turn.end() }
+  timeline.mark_in(@cues, last.index, last.change.delay_ms + last.change.fade_ms)
+}
+
+// It's made if it's 0 ms late.
+pub spec data PlottedTurn { start: Mark, length_ms: Milliseconds, late_ms: Int }
+
+pub spec fn PlottedTurn.end(self) -> Mark {
+  Mark { go: @start.go, elapsed_ms: @start.elapsed_ms + @length_ms }
+}
+
+// The turn that the cue wants.
+pub spec fn LampPlot.turn(self, index: Int) -> PlottedTurn? {
+  opaque
+
+  require 0 <= index < @cues.size
+  decreases (index, 1)
+
+  claim if result is some(turn) {
+    0 <= turn.start.go < @cues.size and turn.start.elapsed_ms >= 0
+  }
+
+  length_ms = try @turn_length(index)
+  start = later(@goes_dark(index), later(@free_from(:pan, index), @free_from(:tilt, index)))
+
+  // A GO waits for the turns that begin before it, and a follow-on doesn't.
+  due = timeline.mark_in(@cues, index, 0)
+  late_ms = if start.go < due.go {
+    0
+  } else {
+    max(start.elapsed_ms + length_ms - due.elapsed_ms, 0)
+  }
+
+  PlottedTurn { start, length_ms, late_ms }
+}
+
+pub spec fn LampPlot.made_turn(self, index: Int) -> PlottedTurn? {
+  require 0 <= index < @cues.size
+
+  if @turn(index) is some(turn) and turn.late_ms == 0 { turn } else { none }
+}
+
+// How long after the GO of the cue at `go` this cue's turn ends. It's 0 unless the turn is made,
+// and begins between that GO and the next.
+pub spec fn LampPlot.turn_ends_after(self, go: Int, index: Int) -> Int {
+  require 0 <= index < @cues.size
+
+  if @made_turn(index) is some(turn) and turn.start.go == go { turn.end().elapsed_ms } else { 0 }
+}
+
+// The longest of those for the first `count` cues.
+pub spec fn LampPlot.turning_after(self, go: Int, count: Int) -> Int {
+  require 0 <= count <= @cues.size
+
+  claim result >= 0 and every index in 0..count { @turn_ends_after(go, index) <= result }
+  claim result == 0 or any index in 0..count { @turn_ends_after(go, index) == result }
+
+  if count == 0 { return 0 }
+  max(@turning_after(go, count - 1), @turn_ends_after(go, count - 1))
+}
+
+// The same for all the turns of the first `count` lamps.
+pub spec fn turning_after(
+  lamps: [Lamp],
+  presets: [Preset],
+  cues: [Cue],
+  go: Int,
+  count: Int,
+) -> Int {
+  require 0 <= count <= lamps.size
+
+  claim result >= 0
+
+  if count == 0 { return 0 }
+  last = LampPlot { lamp: lamps[count - 1], presets, cues }
+  max(turning_after(lamps, presets, cues, go, count - 1), last.turning_after(go, cues.size))
+}
+
+// For each manual cue's position, how long after its GO the heads stop turning.
+pub spec fn turning_times(lamps: [Lamp], presets: [Preset], cues: [Cue]) -> [Int] {
+  opaque
+
+  range_list(0, cues.size).map(go => turning_after(lamps, presets, cues, go, lamps.size))
+}
+
+// True if each GO waits for all of the lamp's turns that begin before it.
+pub spec fn LampPlot.is_waited_for(self, turning_ms: [Int]) -> Bool {
+  turning_ms.size == @cues.size and every index in 0..@cues.size {
+    if @made_turn(index) is some(turn) { turn.end().elapsed_ms <= turning_ms[turn.start.go] }
+  }
+}
+
+// Puts a cue's change on the timeline, if it has one. A turn replaces its delay and its fade.
+pub spec fn LampPlot.placed(self, turning_ms: [Int], control: Control, index: Int) -> [Move] {
+  require 0 <= index < @cues.size
+
+  change = @change(control, index) else return []
+  cue = @cues[index].number
+  if control is not :intensity and @made_turn(index) is some(turn) {
+    early = Change { ..change, delay_ms: 0, fade_ms: turn.length_ms }
+    return written.placed(early, cue, timeline.time_of(@cues, turning_ms, turn.start))
+  }
+
+  written.placed(change, cue, timeline.times(@cues, turning_ms, index).start)
+}
+
+// The moves that the first `count` cues make, in cue order.
+pub spec fn LampPlot.moves(self, turning_ms: [Int], control: Control, count: Int) -> [Move] {
+  require 0 <= count <= @cues.size
+
+  if count == 0 { return [] }
+  @moves(turning_ms, control, count - 1) + @placed(turning_ms, control, count - 1)
+}
