@@ -26,6 +26,7 @@ pub type Show { schedule: Schedule, lamps: List<LampTracks>, turns_by_lamp: List
 // These let the proofs in proved.stet read a show.
 pub spec fn Show.slots(self) -> [Slot] { @schedule.slots }
 pub spec fn Show.tracks(self) -> [LampTracks] { @lamps }
+pub spec fn Show.planned(self) -> [Turns] { @turns_by_lamp }
 
 // The stage at one instant.
 pub data Stage {

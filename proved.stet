@@ -3,7 +3,7 @@
 //
 // `asked` is the position in `cues` of the cue that's jumped to.
 
-part proofs/lemmas
+part proofs/lemmas, proofs/turn_rules
 
 import ./core/lamp { LampState, LampTracks }
 import ./core/played
@@ -11,7 +11,8 @@ import ./core/plot { Control, Cue, Lamp, Part, Preset, Setting }
 import ./core/swivels { LitSwivel }
 import ./core/timeline
 import ./core/track { Move, Reading, Track }
-import ./core/turning { LampPlot, turning_times }
+import ./core/turn_report { WantedTurn }
+import ./core/turning { LampPlot, PlottedTurn, turning_times }
 import ./core/units { CueNumber, Level, Milliseconds, Time, end_of_time }
 import ./core/valid
 import ./core/written { Address, Change }

@@ -2,7 +2,7 @@
 
 import ./lamp { LampTracks }
 import ./plot { LampNumber }
-import ./schedule { Schedule }
+import ./schedule { Schedule, Slot }
 import ./turns { Turn, Turns, are_within }
 import ./units { CueNumber }
 
@@ -15,28 +15,97 @@ pub type TurnOutcome = made(TurnStart) | too_late(Int)
 // Where to jump to see a turn begin: the latest cue to have started then, and the time into it.
 pub data TurnStart { cue: CueNumber, elapsed_ms: Int }
 
+// True if the entry describes this turn, which the cue at `index` wants.
+pub spec fn WantedTurn.describes(
+  self,
+  lamp: LampNumber,
+  index: Int,
+  turn: Turn,
+  slots: [Slot],
+) -> Bool {
+  @cue == slots.get(index)?.cue
+    and @lamp == lamp
+    and @length_ms == turn.length_ms
+    and @outcome.is_of(turn, slots)
+}
+
+spec fn TurnOutcome.is_of(self, turn: Turn, slots: [Slot]) -> Bool {
+  opaque
+
+  go = slots.get(turn.start.go) else return false
+  time = go.start + turn.start.elapsed_ms
+  match self {
+    :too_late(ms) => not turn.is_made() and ms == turn.late_ms
+    :made(start) => turn.is_made()
+      and (any slot in slots {
+        slot.cue == start.cue and slot.start + start.elapsed_ms == time
+      })
+      and (every slot in slots { (slot.start <= time) == (slot.cue <= start.cue) })
+  }
+}
+
 // `by_lamp` has each lamp's turns, in the same order as `lamps`.
 pub fn list_all(schedule: Schedule, lamps: [LampTracks], by_lamp: [Turns]) -> List<WantedTurn> {
   proved require by_lamp.size == lamps.size and every each in by_lamp { are_within(each, schedule) }
 
+  claim lists_exactly(result, schedule.slots, lamps, by_lamp)
+
   var report = List<WantedTurn>()
   for position, turns in by_lamp {
-    for index, turn in turns {
-      report.push(WantedTurn {
-        cue: schedule.slots[index].cue,
-        lamp: lamps[position].number,
-        length_ms: turn.length_ms,
-        outcome: outcome(turn, schedule),
-      })
-    }
+    invariant lists_exactly(report, schedule.slots, lamps, by_lamp[..position])
+
+    report.append(list_one(schedule, lamps[position].number, turns))
   }
 
   report.sort_by(each => each.cue)
   report
 }
 
+// True if the report has every turn, and nothing else.
+pub spec fn lists_exactly(
+  report: [WantedTurn],
+  slots: [Slot],
+  lamps: [LampTracks],
+  by_lamp: [Turns],
+) -> Bool {
+  require by_lamp.size <= lamps.size
+
+  invents_nothing = every entry in report {
+    any position, turns in by_lamp { is_among(entry, slots, lamps[position].number, turns) }
+  }
+
+  invents_nothing
+    and every position, turns in by_lamp { has_all(report, slots, lamps[position].number, turns) }
+}
+
+pub spec fn is_among(entry: WantedTurn, slots: [Slot], lamp: LampNumber, turns: Turns) -> Bool {
+  any index, turn in turns { entry.describes(lamp, index, turn, slots) }
+}
+
+pub spec fn has_all(report: [WantedTurn], slots: [Slot], lamp: LampNumber, turns: Turns) -> Bool {
+  every index, turn in turns {
+    any entry in report { entry.describes(lamp, index, turn, slots) }
+  }
+}
+
+fn list_one(schedule: Schedule, lamp: LampNumber, turns: Turns) -> List<WantedTurn> {
+  proved require are_within(turns, schedule)
+
+  claim every entry in result { is_among(entry, schedule.slots, lamp, turns) }
+  claim has_all(result, schedule.slots, lamp, turns)
+
+  turns.map((index, turn) => WantedTurn {
+    cue: schedule.slots[index].cue,
+    lamp,
+    length_ms: turn.length_ms,
+    outcome: outcome(turn, schedule),
+  })
+}
+
 fn outcome(turn: Turn, schedule: Schedule) -> TurnOutcome {
   proved require turn.start.go < schedule.slots.size
+
+  claim result.is_of(turn, schedule.slots)
 
   if not turn.is_made() { return :too_late(turn.late_ms) }
 

@@ -117,6 +117,8 @@ pub spec fn LampPlot.turn(self, index: Int) -> PlottedTurn? {
     0 <= turn.start.go < @cues.size and turn.start.elapsed_ms >= 0
   }
 
+  claim result is none or @change(:pan, index) is not none or @change(:tilt, index) is not none
+
   length_ms = try @turn_length(index)
   start = later(@goes_dark(index), later(@free_from(:pan, index), @free_from(:tilt, index)))
 

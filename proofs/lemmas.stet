@@ -18,6 +18,9 @@ proof fn shown_as_played(watched: Watched, asked: Size, elapsed_ms: Int) {
 
 proof fn is_timed(watched: Watched) {
   claim watched.plot().is_timed_by(watched.turning_ms())
+  claim every go, ms in watched.turning_ms() {
+    0 <= ms <= timeline.times(watched.cues, watched.turning_ms(), go).all_ended < end_of_time
+  }
 
   turning.every_lamp_is_waited_for(watched.lamps, watched.presets, watched.cues, watched.lamp_index)
 }
@@ -176,5 +179,81 @@ proof fn no_change_outlasts_its_sequence(watched: Watched, asked: Size, index: S
   if watched.plot().made_turn(index) is some(turn) {
     turning.ends_in_time(watched.plot(), watched.turning_ms(), index)
     timeline.compare_cues(watched.cues, watched.turning_ms(), turn.start.go, asked)
+  }
+}
+
+proof fn intensity_is_as_written(watched: Watched, asked: Size, elapsed_ms: Int) {
+  cues = watched.cues
+
+  require watched.control is :intensity, asked < cues.size, elapsed_ms >= 0
+
+  shown = watched.on(watched.show.stage_at(cues[asked].number, elapsed_ms))
+  moves = written.moves(watched.presets, cues, [], cues.size, watched.address())
+  time = timeline.instant(cues, [], asked, elapsed_ms)
+  claim shown.level == played.level(0, moves, time) and shown.cue == played.responsible(moves, time)
+
+  shown_as_played(watched, asked, elapsed_ms)
+  turning.turns_change_no_intensity(
+    watched.plot(),
+    watched.turning_ms(),
+    cues.size,
+    asked,
+    elapsed_ms,
+  )
+  turning.intensity_runs_as_written(watched.plot(), [], cues.size)
+}
+
+proof fn the_last_to_begin_is_responsible(watched: Watched, count: Size, time: Time) {
+  require count <= watched.cues.size
+
+  responsible = played.responsible(watched.moves(count), time)
+  claim responsible is none or any index in 0..count {
+    responsible == watched.cues[index].number and watched.has_begun(index, time)
+  }
+
+  claim every index in 0..count {
+    if watched.has_begun(index, time) {
+      responsible is some(last) and watched.cues[index].number <= last
+    }
+  }
+
+  if count > 0 {
+    one_more_cue(watched, count)
+    the_last_to_begin_is_responsible(watched, count - 1, time)
+  }
+}
+
+// A cue that hasn't started is responsible for a control just if it's the last to have turned it.
+proof fn only_turns_are_early(watched: Watched, asked: Size, elapsed_ms: Int) {
+  cues = watched.cues
+
+  require watched.control is not :intensity, asked < cues.size, elapsed_ms >= 0
+
+  time = watched.instant(asked, elapsed_ms)
+  stage = watched.show.stage_at(cues[asked].number, elapsed_ms)
+  claim if watched.on(stage).cue is some(number) and number > stage.latest_cue {
+    any index, cue in cues { cue.number == number and watched.is_ahead_of(index, time) }
+  }
+
+  claim every index, cue in cues {
+    if watched.is_ahead_of(index, time)
+        and watched.plot().change(watched.control, index) is not none {
+      watched.on(stage).cue is some(last) and stage.latest_cue < cue.number <= last
+    }
+  }
+
+  shown_as_played(watched, asked, elapsed_ms)
+  the_last_to_begin_is_responsible(watched, cues.size, time)
+}
+
+proof fn described_as_played(watched: Watched, entry: WantedTurn, index: Size) {
+  planned = watched.show.planned()[watched.lamp_index]
+  claim if planned.get(index) is some(turn)
+      and entry.describes(watched.address().lamp, index, turn, watched.show.slots()) {
+    index < watched.cues.size and watched.is_reported_by(entry, index)
+  }
+
+  if planned.get(index) is some(turn) {
+    prove index < watched.cues.size and watched.plot().turn(index) == turn.plotted()
   }
 }

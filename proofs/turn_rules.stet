@@ -1,0 +1,163 @@
+// The rules in NOTES.md about turns. `index` is the position of the cue that wants the turn.
+
+part of proved
+
+spec data Interval { start: Int, end: Int }
+
+// When the watched lamp turns for the cue, if it does.
+spec fn Watched.turn_for(self, index: Int) -> Interval? {
+  require 0 <= index < @cues.size
+
+  turn = try @plot().made_turn(index)
+  start = timeline.time_of(@cues, @turning_ms(), turn.start)
+  Interval { start, end: start + turn.length_ms }
+}
+
+// A lamp is dark throughout its turn, the stage hasn't settled, and the turn's cue has yet to
+// start.
+pub proof fn a_turn_is_never_seen(watched: Watched, index: Size, asked: Size, elapsed_ms: Int) {
+  cues = watched.cues
+
+  require index < cues.size, asked < cues.size, elapsed_ms >= 0
+
+  time = watched.instant(asked, elapsed_ms)
+
+  require watched.turn_for(index) is some(turn) and turn.start <= time < turn.end
+
+  stage = watched.show.stage_at(cues[asked].number, elapsed_ms)
+  claim stage.lamps[watched.lamp_index].intensity.level == 0
+  claim not stage.is_settled
+  claim stage.latest_cue < cues[index].number
+
+  is_timed(watched)
+  shown_as_played(Watched { ..watched, control: :intensity }, asked, elapsed_ms)
+  turning.ends_in_time(watched.plot(), watched.turning_ms(), index)
+  if watched.plot().made_turn(index) is some(made) {
+    turning.is_dark_while_turning(watched.plot(), watched.turning_ms(), index, made, time)
+    timeline.compare_cues(cues, watched.turning_ms(), made.start.go, asked)
+  }
+}
+
+// A turn is made just if it ends by the time that its cue starts. Only a follow-on or the first cue
+// can be too soon for that.
+pub proof fn a_turn_is_made_if_it_fits(watched: Watched, index: Size, turn: PlottedTurn) {
+  cues = watched.cues
+
+  require index < cues.size, watched.plot().turn(index) == turn
+
+  end = timeline.time_of(cues, watched.turning_ms(), turn.end())
+  claim turn.late_ms == max(end - watched.start_of(index), 0)
+  claim if index > 0 and cues[index].trigger is :manual { turn.late_ms == 0 }
+
+  is_timed(watched)
+  turning.ends_in_time(watched.plot(), watched.turning_ms(), index)
+  turning.begins_among_earlier_cues(watched.plot(), index)
+  timeline.starts_with_its_go(cues, watched.turning_ms(), index)
+}
+
+// Two shows with the same cues and presets give a lamp the same intensity, from the same cue. Their
+// lamps may differ in any way.
+pub proof fn travel_times_change_no_intensity(
+  one: Watched,
+  other: Watched,
+  asked: Size,
+  elapsed_ms: Int,
+) {
+  cues = one.cues
+
+  require other.cues == cues, other.presets == one.presets, other.address() == one.address()
+  require one.control is :intensity, asked < cues.size, elapsed_ms >= 0
+
+  first = one.on(one.show.stage_at(cues[asked].number, elapsed_ms))
+  second = other.on(other.show.stage_at(cues[asked].number, elapsed_ms))
+  claim first.level == second.level and first.cue == second.cue
+
+  intensity_is_as_written(one, asked, elapsed_ms)
+  intensity_is_as_written(other, asked, elapsed_ms)
+}
+
+// True if the cue's turn has begun by this time, and the cue hasn't started.
+spec fn Watched.is_ahead_of(self, index: Int, time: Int) -> Bool {
+  require 0 <= index < @cues.size
+
+  @turn_for(index) is some(turn) and turn.start <= time < @start_of(index)
+}
+
+// A lamp is prepared for the last cue that it's ahead of, and otherwise for none.
+pub proof fn a_turned_lamp_is_prepared(watched: Watched, asked: Size, elapsed_ms: Int) {
+  cues = watched.cues
+
+  require asked < cues.size, elapsed_ms >= 0
+
+  time = watched.instant(asked, elapsed_ms)
+  state = watched.show.stage_at(cues[asked].number, elapsed_ms).lamps[watched.lamp_index]
+  claim if state.prepared_for is some(number) {
+    any index, cue in cues { cue.number == number and watched.is_ahead_of(index, time) }
+  }
+
+  claim every index, cue in cues {
+    if watched.is_ahead_of(index, time) { state.prepared_for is some(last) and cue.number <= last }
+  }
+
+  only_turns_are_early(Watched { ..watched, control: :pan }, asked, elapsed_ms)
+  only_turns_are_early(Watched { ..watched, control: :tilt }, asked, elapsed_ms)
+}
+
+// True if the entry gives the watched lamp's turn for this cue, as it would be played.
+spec fn Watched.is_reported_by(self, entry: WantedTurn, index: Int) -> Bool {
+  require 0 <= index < @cues.size
+
+  turn = @plot().turn(index) else return false
+  time = timeline.time_of(@cues, @turning_ms(), turn.start)
+  has_outcome = match entry.outcome {
+    :too_late(ms) => turn.late_ms != 0 and ms == turn.late_ms
+    :made(start) => turn.late_ms == 0
+      and (any asked, cue in @cues {
+        cue.number == start.cue and @start_of(asked) + start.elapsed_ms == time
+      })
+      and (every other, cue in @cues { (@start_of(other) <= time) == (cue.number <= start.cue) })
+  }
+
+  entry.cue == @cues[index].number
+    and entry.lamp == @address().lamp
+    and entry.length_ms == turn.length_ms
+    and has_outcome
+}
+
+pub proof fn every_wanted_turn_is_reported(watched: Watched, index: Size) {
+  require index < watched.cues.size, watched.plot().turn(index) is not none
+
+  claim any entry in watched.show.turns() { watched.is_reported_by(entry, index) } by {
+    planned = watched.show.planned()[watched.lamp_index]
+    prove planned.has(index)
+    prove turn_report.has_all(
+      watched.show.turns(),
+      watched.show.slots(),
+      watched.address().lamp,
+      planned,
+    )
+    if planned.get(index) is some(turn) {
+      found = watched.show.turns().first_where(
+        entry => entry.describes(watched.address().lamp, index, turn, watched.show.slots())
+      )
+      if found is some(entry) { described_as_played(watched, entry, index) }
+    }
+  }
+}
+
+pub proof fn every_reported_turn_is_wanted(watched: Watched, entry: WantedTurn) {
+  claim if watched.show.turns().has(entry) { watched.lamps.any(lamp => lamp.number == entry.lamp) }
+  claim if watched.show.turns().has(entry) and entry.lamp == watched.address().lamp {
+    any index in 0..watched.cues.size { watched.is_reported_by(entry, index) }
+  } by {
+    planned = watched.show.planned()[watched.lamp_index]
+    prove turn_report.is_among(entry, watched.show.slots(), entry.lamp, planned)
+    prove every index, turn in planned {
+      if entry.describes(entry.lamp, index, turn, watched.show.slots()) {
+        index < watched.cues.size and watched.is_reported_by(entry, index)
+      }
+    } by {
+      described_as_played(watched, entry, index)
+    }
+  }
+}
