@@ -2,14 +2,15 @@
 
 A library for a C++ rehearsal program. It compiles a cue list in which levels carry forward, with
 delays, overlapping fades, shared presets and follow-ons. Asked about any cue and elapsed time, it
-returns every lamp's level and the cue responsible, and flags lamps that swivel while lit. Your
-program keeps the clock, the controls and the output to the lights.
+returns every lamp's level and the cue responsible, and flags lamps that swivel while lit. It can also
+turn a moving lamp's head in the dark, ready for the cue that brings it up. Your program keeps the
+clock, the controls and the output to the lights.
 
 ## Try it
 
     stet release cuelist.stet --lib c -o dist/c
     c++ -std=c++20 -O2 -Idist/c hosts/cpp/rehearse.cpp dist/c/libcuelist.a -pthread -o dist/rehearse
-    dist/rehearse          # lists a storm scene's cues, and its one lit swivel
+    dist/rehearse          # lists a storm scene's cues, turns and lit swivels
     dist/rehearse 2 9.1    # shows the stage 9.1 seconds into cue 2
 
 ## Use it
@@ -43,9 +44,10 @@ int main() {
 | Call | What it gives |
 |-|-|
 | `Show(lamps, presets, cues)` | A compiled show, which threads may share. A mistake in the plot throws `BadPlot`, with its place. |
-| `stage_at(cue, elapsed_ms)` | Each lamp's intensity, pan and tilt, the cue responsible for each, and the swivel flag. Also the latest cue to have started, and whether the stage has settled. An unknown cue or a negative time throws `BadQuestion`. |
+| `stage_at(cue, elapsed_ms)` | Each lamp's intensity, pan and tilt, the cue responsible for each, the swivel flag, and the cue that it's prepared for. Also the latest cue to have started, and whether the stage has settled. An unknown cue or a negative time throws `BadQuestion`. |
 | `timings()` | How long each cue lasts, and how long after its start the stage settles. |
 | `lit_swivels()` | Each cue that swivels a lit lamp, and when. It finds the snaps that your frames would miss. |
+| `turns()` | Each turn in the dark that a cue wants, and either where it begins or how late it would be. |
 
 - **Levels** run from 0 to 65535, and waits, delays and fades are whole milliseconds, from 0 to
   2^32 - 1. A cue's number has up to three decimal places, and the numbers have to rise. Write it
@@ -57,22 +59,58 @@ int main() {
 - **To play,** call `stage_at` each frame with the time since GO. Follow-ons start as their time
   comes, and the next manual cue waits. For a GO before the stage has settled, compile again with
   that cue's trigger as `after_start(ms)`, counted from the start of the cue before it, which has to
-  have started. Keep the original show for jumping.
+  have started. Keep the original show for jumping. If the early GO leaves too little time for a
+  turn, the new show doesn't make it, so a head that had begun to turn jumps back.
 
 With 2,000 moving lamps, 3,000 cues and 1.8 million changes, compiling takes about 0.4 s, and a
-stage about 1 ms. Compiling needs about 60 bytes for each change, and every level that a cue recalls
-is a change. So if all those cues recalled every control of that rig, it would need 1 GB.
+stage about 1 ms, with or without travel times. Compiling needs about 60 bytes for each change, and
+as much again for each turn. Every level that a cue recalls is a change. So if all those cues recalled
+every control of that rig, it would need 1 GB.
+
+## Move in black
+If a cue brings up a dark lamp and aims it, the audience sees the beam swing into place. To stop that,
+give the lamp a *travel time*: how long its head needs to go from 0 to 65535, from 1 to 2^32 - 1 ms.
+The library then makes the cue's pan and tilt changes beforehand, in the dark. That's a *turn*.
+
+```cpp
+Show show({moving_lamp(1, 0, 0, /*travel_ms=*/3000)}, {}, {
+  {1_cue, manual(), {{.settings = {intensity(1, full)}}}},
+  {2_cue, manual(), {{.fade_ms = 2000, .settings = {intensity(1, 0)}}}},
+  {3_cue, manual(), {{.fade_ms = 4000, .settings = {intensity(1, full), pan(1, 43690)}}}},
+});
+
+WantedTurn turn = show.turns()[0];                      // for cue 3 and lamp 1, 2000 ms long
+if (turn.outcome.kind == cuelist_TurnOutcome_made) {    // otherwise, see turn.outcome.too_late
+  auto [cue, elapsed_ms] = turn.outcome.made;           // it begins 2000 ms into cue 2
+  LampState halfway = show.stage_at(cue, elapsed_ms + 1000).lamps[0];
+  std::printf("%d\n", halfway.pan.level);               // 21845, and prepared_for is cue 3
+}
+```
+
+- **Which lamps.** A cue wants a turn if the earlier cues leave the lamp at intensity 0, and it sets or
+  recalls both an intensity above 0 and a new pan or tilt. For a sweep that's meant to be seen, put the
+  pan or the tilt in a part with `.is_live = true`, and there's no turn.
+- **How long.** The turn ignores the cue's delays and fades. Pan and tilt fade together, for the travel
+  time × the larger distance ÷ 65535, rounded up.
+- **When.** It begins as soon as the earlier cues have left the lamp dark for good, and their last pan
+  and tilt changes have ended. That may be many cues earlier.
+- **Waiting.** The stage isn't settled until the turn ends, so a manual cue's turn always fits, unless
+  it's the first cue. A follow-on never waits. If a turn would end after its cue starts, it isn't made,
+  the changes run as written, and `turns()` says how many milliseconds too late it would be.
+- **On the stage.** From the turn's first instant, its cue is responsible for the controls that it
+  sets. The lamp's `prepared_for` names that cue until it starts, or the lamp's next turn begins.
 
 ## What's proved
-A *control* is one lamp's intensity, pan or tilt. proved.stet states most of these about the calls
-themselves, for every plot that's accepted.
+A *control* is one lamp's intensity, pan or tilt. proved.stet and proofs/turn_rules.stet state most of
+these about the calls themselves, for every plot that's accepted. Throughout, a turn counts as its
+cue's change, made early.
 - **Jumping gives what playing gives.** Compile a plot and ask about any cue and elapsed time. The
   stage has every lamp, in the order given, and each control has the level, the cue and the motion
   that playing the written cues, settings and presets would give it. The latest cue, whether the
   stage has settled, and `timings()` are as they'd be played too.
 - **Cues are timed as written.** Each lasts as long as its longest part, and each follow-on starts
-  exactly when it's written to. A manual cue starts only after every earlier cue has ended, and no
-  elapsed time starts a later one.
+  exactly when it's written to. A manual cue starts only after every earlier cue and turn has ended,
+  and no elapsed time starts a later one.
 - **A level holds.** A control is at home until a cue begins to change it. It then names that cue,
   and has the written level from the end of the fade, until a later cue begins to change it. No
   preset displaces a cue's own setting.
@@ -86,16 +124,23 @@ themselves, for every plot that's accepted.
   control isn't moving if it's where it was a millisecond ago, and no cue is fading it elsewhere.
 - **The report agrees with the stage.** Jumping to an entry of `lit_swivels()` shows its lamp flagged.
   If any stage flags a lamp, the report has that lamp by then, under a cue that's still running.
+- **A turn is never seen.** Throughout a turn, the lamp is dark and the stage isn't settled. A wanted
+  turn is made just if it's over by the time its cue starts, and only a follow-on or the first cue can
+  be too soon.
+- **Travel times change no intensity,** nor the cue responsible for it, at any cue and elapsed time.
+- **Turns are shown and reported.** A lamp is prepared for the last cue whose turn has begun and that
+  has yet to start, and otherwise for none. `turns()` has every wanted turn and no others, each with
+  its length, and where it begins or how late it is.
 - **Only mistakes are refused.** A plot is accepted just when it has none of the mistakes in NOTES.md.
   Finding an unknown control or trigger, or a number out of range, is the header's job, and is only
   tested. A question is refused just for an unknown cue or a negative time.
 - **No plot or question makes the library panic.**
 
 ### Where the proofs stop
-- They take their meaning of playing from three definitions: core/timeline.stet for when cues run,
-  core/written.stet for what they ask of a control, and core/played.stet for how it fades.
-  core/valid.stet defines a mistake. Only tests, and reading those files, show that they're what a
-  lighting designer means.
+- They take their meaning of playing from four definitions: core/timeline.stet for when cues run,
+  core/written.stet for what they ask of a control, core/turning.stet for which turns they want and
+  when, and core/played.stet for how a control fades. core/valid.stet defines a mistake. Only tests,
+  and reading those files, show that they're what a lighting designer means.
 - In that playing, the operator presses GO as soon as the stage has been at rest for a millisecond.
 - They end at the library's C interface, so they don't cover cuelist.hpp.
 - Running out of memory still ends the process. So does passing a malformed struct straight to
@@ -104,10 +149,11 @@ themselves, for every plot that's accepted.
 ## What's only tested
 - **The definitions, and an operator who waits longer.** Stages and reports are compared, on generated
   plots, with a separate desk that plays every millisecond from the top.
-- **The order of `lit_swivels()`,** that it has no repeats, and which of two running cues it names.
+- **The order of `lit_swivels()` and `turns()`,** that they have no repeats, and which of two running
+  cues a lit swivel names.
 - **What a refusal says.** Each kind of mistake has an example, and most are also put at random places
   in generated plots.
-- **The C++ header.** test/hosts.sh tests that it passes on recalls, triggers and cue numbers intact,
-  that it refuses levels and times that are out of range and controls and triggers that are unknown,
-  that it frees all that the library allocates, and that threads can share a show. It also runs the
-  large shows, and prints their times without judging them.
+- **The C++ header.** test/hosts.sh tests that it passes on recalls, triggers, cue numbers, travel
+  times and live parts intact, that it refuses levels and times that are out of range and controls and
+  triggers that are unknown, that it frees all that the library allocates, and that threads can share a
+  show. It also runs the large shows, and prints their times without judging them.
