@@ -1,5 +1,5 @@
 // The rules in NOTES.md, proved about what the caller calls and for every plot that's accepted.
-// None of this is built.
+// Those about turns are in proofs/turn_rules.stet. None of this is built.
 //
 // `asked` is the position in `cues` of the cue that's jumped to.
 
@@ -264,7 +264,7 @@ pub proof fn an_interruption_is_seamless(
 }
 
 // However the cues interrupt each other, a control never steps further in a millisecond than the
-// quickest fade that's written for it would over the whole range.
+// quickest of its fades and turns would over the whole range.
 pub proof fn nothing_jumps(watched: Watched, quickest: Int, asked: Size, elapsed_ms: Int) {
   cues = watched.cues
 

@@ -97,8 +97,7 @@ pub fn Rig.new(lamps: [Lamp], presets: [Preset]) -> Rig fails Problem {
   }
 
   var rig = Rig { lamps: Map(), presets: Map() }
-  for done, lamp in lamps {
-    invariant rig.written_lamps == lamps[..done]
+  for lamp in lamps {
     invariant every at: Address { rig.changes(at) == [] }
 
     if rig.lamps.has(lamp.number) { fail :repeated_lamp(lamp.number) }
@@ -109,12 +108,7 @@ pub fn Rig.new(lamps: [Lamp], presets: [Preset]) -> Rig fails Problem {
     rig.written_lamps = proof_only(rig.written_lamps + [lamp])
   }
 
-  for done, preset in presets {
-    invariant rig.written_presets == presets[..done] and rig.written_lamps == lamps
-    invariant valid.are_valid_presets(lamps, presets[..done])
-
-    rig.add_preset(preset)
-  }
+  for preset in presets { rig.add_preset(preset) }
 
   rig
 }
@@ -170,7 +164,6 @@ pub fn Rig.add_cue(edit self, cue: Cue, slot: Slot) fails Problem {
   }
 
   for done, part in cue.parts {
-    invariant @has_plot_of(old self)
     invariant every at: Address {
       @gained(old self, at, written.own_change(cue.parts[..done], at), slot)
     }
@@ -184,7 +177,6 @@ pub fn Rig.add_cue(edit self, cue: Cue, slot: Slot) fails Problem {
   }
 
   for done, part in reverse cue.parts {
-    invariant @has_plot_of(old self)
     invariant every at: Address {
       own = written.own_change(cue.parts, at)
       @gained(old self, at, own else written.preset_change(presets, cue.parts[done..], at), slot)

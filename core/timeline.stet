@@ -72,7 +72,8 @@ pub spec fn instant(cues: [Cue], turning_ms: [Int], index: Int, elapsed_ms: Int)
   min(times(cues, turning_ms, index).start + elapsed_ms, settled(cues, turning_ms, index) + 1)
 }
 
-// A time that's counted from the GO of the manual cue at position `go`.
+// A time that's counted from the GO of the manual cue at position `go`. It's a schedule's Instant,
+// without the limits.
 pub spec data Mark { go: Int, elapsed_ms: Int }
 
 // Whatever is counted from one GO is over before the next.

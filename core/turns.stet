@@ -125,7 +125,6 @@ fn wanted(
   length_ms = Milliseconds((Int(travel_ms) * distance).ceil_div(65535))
   prove plot.turn_length(slot.index) == length_ms
   proof turning.intensity_runs_as_written(plot, [], slot.index)
-  prove light.dark_from() == turning.dark_from(plot.moves([], :intensity, slot.index), end_of_time)
   prove schedule.instant_at(light.dark_from()).mark() == plot.goes_dark(slot.index)
   start = max(schedule.instant_at(light.dark_from()), max(pan.free_from, tilt.free_from))
 
@@ -196,7 +195,6 @@ pub fn wait_for(edit turning_ms: List<Int>, turns: Turns, plot: ProofOnly<LampPl
   }
 
   for index, turn in turns {
-    invariant turning_ms.size == plot.cues.size
     invariant every go, before in old turning_ms {
       before <= turning_ms[go] <= max(before, plot.turning_after(go, plot.cues.size))
     }

@@ -80,10 +80,7 @@ proof fn slow_through(watched: Watched, count: Int, quickest: Int) {
 
   claim every move in watched.moves(count) { move.duration >= quickest }
 
-  if count > 0 {
-    one_more_cue(watched, count)
-    slow_through(watched, count - 1, quickest)
-  }
+  if count > 0 { slow_through(watched, count - 1, quickest) }
 }
 
 proof fn own_change_stays(parts: [Part], count: Int, at: Address) {
@@ -131,7 +128,6 @@ proof fn lit_moves_fit_their_cues(watched: Watched, count: Size, time: Time) {
 
   if count > 0 {
     lit_moves_fit_their_cues(watched, count - 1, time)
-    one_more_cue(watched, count)
     a_lit_change_fits_its_cue(watched, count - 1, time)
   }
 }
@@ -161,7 +157,6 @@ proof fn no_move_outlasts_its_sequence(watched: Watched, asked: Size, count: Siz
 
   if count > 0 {
     no_move_outlasts_its_sequence(watched, asked, count - 1)
-    one_more_cue(watched, count)
     no_change_outlasts_its_sequence(watched, asked, count - 1)
   }
 }
@@ -177,7 +172,6 @@ proof fn no_change_outlasts_its_sequence(watched: Watched, asked: Size, index: S
   is_timed(watched)
   timeline.compare_cues(watched.cues, watched.turning_ms(), index, asked)
   if watched.plot().made_turn(index) is some(turn) {
-    turning.ends_in_time(watched.plot(), watched.turning_ms(), index)
     timeline.compare_cues(watched.cues, watched.turning_ms(), turn.start.go, asked)
   }
 }

@@ -130,12 +130,6 @@ pub proof fn every_wanted_turn_is_reported(watched: Watched, index: Size) {
   claim any entry in watched.show.turns() { watched.is_reported_by(entry, index) } by {
     planned = watched.show.planned()[watched.lamp_index]
     prove planned.has(index)
-    prove turn_report.has_all(
-      watched.show.turns(),
-      watched.show.slots(),
-      watched.address().lamp,
-      planned,
-    )
     if planned.get(index) is some(turn) {
       found = watched.show.turns().first_where(
         entry => entry.describes(watched.address().lamp, index, turn, watched.show.slots())
@@ -151,7 +145,6 @@ pub proof fn every_reported_turn_is_wanted(watched: Watched, entry: WantedTurn) 
     any index in 0..watched.cues.size { watched.is_reported_by(entry, index) }
   } by {
     planned = watched.show.planned()[watched.lamp_index]
-    prove turn_report.is_among(entry, watched.show.slots(), entry.lamp, planned)
     prove every index, turn in planned {
       if entry.describes(entry.lamp, index, turn, watched.show.slots()) {
         index < watched.cues.size and watched.is_reported_by(entry, index)

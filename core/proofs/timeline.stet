@@ -44,8 +44,6 @@ pub proof fn compare_cues(cues: [Cue], turning_ms: [Int], first: Int, second: In
   } else {
     second < first and settled(cues, turning_ms, second) + 1 < one.start
   }
-
-  sequences_are_apart(cues, turning_ms, min(first, second), max(first, second))
 }
 
 // How far the cue has got by this time. It's -1 before the cue starts, and stops at its end.

@@ -13,7 +13,6 @@ pub proof fn nothing_between(plot: LampPlot, turning_ms: [Int], control: Control
   claim from <= to and every index in from..to { plot.change(control, index) is none }
   claim plot.moves(turning_ms, control, to) == plot.moves(turning_ms, control, from)
 
-  prove every index in from..to { plot.change(control, index) is none }
   left_alone(plot, turning_ms, control, from, to)
 }
 
@@ -37,9 +36,6 @@ pub proof fn changes_around(plot: LampPlot, control: Control, index: Size, count
   claim plot.changes_before(control, index).last() == all.get(count - 1)
   claim plot.change(control, index)
     == if all.get(count) is some(own) and own.index == index { own.change } else { none }
-
-  nothing_between(plot, [], control, count)
-  left_alone(plot, [], control, written.cues_covered(all, count), index)
 }
 
 pub proof fn intensity_runs_as_written(plot: LampPlot, turning_ms: [Int], count: Size) {
@@ -136,24 +132,6 @@ proof fn intensity_step(plot: LampPlot, turning_ms: [Int], count: Size, time: In
     played.responsible(after, time) == played.responsible(before, time)
       and played.level(0, after, time) == played.level(0, before, time)
   }
-
-  if plot.change(:intensity, index) is some(change) {
-    prove change.delay_ms + change.fade_ms <= timeline.length(plot.cues[index].parts)
-    start = timeline.times(plot.cues, turning_ms, index).start + change.delay_ms
-    prove start == timeline.instant(plot.cues, turning_ms, index, change.delay_ms)
-    move = Move {
-      cue: plot.cues[index].number,
-      start,
-      duration: change.fade_ms,
-      target: change.level,
-    }
-
-    prove plot.placed(turning_ms, :intensity, index) == [move]
-    prove after == before + [move]
-  } else {
-    prove plot.placed(turning_ms, :intensity, index) == []
-    prove after == before
-  }
 }
 
 spec fn faded(from: Int, change: Change, elapsed_ms: Int) -> Int {
@@ -222,8 +200,9 @@ proof fn goes_dark_for_good(plot: LampPlot, index: Size, time: Int) {
   ended = timeline.times(plot.cues, [], previous).all_ended
   intensity_runs_as_written(plot, [], index)
   intensity_is_left(plot, index, max(ended, dark - 1))
-  intensity_is_left(plot, index, max(ended, time))
   prove dark <= ended
+
+  // So it goes dark within a sequence, and not after the last one.
   timeline.no_time_is_skipped(plot.cues, latest, previous, dark)
   timeline.compare_cues(plot.cues, [], latest, previous)
 }
