@@ -83,10 +83,11 @@ export fn Show.compile(lamps: [Lamp], presets: [Preset], cues: [Cue]) -> Show fa
 }
 
 // Plans the turns, holds each GO back for them, and then puts every change on that timeline.
-fn Show.with_turns(rig: Rig, cues: [Cue], without_turns: Schedule) -> Show fails Problem {
+fn Show.with_turns(rig: Rig, cues: [Cue], take without_turns: Schedule) -> Show fails Problem {
   spec lamps = rig.written_lamps
   spec presets = rig.written_presets
 
+  proved require is_timed_as_written(without_turns.slots, cues) and valid.can_be_timed(cues, [])
   proved require is_timed_as_played(without_turns.slots, cues, []) and valid.are_valid_lamps(lamps)
   proved require every position, lamp in lamps {
     rig.lamps.value_at(position).are_from(LampPlot { lamp, presets, cues })
@@ -113,7 +114,7 @@ fn Show.with_turns(rig: Rig, cues: [Cue], without_turns: Schedule) -> Show fails
   }
 
   prove turning_ms == turning_times(lamps, presets, cues)
-  schedule = Schedule.new(cues, turning_ms)
+  schedule = without_turns.waiting_for(cues, turning_ms)
   var tracks = List<LampTracks>()
   for position, planned in turns_by_lamp {
     invariant tracks.size == position and every done, each in tracks {

@@ -123,6 +123,28 @@ pub fn Schedule.new(cues: [Cue], turning_ms: [Int]) -> Schedule fails Problem {
   Schedule { slots }
 }
 
+// Returns the schedule whose GOs wait for the heads to stop, given the one whose GOs don't.
+pub fn Schedule.waiting_for(take self, cues: [Cue], turning_ms: [Int]) -> Schedule fails Problem {
+  proved require is_timed_as_written(@slots, cues) and is_timed_as_played(@slots, cues, [])
+  proved require valid.can_be_timed(cues, [])
+
+  claim succeeds == valid.can_be_timed(cues, turning_ms)
+  claim if succeeds { is_timed_as_written(result.slots, cues) }
+  claim if succeeds { is_timed_as_played(result.slots, cues, turning_ms) }
+
+  if turning_ms.any(ms => ms != 0) { return Schedule.new(cues, turning_ms) }
+
+  prove every index in 0..cues.size {
+    timeline.times(cues, turning_ms, index) == timeline.times(cues, [], index)
+  }
+
+  prove every index in 0..cues.size {
+    timeline.settled(cues, turning_ms, index) == timeline.settled(cues, [], index)
+  }
+
+  self
+}
+
 fn next_slot(previous: Slot?, index: Size, cue: Cue, turning_ms: Int) -> Slot fails Problem {
   claim if succeeds { result.fits(cue) }
   claim if succeeds and previous is some(before) {
