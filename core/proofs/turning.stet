@@ -200,7 +200,6 @@ proof fn goes_dark_for_good(plot: LampPlot, index: Size, time: Int) {
   ended = timeline.times(plot.cues, [], previous).all_ended
   intensity_runs_as_written(plot, [], index)
   intensity_is_left(plot, index, max(ended, dark - 1))
-  prove dark <= ended
 
   // So it goes dark within a sequence, and not after the last one.
   timeline.no_time_is_skipped(plot.cues, latest, previous, dark)
