@@ -201,3 +201,10 @@ test "the report is in cue order, and then in the order that the lamps were give
   report = Show.compile(rig, [], cues).turns()
   expect report.map(each => (each.cue, each.lamp)) == [(1, 30), (1, 10), (2, 20)]
 }
+
+test "an early GO lets a turning head carry on from where it is" {
+  waited = show_of([on, out, up])
+  early = show_of([on, out, following(up, :after_start(3000))])
+  expect state(waited, 2, 3000).pan == moving(21845, 3)
+  expect state(early, 3, 0).pan == moving(21845, 3) and state(early, 3, 0).tilt == moving(5000, 3)
+}
