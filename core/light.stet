@@ -43,6 +43,8 @@ pub fn Light.dark_from(self) -> Time {
 
 // Moves have to be added in cue order.
 pub fn Light.add(edit self, move: Move) {
+  proved require move.cut_ms == 0
+
   claim @moves == old @moves + [move]
 
   was_lit = cut_off(edit @spans, move.start)

@@ -6,17 +6,20 @@
 import ./track { Move }
 import ./units { CueNumber, Level }
 
-// The last cue to have begun its move has the control, and fades it from where it found it.
+// The last cue to have begun its move has the control, and fades it from where it found it. A
+// fade that's cut short runs just as the whole one would, and then stays where it has got to.
 pub spec fn level(home: Level, moves: [Move], time: Int) -> Int {
   claim 0 <= result <= 65535
 
   last = moves.last() else return home
   earlier = moves[..moves.size - 1]
   if time < last.start { return level(home, earlier, time) }
-  if time >= last.start + last.duration { return last.target }
+
+  elapsed = min(time, last.end()) - last.start
+  if elapsed >= last.duration { return last.target }
 
   from = level(home, earlier, last.start)
-  from + (last.target - from) * (time - last.start) / last.duration
+  from + (last.target - from) * elapsed / last.duration
 }
 
 pub spec fn responsible(moves: [Move], time: Int) -> CueNumber? {
@@ -31,7 +34,7 @@ pub spec fn is_moving(home: Level, moves: [Move], time: Int) -> Bool {
   earlier = moves[..moves.size - 1]
   if time < last.start { return is_moving(home, earlier, time) }
 
-  is_fading = time < last.start + last.duration and level(home, earlier, last.start) != last.target
+  is_fading = time < last.end() and level(home, earlier, last.start) != last.target
   is_fading or snaps(home, moves, time)
 }
 
@@ -54,7 +57,7 @@ pub proof fn a_level_holds(home: Level, moves: [Move], index: Size, time: Int) {
   require every later in index + 1..moves.size { time < moves[later].start }
 
   claim responsible(moves, time) == moves[index].cue
-  claim if time >= moves[index].start + moves[index].duration {
+  claim if time >= moves[index].end() and moves[index].cut_ms == 0 {
     level(home, moves, time) == moves[index].target
   }
 }
@@ -66,7 +69,7 @@ pub proof fn an_untouched_control_is_at_home(home: Level, moves: [Move], time: I
 }
 
 pub proof fn a_control_rests(home: Level, moves: [Move], time: Int) {
-  require every move in moves { move.start + move.duration <= time or time + 1 < move.start }
+  require every move in moves { move.end() <= time or time + 1 < move.start }
 
   claim level(home, moves, time + 1) == level(home, moves, time)
   claim responsible(moves, time + 1) == responsible(moves, time)
@@ -108,9 +111,7 @@ pub proof fn every_change_is_moving(home: Level, moves: [Move], time: Int) {
 // True if each fade that's written to be under way at this time, or just ending, has this target.
 pub spec fn fades_only_to(target: Int, moves: [Move], time: Int) -> Bool {
   every move in moves {
-    if move.duration > 0 and move.start <= time <= move.start + move.duration {
-      move.target == target
-    }
+    if move.duration > 0 and move.start <= time <= move.end() { move.target == target }
   }
 }
 
@@ -136,7 +137,7 @@ proof fn fades_stop_at_their_target(home: Level, moves: [Move], time: Int) {
 }
 
 pub proof fn nothing_moves_between_fades(home: Level, moves: [Move], time: Int) {
-  require every move in moves { not move.start <= time <= move.start + move.duration }
+  require every move in moves { not move.start <= time <= move.end() }
 
   claim not is_moving(home, moves, time)
 }

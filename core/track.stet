@@ -5,8 +5,20 @@ import ./played
 import ./units { CueNumber, Level, Milliseconds, Time, end_of_time }
 
 // What one cue asks of one control.
-pub data Move { cue: CueNumber, start: Time, duration: Milliseconds, target: Level }
-  where start + duration < end_of_time
+pub data Move {
+  cue: CueNumber,
+  start: Time,
+  duration: Milliseconds,
+  target: Level,
+  // How much of the end of the fade isn't made. The control stops wherever it has got to.
+  cut_ms: Milliseconds = 0,
+} where is_valid_timing(start, duration, cut_ms)
+
+fn is_valid_timing(start: Time, duration: Milliseconds, cut_ms: Milliseconds) -> Bool {
+  (cut_ms == 0 or cut_ms < duration) and start + (duration - cut_ms) < end_of_time
+}
+
+pub fn Move.end(self) -> Time { @start + (@duration - @cut_ms) }
 
 // One control of one lamp, at one instant.
 pub data Reading {
@@ -17,52 +29,68 @@ pub data Reading {
   is_moving: Bool,
 }
 
-// A move, and the level that the control was at when it began.
+// A move, and the level that the control was at when it began. A show has millions of these,
+// and with a Move as one field, padding would take each from 32 bytes to 40.
 data Fade {
-  move: Move,
+  cue: CueNumber,
+  start: Time,
+  duration: Milliseconds,
+  cut_ms: Milliseconds,
+  target: Level,
   from: Level,
   // It differs from `from` only if earlier cues snapped the control at the instant that this began.
   before_snaps: Level,
+} where is_valid_timing(start, duration, cut_ms)
+
+fn Fade.new(move: Move, from: Level, before_snaps: Level) -> Fade {
+  Move { cue, start, duration, target, cut_ms } = move
+  Fade { cue, start, duration, cut_ms, target, from, before_snaps }
 }
 
-fn Fade.is_snap(self) -> Bool { @move.duration == 0 and @from != @move.target }
+spec fn Fade.move(self) -> Move {
+  Move { cue: @cue, start: @start, duration: @duration, target: @target, cut_ms: @cut_ms }
+}
+
+fn Fade.end(self) -> Time { @start + (@duration - @cut_ms) }
+
+fn Fade.is_snap(self) -> Bool { @duration == 0 and @from != @target }
 
 fn Fade.level_before_snaps(self, time: Time) -> Level {
-  if time > @move.start { @level_at(time) } else { @before_snaps }
+  if time > @start { @level_at(time) } else { @before_snaps }
 }
 
 fn Fade.has_snap_at(self, time: Time) -> Bool {
-  time == @move.start and @level_at(time) != @before_snaps
+  time == @start and @level_at(time) != @before_snaps
 }
 
 fn Fade.is_moving_at(self, time: Time) -> Bool {
-  @has_snap_at(time) or (@from != @move.target and time < @move.start + @move.duration)
+  @has_snap_at(time) or (@from != @target and time < @end())
 }
 
 // Fades are straight lines, rounded toward the level that they began at.
 fn Fade.level_at(self, time: Time) -> Level {
-  require @move.start <= time
+  require @start <= time
 
-  elapsed = time - @move.start
-  if elapsed >= @move.duration { return @move.target }
-  Level(@from + (Int(@move.target) - @from) * elapsed / @move.duration)
+  elapsed = min(time, @end()) - @start
+  if elapsed >= @duration { return @target }
+  Level(@from + (Int(@target) - @from) * elapsed / @duration)
 }
 
 // Each fade has the control from its own start until the next one's.
 pub type Track { home: Level, fades: List<Fade> }
   claim every later in 0..@fades.size {
-    every earlier in 0..later { @fades[earlier].move.start <= @fades[later].move.start }
+    every earlier in 0..later { @fades[earlier].start <= @fades[later].start }
   }
 
   claim every later, fade in @fades {
     fade.from == fade.before_snaps or any earlier in 0..later {
-      @fades[earlier].is_snap() and @fades[earlier].move.start == fade.move.start
+      @fades[earlier].is_snap() and @fades[earlier].start == fade.start
     }
   }
 
 // True if the track gives what playing the moves would, at every instant.
 pub spec fn Track.plays(self, home: Level, moves: [Move]) -> Bool {
-  @fades.all(fade => moves.has(fade.move)) and every time: Time {
+  @fades.all(fade => moves.has(fade.move())) and every time: Time {
     @reading_at(time).level == played.level(home, moves, time)
       and @reading_at(time).cue == played.responsible(moves, time)
       and @reading_at(time).is_moving == played.is_moving(home, moves, time)
@@ -89,7 +117,7 @@ pub fn Track.new(home: Level, moves: [Move]) -> Track {
 fn Track.add(edit self, move: Move) {
   spec from_before = (old self).reading_at(move.start).level
   spec unsnapped = (old self).level_before_snaps(move.start)
-  spec added = Fade { move, from: from_before, before_snaps: unsnapped }
+  spec added = Fade.new(move, from_before, unsnapped)
 
   claim @home == old @home
   claim every fade in @fades { fade == added or (old @fades).has(fade) }
@@ -100,11 +128,11 @@ fn Track.add(edit self, move: Move) {
   from = @reading_at(move.start).level
   before_snaps = @level_before_snaps(move.start)
   @fades.truncate(@count_begun(move.start))
-  @fades.push(Fade { move, from, before_snaps })
+  @fades.push(Fade.new(move, from, before_snaps))
 }
 
 fn Track.count_begun(self, time: Time) -> Size {
-  @fades.partition_point(fade => fade.move.start <= time)
+  @fades.partition_point(fade => fade.start <= time)
 }
 
 fn Track.fade_at(self, time: Time) -> Fade? { @fades.get(@count_begun(time) - 1) }
@@ -119,7 +147,7 @@ fn Track.has_snap_at(self, time: Time) -> Bool {
 
 pub fn Track.reading_at(self, time: Time) -> Reading {
   fade = @fade_at(time) else return Reading { level: @home, cue: none, is_moving: false }
-  Reading { level: fade.level_at(time), cue: fade.move.cue, is_moving: fade.is_moving_at(time) }
+  Reading { level: fade.level_at(time), cue: fade.cue, is_moving: fade.is_moving_at(time) }
 }
 
 // A time in which one cue is moving a control. It doesn't include its end.
@@ -132,14 +160,14 @@ spec fn Track.is_running(self, index: Int, time: Time) -> Bool {
   require 0 <= index < @fades.size
 
   fade = @fades[index]
-  if fade.is_snap() { return time == fade.move.start and @has_snap_at(time) }
-  fade.from != fade.move.target
-    and fade.move.start <= time < fade.move.start + fade.move.duration
-    and (index + 1 == @fades.size or time < @fades[index + 1].move.start)
+  if fade.is_snap() { return time == fade.start and @has_snap_at(time) }
+  fade.from != fade.target
+    and fade.start <= time < fade.end()
+    and (index + 1 == @fades.size or time < @fades[index + 1].start)
 }
 
 pub spec fn Track.is_moved_by(self, cue: CueNumber, time: Time) -> Bool {
-  any index, fade in @fades { fade.move.cue == cue and @is_running(index, time) }
+  any index, fade in @fades { fade.cue == cue and @is_running(index, time) }
 }
 
 pub proof fn some_cue_does_the_moving(track: Track, time: Time) {
@@ -147,12 +175,12 @@ pub proof fn some_cue_does_the_moving(track: Track, time: Time) {
 
   prove every index, fade in track.fades {
     if track.is_running(index, time) {
-      track.reading_at(time).is_moving and track.is_moved_by(fade.move.cue, time)
+      track.reading_at(time).is_moving and track.is_moved_by(fade.cue, time)
     }
   }
 }
 
-// Lists the movements that really happen, so an interrupted fade is cut short.
+// Lists the movements that really happen, so an interrupted fade ends early.
 pub fn Track.movements(self) -> List<Movement> {
   claim every cue: CueNumber {
     every time: Time {
@@ -171,15 +199,15 @@ pub fn Track.movements(self) -> List<Movement> {
     invariant every done in 0..index {
       every time: Time {
         if @is_running(done, time) {
-          any each in movements { each.cue == @fades[done].move.cue and each.covers(time) }
+          any each in movements { each.cue == @fades[done].cue and each.covers(time) }
         }
       }
     }
 
-    Move { cue, start, duration, target } = fade.move
+    Fade { cue, start, target, .. } = fade
     is_undone = fade.is_snap() and not @has_snap_at(start)
     if fade.from == target or is_undone { continue }
-    end = if fade.is_snap() { start + 1 } else { @cut_short(index, start + duration) }
+    end = if fade.is_snap() { start + 1 } else { @held_until(index, fade.end()) }
     if start < end { movements.push(Movement { cue, start, end }) }
   }
 
@@ -187,8 +215,8 @@ pub fn Track.movements(self) -> List<Movement> {
 }
 
 // Returns `end`, or the time that the fade at `index` loses the control, if that's sooner.
-fn Track.cut_short(self, index: Size, end: Time) -> Time {
-  if @fades.get(index + 1) is some(next) { min(end, next.move.start) } else { end }
+fn Track.held_until(self, index: Size, end: Time) -> Time {
+  if @fades.get(index + 1) is some(next) { min(end, next.start) } else { end }
 }
 
 // Returns the first time in `start..end` at which the level is above 0.
@@ -207,10 +235,10 @@ pub fn Track.first_above_zero(self, start: Time, end: Time) -> Time? {
     }
 
     fade = @fades[index]
-    if fade.move.start >= end { break }
+    if fade.start >= end { break }
 
-    first = fade.first_above_zero(max(start, fade.move.start))
-    if first is some(time) and time < @cut_short(index, end) { return time }
+    first = fade.first_above_zero(max(start, fade.start))
+    if first is some(time) and time < @held_until(index, end) { return time }
   }
 
   none
@@ -218,7 +246,7 @@ pub fn Track.first_above_zero(self, start: Time, end: Time) -> Time? {
 
 // Returns the first time from `start` on at which this fade, left to run, is above 0.
 fn Fade.first_above_zero(self, start: Time) -> Int? {
-  require @move.start <= start
+  require @start <= start
 
   claim if result is some(time) { start <= time <= end_of_time and @level_at(time) > 0 }
   claim every time: Time {
@@ -226,8 +254,9 @@ fn Fade.first_above_zero(self, start: Time) -> Int? {
   }
 
   if @level_at(start) > 0 { return start }
-  if @move.target == 0 { return none }
+  if @target == 0 { return none }
 
   // The fade is rising from 0, and hasn't yet taken its first step.
-  @move.start + Int(@move.duration).ceil_div(@move.target)
+  first_step = @start + Int(@duration).ceil_div(@target)
+  if first_step <= @end() { first_step } else { none }
 }

@@ -42,6 +42,20 @@ test "moves at the same instant happen in cue order, so a flash fades from full"
   expect track.levels([4, 5, 10, 15]) == [0, 1000, 500, 0]
 }
 
+test "a fade that's cut short keeps its pace, and then holds" {
+  track = Track.new(0, [Move { ..move(1, 10, 7, 100), cut_ms: 3 }, move(2, 20, 2, 1)])
+  expect track.levels([10, 11, 13, 14, 17, 20, 21]) == [0, 14, 42, 57, 57, 57, 29]
+  expect track.reading_at(13).is_moving and not track.reading_at(14).is_moving
+  expect track.movements()[0] == Movement { cue: 1, start: 10, end: 14 }
+}
+
+test "a fade that's cut short before its first step stays at 0" {
+  expect Track.new(0, [Move { ..move(1, 0, 1000, 3), cut_ms: 667 }]).first_above_zero(0, 2000)
+    is none
+  expect Track.new(0, [Move { ..move(1, 0, 1000, 3), cut_ms: 666 }]).first_above_zero(0, 2000)
+    == 334
+}
+
 test "a slow fade from 0 is above 0 from its first step" {
   track = Track.new(0, [move(1, 0, 1000, 3)])
   expect track.levels([333, 334]) == [0, 1]
