@@ -149,7 +149,7 @@ spec fn Watched.change_in(self, index: Size) -> TimedChange? {
   require index < @cues.size
 
   Change { delay_ms, fade_ms, level, .. } = try written.change(@presets, @cues[index], @address())
-  if @control is not :intensity and @plot().made_turn(index) is some(turn) {
+  if @control is not :intensity and @plot().whole_turn(index) is some(turn) {
     start = timeline.time_of(@cues, @turning_ms(), turn.start)
     return TimedChange { start, fade_ms: turn.length_ms, level }
   }

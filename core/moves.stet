@@ -5,7 +5,7 @@ import ./rig { LampChanges }
 import ./schedule { Schedule, is_timed_as_played }
 import ./track { Move }
 import ./turning { LampPlot }
-import ./turns { Turns, are_plotted, made }
+import ./turns { Turns, are_plotted, whole }
 import ./written { CueChange }
 
 // One lamp's moves, in cue order.
@@ -55,7 +55,7 @@ fn place(
     invariant moves == plot.moves(turning_ms, control, written.cues_covered(changes, done))
 
     var move = as_written(asked, schedule)
-    if control is not :intensity and made(turns, asked.index) is some(turn) {
+    if control is not :intensity and whole(turns, asked.index) is some(turn) {
       move = Move { ..move, start: schedule.time_of(turn.start), duration: turn.length_ms }
     }
 

@@ -35,8 +35,8 @@ spec fn TurnOutcome.is_of(self, turn: Turn, slots: [Slot]) -> Bool {
   go = slots.get(turn.start.go) else return false
   time = go.start + turn.start.elapsed_ms
   match self {
-    :too_late(ms) => not turn.is_made() and ms == turn.late_ms
-    :made(start) => turn.is_made()
+    :too_late(ms) => not turn.is_whole() and ms == turn.late_ms
+    :made(start) => turn.is_whole()
       and (any slot in slots {
         slot.cue == start.cue and slot.start + start.elapsed_ms == time
       })
@@ -107,7 +107,7 @@ fn outcome(turn: Turn, schedule: Schedule) -> TurnOutcome {
 
   claim result.is_of(turn, schedule.slots)
 
-  if not turn.is_made() { return :too_late(turn.late_ms) }
+  if not turn.is_whole() { return :too_late(turn.late_ms) }
 
   time = schedule.time_of(turn.start)
   latest = schedule.latest_at(time)

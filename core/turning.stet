@@ -99,7 +99,7 @@ pub spec fn LampPlot.free_from(self, control: Control, index: Int) -> Mark {
   timeline.mark_in(@cues, last.index, last.change.delay_ms + last.change.fade_ms)
 }
 
-// It's made if it's 0 ms late.
+// It's made whole if it's 0 ms late.
 pub spec data PlottedTurn { start: Mark, length_ms: Milliseconds, late_ms: Int }
 
 pub spec fn PlottedTurn.end(self) -> Mark {
@@ -133,18 +133,18 @@ pub spec fn LampPlot.turn(self, index: Int) -> PlottedTurn? {
   PlottedTurn { start, length_ms, late_ms }
 }
 
-pub spec fn LampPlot.made_turn(self, index: Int) -> PlottedTurn? {
+pub spec fn LampPlot.whole_turn(self, index: Int) -> PlottedTurn? {
   require 0 <= index < @cues.size
 
   if @turn(index) is some(turn) and turn.late_ms == 0 { turn } else { none }
 }
 
-// How long after the GO of the cue at `go` this cue's turn ends. It's 0 unless the turn is made,
+// How long after the GO of the cue at `go` this cue's turn ends. It's 0 unless the turn is whole,
 // and begins between that GO and the next.
 pub spec fn LampPlot.turn_ends_after(self, go: Int, index: Int) -> Int {
   require 0 <= index < @cues.size
 
-  if @made_turn(index) is some(turn) and turn.start.go == go { turn.end().elapsed_ms } else { 0 }
+  if @whole_turn(index) is some(turn) and turn.start.go == go { turn.end().elapsed_ms } else { 0 }
 }
 
 // The longest of those for the first `count` cues.
@@ -185,7 +185,7 @@ pub spec fn turning_times(lamps: [Lamp], presets: [Preset], cues: [Cue]) -> [Int
 // True if each GO waits for all of the lamp's turns that begin before it.
 pub spec fn LampPlot.is_waited_for(self, turning_ms: [Int]) -> Bool {
   turning_ms.size == @cues.size and every index in 0..@cues.size {
-    if @made_turn(index) is some(turn) { turn.end().elapsed_ms <= turning_ms[turn.start.go] }
+    if @whole_turn(index) is some(turn) { turn.end().elapsed_ms <= turning_ms[turn.start.go] }
   }
 }
 
@@ -195,7 +195,7 @@ pub spec fn LampPlot.placed(self, turning_ms: [Int], control: Control, index: In
 
   change = @change(control, index) else return []
   cue = @cues[index].number
-  if control is not :intensity and @made_turn(index) is some(turn) {
+  if control is not :intensity and @whole_turn(index) is some(turn) {
     early = Change { ..change, delay_ms: 0, fade_ms: turn.length_ms }
     return written.placed(early, cue, timeline.time_of(@cues, turning_ms, turn.start))
   }

@@ -18,7 +18,7 @@ pub data Turn {
   late_ms: Int,
 }
 
-pub fn Turn.is_made(self) -> Bool { @late_ms == 0 }
+pub fn Turn.is_whole(self) -> Bool { @late_ms == 0 }
 
 // When it ends, counted from the same GO as its start.
 fn Turn.end_ms(self) -> Int { @start.elapsed_ms + @length_ms }
@@ -47,12 +47,12 @@ pub spec fn are_within(turns: Turns, schedule: Schedule) -> Bool {
 }
 
 spec fn can_be_timed(turns: Turns) -> Bool {
-  every _, turn in turns { not turn.is_made() or turn.end_ms() < end_of_time }
+  every _, turn in turns { not turn.is_whole() or turn.end_ms() < end_of_time }
 }
 
-pub fn made(turns: Turns, index: Size) -> Turn? {
+pub fn whole(turns: Turns, index: Size) -> Turn? {
   turn = try turns.get(index)
-  if turn.is_made() { turn } else { none }
+  if turn.is_whole() { turn } else { none }
 }
 
 // The schedule is the one in which no GO waits for a turn.
@@ -63,7 +63,7 @@ pub fn plan(lamp: LampChanges, schedule: Schedule, plot: ProofOnly<LampPlot>) ->
 
   claim if succeeds { are_plotted(result, plot, plot.cues.size) }
   claim succeeds or any index in 0..plot.cues.size {
-    plot.made_turn(index) is some(turn) and turn.end().elapsed_ms >= end_of_time
+    plot.whole_turn(index) is some(turn) and turn.end().elapsed_ms >= end_of_time
   }
 
   var turns: Turns = Map()
@@ -83,7 +83,7 @@ pub fn plan(lamp: LampChanges, schedule: Schedule, plot: ProofOnly<LampPlot>) ->
     slot = schedule.slots[asked.index]
     comes_up = is_left_dark and asked.change.level > 0
     if comes_up and wanted(lamp, slot, light, turns, schedule, plot) is some(turn) {
-      if turn.is_made() and turn.end_ms() >= end_of_time { fail :show_too_long(slot.cue) }
+      if turn.is_whole() and turn.end_ms() >= end_of_time { fail :show_too_long(slot.cue) }
       turns[asked.index] = turn
     }
 
@@ -166,7 +166,7 @@ fn Axis.new(
   proof turning.changes_around(plot, control, index, earlier)
   if changes.get(earlier - 1) is some(last) {
     from = last.change.level
-    axis.free_from = if made(turns, last.index) is some(turn) {
+    axis.free_from = if whole(turns, last.index) is some(turn) {
       Instant { ..turn.start, elapsed_ms: turn.end_ms() }
     } else {
       move = moves.as_written(last, schedule)
@@ -200,10 +200,10 @@ pub fn wait_for(edit turning_ms: List<Int>, turns: Turns, plot: ProofOnly<LampPl
     }
 
     invariant every other, done in turns {
-      _rest.has(other) or not done.is_made() or done.end_ms() <= turning_ms[done.start.go]
+      _rest.has(other) or not done.is_whole() or done.end_ms() <= turning_ms[done.start.go]
     }
 
-    if not turn.is_made() { continue }
+    if not turn.is_whole() { continue }
     prove plot.turn_ends_after(turn.start.go, index) == turn.end_ms()
     turning_ms[turn.start.go] = max(turning_ms[turn.start.go], turn.end_ms())
   }

@@ -142,7 +142,7 @@ proof fn a_lit_change_fits_its_cue(watched: Watched, index: Size, time: Time) {
   }
 
   is_timed(watched)
-  if watched.plot().made_turn(index) is some(turn) {
+  if watched.plot().whole_turn(index) is some(turn) {
     turning.is_dark_while_turning(watched.plot(), watched.turning_ms(), index, turn, time)
   }
 }
@@ -171,7 +171,7 @@ proof fn no_change_outlasts_its_sequence(watched: Watched, asked: Size, index: S
 
   is_timed(watched)
   timeline.compare_cues(watched.cues, watched.turning_ms(), index, asked)
-  if watched.plot().made_turn(index) is some(turn) {
+  if watched.plot().whole_turn(index) is some(turn) {
     timeline.compare_cues(watched.cues, watched.turning_ms(), turn.start.go, asked)
   }
 }

@@ -8,7 +8,7 @@ spec data Interval { start: Int, end: Int }
 spec fn Watched.turn_for(self, index: Int) -> Interval? {
   require 0 <= index < @cues.size
 
-  turn = try @plot().made_turn(index)
+  turn = try @plot().whole_turn(index)
   start = timeline.time_of(@cues, @turning_ms(), turn.start)
   Interval { start, end: start + turn.length_ms }
 }
@@ -32,7 +32,7 @@ pub proof fn a_turn_is_never_seen(watched: Watched, index: Size, asked: Size, el
   is_timed(watched)
   shown_as_played(Watched { ..watched, control: :intensity }, asked, elapsed_ms)
   turning.ends_in_time(watched.plot(), watched.turning_ms(), index)
-  if watched.plot().made_turn(index) is some(made) {
+  if watched.plot().whole_turn(index) is some(made) {
     turning.is_dark_while_turning(watched.plot(), watched.turning_ms(), index, made, time)
     timeline.compare_cues(cues, watched.turning_ms(), made.start.go, asked)
   }

@@ -59,7 +59,7 @@ pub proof fn every_lamp_is_waited_for(
   claim plot.is_waited_for(turning_times(lamps, presets, cues))
 
   prove every index in 0..cues.size {
-    if plot.made_turn(index) is some(turn) {
+    if plot.whole_turn(index) is some(turn) {
       plot.turn_ends_after(turn.start.go, index)
         <= turning_after(lamps, presets, cues, turn.start.go, lamps.size)
     }
@@ -68,7 +68,7 @@ pub proof fn every_lamp_is_waited_for(
       lamps,
       presets,
       cues,
-      plot.made_turn(index)?.start.go else 0,
+      plot.whole_turn(index)?.start.go else 0,
       position,
       lamps.size,
     )
@@ -81,7 +81,7 @@ pub proof fn every_turn_can_be_timed(lamps: [Lamp], presets: [Preset], cues: [Cu
   plot = LampPlot { lamp: lamps[position], presets, cues }
   turning_ms = turning_times(lamps, presets, cues)
   claim every index in 0..cues.size {
-    if plot.made_turn(index) is some(turn) and valid.can_be_timed(cues, turning_ms) {
+    if plot.whole_turn(index) is some(turn) and valid.can_be_timed(cues, turning_ms) {
       turn.end().elapsed_ms
         <= timeline.times(cues, turning_ms, turn.start.go).all_ended
         < end_of_time
@@ -233,13 +233,13 @@ pub proof fn begins_among_earlier_cues(plot: LampPlot, index: Size) {
 pub proof fn ends_in_time(plot: LampPlot, turning_ms: [Int], index: Size) {
   require index < plot.cues.size, plot.is_timed_by(turning_ms)
 
-  claim if plot.made_turn(index) is some(turn) {
+  claim if plot.whole_turn(index) is some(turn) {
     end = timeline.time_of(plot.cues, turning_ms, turn.end())
     end <= timeline.times(plot.cues, turning_ms, turn.start.go).all_ended
       and end <= timeline.times(plot.cues, turning_ms, index).start
   }
 
-  if plot.made_turn(index) is some(turn) {
+  if plot.whole_turn(index) is some(turn) {
     begins_among_earlier_cues(plot, index)
     timeline.starts_with_its_go(plot.cues, turning_ms, index)
     timeline.compare_cues(plot.cues, turning_ms, turn.start.go, index)
@@ -255,7 +255,7 @@ pub proof fn is_dark_while_turning(
 ) {
   cues = plot.cues
 
-  require index < cues.size, plot.is_timed_by(turning_ms), plot.made_turn(index) == turn
+  require index < cues.size, plot.is_timed_by(turning_ms), plot.whole_turn(index) == turn
 
   now = Mark {
     ..turn.start,
