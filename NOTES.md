@@ -1,10 +1,7 @@
 # Notes
 
 ## Open questions
-- **What should an early GO do to a turn that's under way?** A caller gets an early GO by compiling
-  again with that cue as a follow-on. If the cue's turn no longer fits, the new show doesn't make it,
-  so the head goes back to where it began and then moves as written. Carrying on from where it had
-  got to would need a turn that's partly made.
+None.
 
 ## Rules that must always hold
 1. Jumping to a cue gives exactly the levels that playing there would give, with each manual cue
@@ -14,10 +11,14 @@
 4. The cue that's named for a level is the one that set it, or is fading it.
 5. No lamp swivels while lit without being flagged, and a dark or still lamp is never flagged.
 6. A mistake in the cue list is refused with its place, and never crashes the rehearsal program.
-7. A lamp is dark throughout its turn, which is over by the time its cue starts.
+7. A lamp is dark throughout its turn, whole or cut short, and the turn is over by the time its cue
+   starts.
 8. Travel times never change an intensity, or the cue responsible for it, at any cue and elapsed time.
+9. At an early GO, a head that's turning carries on from where it is, without a jump, unless a cue
+   snaps it.
 
-In rules 1 to 5, a turn counts as its cue's change made early, and finishes before the next GO.
+In rules 1 to 5, a whole turn counts as its cue's change made early, and finishes before the next GO.
+One that's cut short counts as the early part of its cue's change.
 
 ## Other rules
 - Before the first cue, every lamp is dark, and a moving lamp points at its home.
@@ -47,13 +48,17 @@ In rules 1 to 5, a turn counts as its cue's change made early, and finishes befo
 - A cue wants a turn for a lamp with a travel time if the earlier cues leave it at intensity 0, and
   this one sets or recalls both an intensity above 0 and a new pan or tilt. It wants none if the pan or
   the tilt that wins is from a live part, even one that only restates a level.
-- A turn replaces the cue's pan and tilt changes, including one that only restates a level. They fade
-  together for travel time × the larger distance ÷ 65535 ms, rounded up.
+- A whole turn replaces the cue's pan and tilt changes, including one that only restates a level. They
+  fade together for travel time × the larger distance ÷ 65535 ms, rounded up.
 - It begins once the intensity stays 0, the first cue has started, and the last changes in cue order to
   the pan and the tilt have ended. That goes by the earlier cues alone, with their own turns made.
 - A cue that's taken over before it has lit the lamp doesn't end the darkness. So a later cue's turn
   can come straight after that cue's turn, before either cue has started.
 - The stage settles only when each turn that begins before the next manual cue has ended. Follow-ons
-  never wait, and a turn that would end after its cue starts isn't made.
+  never wait.
+- A turn that can begin before its cue starts, but would end after that, is cut short. It runs as the
+  whole turn would, and stops as its cue starts. The cue's pan and tilt changes then run as written,
+  from there, and a later turn waits for them. The part that isn't made adds to no settling time.
+- A turn that could begin only when its cue starts, or later, isn't made.
 - From a turn's first instant, its cue is responsible for the controls that it sets. The lamp is
   prepared for that cue until the cue starts, or the lamp's next turn begins.

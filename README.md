@@ -59,8 +59,8 @@ int main() {
 - **To play,** call `stage_at` each frame with the time since GO. Follow-ons start as their time
   comes, and the next manual cue waits. For a GO before the stage has settled, compile again with
   that cue's trigger as `after_start(ms)`, counted from the start of the cue before it, which has to
-  have started. Keep the original show for jumping. If the early GO leaves too little time for a
-  turn, the new show doesn't make it, so a head that had begun to turn jumps back.
+  have started. Keep the original show for jumping. A head that's turning carries on from where it
+  is in the new show.
 
 With 2,000 moving lamps, 3,000 cues and 1.8 million changes, compiling takes about 0.4 s, and a
 stage about 1 ms, with or without travel times. Compiling needs about 60 bytes for each change, and
@@ -95,8 +95,11 @@ if (turn.outcome.kind == cuelist_TurnOutcome_made) {    // otherwise, see turn.o
 - **When.** It begins as soon as the earlier cues have left the lamp dark for good, and their last pan
   and tilt changes have ended. That may be many cues earlier.
 - **Waiting.** The stage isn't settled until the turn ends, so a manual cue's turn always fits, unless
-  it's the first cue. A follow-on never waits. If a turn would end after its cue starts, it isn't made,
-  the changes run as written, and `turns()` says how many milliseconds too late it would be.
+  it's the first cue. A follow-on never waits.
+- **Too little time.** If a turn would end after its cue starts, `turns()` gives its whole length, and
+  how many milliseconds too late it would end. If it can begin before the cue starts, it's *cut short*:
+  it runs as the whole turn would, and the head stops as the cue starts. Otherwise none of it is made.
+  Either way, the cue's pan and tilt changes run as written, from wherever the head is.
 - **On the stage.** From the turn's first instant, its cue is responsible for the controls that it
   sets. The lamp's `prepared_for` names that cue until it starts, or the lamp's next turn begins.
 

@@ -5,7 +5,8 @@ import ./rig { LampChanges }
 import ./schedule { Schedule, is_timed_as_played }
 import ./track { Move }
 import ./turning { LampPlot }
-import ./turns { Turns, are_plotted, whole }
+import ./turns { Turns, are_plotted }
+import ./units { Milliseconds }
 import ./written { CueChange }
 
 // One lamp's moves, in cue order.
@@ -54,13 +55,17 @@ fn place(
   for done, asked in changes {
     invariant moves == plot.moves(turning_ms, control, written.cues_covered(changes, done))
 
-    var move = as_written(asked, schedule)
-    if control is not :intensity and whole(turns, asked.index) is some(turn) {
-      move = Move { ..move, start: schedule.time_of(turn.start), duration: turn.length_ms }
+    proof turning.nothing_between(plot, turning_ms, control, done)
+    move = as_written(asked, schedule)
+    if control is not :intensity and turns.get(asked.index) is some(turn) and turn.is_made() {
+      start = schedule.time_of(turn.start)
+      cut_ms = Milliseconds(turn.late_ms)
+      moves.push(Move { ..move, start, duration: turn.length_ms, cut_ms })
+
+      // Only a whole turn replaces the written change.
+      if turn.is_whole() { continue }
     }
 
-    proof turning.nothing_between(plot, turning_ms, control, done)
-    prove plot.placed(turning_ms, control, asked.index) == [move]
     moves.push(move)
   }
 

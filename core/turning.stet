@@ -106,6 +106,11 @@ pub spec fn PlottedTurn.end(self) -> Mark {
   Mark { go: @start.go, elapsed_ms: @start.elapsed_ms + @length_ms }
 }
 
+// When the head stops. A turn that's late is cut short as its cue starts.
+pub spec fn PlottedTurn.stop(self) -> Mark {
+  Mark { go: @start.go, elapsed_ms: @start.elapsed_ms + @length_ms - @late_ms }
+}
+
 // The turn that the cue wants.
 pub spec fn LampPlot.turn(self, index: Int) -> PlottedTurn? {
   opaque
@@ -114,7 +119,7 @@ pub spec fn LampPlot.turn(self, index: Int) -> PlottedTurn? {
   decreases (index, 1)
 
   claim if result is some(turn) {
-    0 <= turn.start.go < @cues.size and turn.start.elapsed_ms >= 0
+    0 <= turn.start.go < @cues.size and turn.start.elapsed_ms >= 0 and turn.late_ms >= 0
   }
 
   claim result is none or @change(:pan, index) is not none or @change(:tilt, index) is not none
@@ -137,6 +142,14 @@ pub spec fn LampPlot.whole_turn(self, index: Int) -> PlottedTurn? {
   require 0 <= index < @cues.size
 
   if @turn(index) is some(turn) and turn.late_ms == 0 { turn } else { none }
+}
+
+// The cue's turn, if it's whole or is cut short. It isn't made unless it begins before its cue.
+pub spec fn LampPlot.made_turn(self, index: Int) -> PlottedTurn? {
+  require 0 <= index < @cues.size
+
+  turn = try @turn(index)
+  if turn.late_ms == 0 or turn.late_ms < turn.length_ms { turn } else { none }
 }
 
 // How long after the GO of the cue at `go` this cue's turn ends. It's 0 unless the turn is whole,
@@ -182,25 +195,29 @@ pub spec fn turning_times(lamps: [Lamp], presets: [Preset], cues: [Cue]) -> [Int
   range_list(0, cues.size).map(go => turning_after(lamps, presets, cues, go, lamps.size))
 }
 
-// True if each GO waits for all of the lamp's turns that begin before it.
+// True if each GO waits for all of the lamp's whole turns that begin before it.
 pub spec fn LampPlot.is_waited_for(self, turning_ms: [Int]) -> Bool {
   turning_ms.size == @cues.size and every index in 0..@cues.size {
     if @whole_turn(index) is some(turn) { turn.end().elapsed_ms <= turning_ms[turn.start.go] }
   }
 }
 
-// Puts a cue's change on the timeline, if it has one. A turn replaces its delay and its fade.
+// Puts a cue's change on the timeline, if it has one. A whole turn replaces its delay and its fade.
+// After one that's cut short, it runs as written.
 pub spec fn LampPlot.placed(self, turning_ms: [Int], control: Control, index: Int) -> [Move] {
   require 0 <= index < @cues.size
 
   change = @change(control, index) else return []
   cue = @cues[index].number
-  if control is not :intensity and @whole_turn(index) is some(turn) {
-    early = Change { ..change, delay_ms: 0, fade_ms: turn.length_ms }
-    return written.placed(early, cue, timeline.time_of(@cues, turning_ms, turn.start))
-  }
+  as_written = written.placed(change, cue, timeline.times(@cues, turning_ms, index).start)
+  if control is :intensity { return as_written }
 
-  written.placed(change, cue, timeline.times(@cues, turning_ms, index).start)
+  turn = @made_turn(index) else return as_written
+  if timeline.time_of(@cues, turning_ms, turn.stop()) >= end_of_time { return [] }
+  start = timeline.time_of(@cues, turning_ms, turn.start)
+  cut_ms = Milliseconds(turn.late_ms)
+  early = Move { cue, start, duration: turn.length_ms, target: change.level, cut_ms }
+  if turn.late_ms == 0 { [early] } else { [early] + as_written }
 }
 
 // The moves that the first `count` cues make, in cue order.

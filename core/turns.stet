@@ -20,7 +20,10 @@ pub data Turn {
 
 pub fn Turn.is_whole(self) -> Bool { @late_ms == 0 }
 
-// When it ends, counted from the same GO as its start.
+// True if it can begin before its cue starts. Unless it's whole, it's cut short when that happens.
+pub fn Turn.is_made(self) -> Bool { @is_whole() or @late_ms < @length_ms }
+
+// When the whole turn ends, counted from the same GO as its start.
 fn Turn.end_ms(self) -> Int { @start.elapsed_ms + @length_ms }
 
 // One lamp's wanted turns, by the positions of their cues.
@@ -50,7 +53,7 @@ spec fn can_be_timed(turns: Turns) -> Bool {
   every _, turn in turns { not turn.is_whole() or turn.end_ms() < end_of_time }
 }
 
-pub fn whole(turns: Turns, index: Size) -> Turn? {
+fn whole(turns: Turns, index: Size) -> Turn? {
   turn = try turns.get(index)
   if turn.is_whole() { turn } else { none }
 }

@@ -14,8 +14,9 @@ type Address = (Int, Control)
 // A cue's change to one control. It waits for `delay` ticks, and then fades.
 data Change { cue: CueNumber, delay: Int, fade: Int, target: Int, is_live: Bool = false }
 
-// A turn for the cue at `index`. It begins `delay` ticks after the cue at `after` starts.
-data Turn { index: Int, lamp: Int, after: Int, delay: Int, fade: Int }
+// A turn for the cue at `index`. It begins `delay` ticks after the cue at `after` starts. One
+// that's cut short is still running when its own cue starts.
+data Turn { index: Int, lamp: Int, after: Int, delay: Int, fade: Int, is_cut_short: Bool = false }
 
 fn Turn.sets(self, address: Address) -> Bool { address.0 == @lamp and address.1 is not :intensity }
 
@@ -54,12 +55,12 @@ pub fn play(lamps: [Lamp], presets: [Preset], cues: [Cue], pause: Int) -> Record
 
       // The way to see if there's time for a turn is to try it.
       trial = run(lamps, presets, cues[..index + 1], made + [turn], pause)
-      late =
-        (trial.begins(turn) else panic("not begun")) + turn.fade - trial.recording.starts[index]
+      time_left = trial.recording.starts[index] - (trial.begins(turn) else panic("not begun"))
+      late = turn.fade - time_left
       start = TurnStart { cue: cues[turn.after].number, elapsed_ms: turn.delay }
       outcome: TurnOutcome = if late > 0 { :too_late(late) } else { :made(start) }
       report.push(WantedTurn { cue: cue.number, lamp: lamp.number, length_ms: turn.fade, outcome })
-      if late <= 0 { made.push(turn) }
+      if time_left > 0 { made.push(Turn { ..turn, is_cut_short: late > 0 }) }
     }
   }
 
@@ -129,9 +130,9 @@ fn Desk.follow_on_due(self) -> Int? {
 }
 
 fn Desk.is_settled(self) -> Bool {
-  @follow_on_due() is none
-    and @ends.all(end => end <= @now())
-    and not @turns.any(turn => @begins(turn) is some(frame) and @now() < frame + turn.fade)
+  @follow_on_due() is none and @ends.all(end => end <= @now()) and not @turns.any(turn => {
+    not turn.is_cut_short and @begins(turn) is some(frame) and @now() < frame + turn.fade
+  })
 }
 
 fn Desk.changes_in(self, cue: Cue) -> Map<Address, Change> {
@@ -163,9 +164,10 @@ fn Desk.start(edit self, cue: Cue) {
 
   for address, change in @changes_in(cue) {
     own_turn = @turns.first_where(turn => turn.index == index and turn.sets(address))
-    if own_turn is some(turn) {
+    if own_turn is some(turn) and not turn.is_cut_short {
       @change_ends[address] = (@begins(turn) else panic("not begun")) + turn.fade
     } else {
+      if own_turn is not none { @stop(address) }
       @change_ends[address] = @now() + change.delay + change.fade
       @waiting.push((address, change))
     }
@@ -177,6 +179,13 @@ fn Desk.start(edit self, cue: Cue) {
       if turn.sets(address) { @waiting.push((address, early)) }
     }
   }
+}
+
+// Holds a fader where it is, for the cue that has it.
+fn Desk.stop(edit self, address: Address) {
+  Fader { level, change, .. } = @faders.get(address) else panic("no fader")
+  held = change.map(running => Change { ..running, fade: 0, target: level })
+  @faders[address] = Fader { level, from: level, change: held }
 }
 
 // Starts the changes that are due, records a frame, and moves on a millisecond.

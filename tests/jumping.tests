@@ -84,7 +84,13 @@ test "a GO changes no level unless the cue has a snap" (seed: u64, count: CueCou
 
 fn has_turned_ahead(show: Show, lamp: Int, cue: CueNumber) -> Bool {
   show.turns().any(turn => {
-    turn.lamp == lamp and turn.outcome is :made(start) and start.cue < cue <= turn.cue
+    if turn.lamp != lamp or turn.cue < cue { return false }
+    match turn.outcome {
+      :made(start) => start.cue < cue
+      // One that's cut short begins `length_ms - late_ms` before its own cue starts.
+      :too_late(late_ms) => late_ms < turn.length_ms
+        and show.stage_at(cue, turn.length_ms - late_ms - 1).latest_cue >= turn.cue
+    }
   })
 }
 

@@ -79,12 +79,6 @@ test "a turn may end just as its follow-on starts" {
   expect show.turns() == [turn(3, 2000, begins(2, 2000))]
 }
 
-test "a turn that would end after its follow-on starts isn't made" {
-  show = show_of([on, out, following(up, :after_end(1999))])
-  expect show.turns() == [turn(3, 2000, :too_late(1))]
-  expect sweeps_as_written(show)
-}
-
 test "restating intensity 0 doesn't hold a turn up" {
   restate = Cue { number: 2.5, trigger: :after_end(500), parts: [fade(1000, [lit(1, 0)])] }
   show = show_of([on, out, restate, up])
@@ -181,11 +175,6 @@ test "a lamp is prepared from its turn's first instant until its cue starts" {
   expect prepared(show_of([on, out, following(up, :after_end(2000))]), 2, [3999, 4000]) == [3, none]
 }
 
-test "a turn that isn't made prepares nothing" {
-  show = show_of([on, out, following(up, :after_end(1999))])
-  expect prepared(show, 2, List.filled_by(9000, ms => ms)).all(cue => cue is none)
-}
-
 test "a lamp stops being prepared for a cue when its next turn begins" {
   expect prepared(two_turns_in_a_row(), 1, [0, 2999, 3000]) == [2, 2, 4]
   expect prepared(two_turns_in_a_row(), 2, [0, 99]) == [4, 4]
@@ -207,4 +196,88 @@ test "an early GO lets a turning head carry on from where it is" {
   early = show_of([on, out, following(up, :after_start(3000))])
   expect state(waited, 2, 3000).pan == moving(21845, 3)
   expect state(early, 3, 0).pan == moving(21845, 3) and state(early, 3, 0).tilt == moving(5000, 3)
+}
+
+test "a turn that's cut short is shown as the whole turn until its cue starts" {
+  waited = show_of([on, out, up])
+  show = show_of([on, out, following(up, :after_start(3000))])
+  expect show.turns() == [turn(3, 2000, :too_late(1000))]
+  expect timing(show, 2) == (2000, 7000)
+  expect show.lit_swivels() == [LitSwivel { cue: 3, lamp: 1, elapsed_ms: 1 }]
+  for elapsed_ms in 0..3000 {
+    expect state(show, 2, elapsed_ms) == state(waited, 2, elapsed_ms)
+  }
+
+  before = state(show, 2, 2999)
+  expect before.pan == moving(21823, 3) and before.tilt == moving(4995, 3)
+  expect prepared(show, 2, [2999, 3000]) == [3, none]
+
+  after = state(show, 3, 1000)
+  expect after.intensity.level == 16383 and after.swivels_while_lit
+  expect aim_at(show, 3, 1000) == (27306, 6250)
+}
+
+fn aim_at(show: Show, cue: CueNumber, elapsed_ms: Int) -> (Level, Level) {
+  lamp = state(show, cue, elapsed_ms)
+  (lamp.pan.level, lamp.tilt.level)
+}
+
+test "after a turn that's a millisecond too late, the rest takes the whole written fade" {
+  show = show_of([on, out, following(up, :after_end(1999))])
+  expect show.turns() == [turn(3, 2000, :too_late(1))]
+  expect aim_at(show, 3, 0) == (43668, 9995)
+  expect aim_at(show, 3, 1000) == (43673, 9996) and state(show, 3, 1000).swivels_while_lit
+}
+
+test "a head that's cut short is still until its cue's delay is up" {
+  parts = [fade(0, [lit(1, 65535)]), fade(1000, [pan(1, 43690), tilt(1, 10000)], delay_ms: 500)]
+  show = show_of([on, out, Cue { number: 3, trigger: :after_start(3000), parts }])
+  for elapsed_ms in 0..500 {
+    lamp = state(show, 3, elapsed_ms)
+    expect lamp.pan == still(21845, 3) and lamp.tilt == still(5000, 3)
+    expect not lamp.swivels_while_lit
+  }
+
+  expect show.lit_swivels() == [LitSwivel { cue: 3, lamp: 1, elapsed_ms: 500 }]
+  expect aim_at(show, 3, 1000) == (32767, 7500)
+}
+
+test "a turn that could begin only as its cue starts isn't made, and prepares nothing" {
+  show = show_of([on, out, following(up, :after_start(2000))])
+  expect show.turns() == [turn(3, 2000, :too_late(2000))]
+  expect prepared(show, 2, List.filled_by(9000, ms => ms)).all(cue => cue is none)
+  expect sweeps_as_written(show)
+}
+
+test "a cue may snap a head that's cut short, and the stage doesn't wait for the rest of the turn" {
+  snap = Cue { number: 3, trigger: :after_start(2500), parts: [Part { ..entrance, fade_ms: 0 }] }
+  show = show_of([on, out, snap])
+  expect show.turns() == [turn(3, 2000, :too_late(1500))]
+  expect timing(show, 2) == (2000, 2500)
+  expect aim_at(show, 2, 2499) == (10900, 2495)
+  expect aim_at(show, 3, 0) == (43690, 10000) and state(show, 3, 0).swivels_while_lit
+}
+
+test "a turn runs on through other cues until its own cuts it short" {
+  empty = Cue { number: 3, trigger: :after_start(3000) }
+  show = show_of([on, out, empty, Cue { ..up, number: 3.1, trigger: :after_start(500) }])
+  expect show.turns() == [turn(3.1, 2000, :too_late(500))]
+
+  during = state(show, 3, 250)
+  expect during.pan == moving(27306, 3.1) and during.tilt == moving(6250, 3.1)
+  expect during.prepared_for == 3.1
+  expect aim_at(show, 3.1, 0) == (32767, 7500) and aim_at(show, 3.1, 1000) == (35497, 8125)
+}
+
+test "a later turn waits for the written changes that follow a turn that's cut short" {
+  show = show_of([
+    on,
+    out,
+    following(up, :after_start(3000)),
+    Cue { number: 4, trigger: :after_start(0), parts: [fade(0, [lit(1, 0)])] },
+    Cue { number: 5, parts: [fade(0, [lit(1, 9), pan(1, 0)])] },
+  ])
+
+  expect show.turns() == [turn(3, 2000, :too_late(1000)), turn(5, 2000, begins(4, 4000))]
+  expect state(show, 4, 5000).pan == moving(21845, 5)
 }

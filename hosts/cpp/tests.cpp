@@ -157,14 +157,25 @@ void a_head_turns_in_the_dark() {
 }
 
 void a_live_or_late_change_runs_as_written() {
-  Show live = entrance(3000, manual(), true), late = entrance(3000, after_end(1999));
+  Show live = entrance(3000, manual(), true), late = entrance(3000, after_end(0));
   auto turns = late.turns();
   CHECK(live.turns().empty() && turns.size() == 1);
-  CHECK(turns[0].outcome.kind == cuelist_TurnOutcome_too_late && turns[0].outcome.too_late == 1);
+  CHECK(turns[0].outcome.kind == cuelist_TurnOutcome_too_late && turns[0].outcome.too_late == 2000);
   for (const Show &show : {live, late}) {
     LampState state = show.stage_at(3_cue, 1000).lamps[0];
     CHECK(reads(state.pan, 10922, 3_cue) && state.swivels_while_lit);
   }
+}
+
+void a_turn_that_is_cut_short_carries_on() {
+  Show show = entrance(3000, after_end(1999));
+  auto turns = show.turns();
+  CHECK(turns.size() == 1 && turns[0].length_ms == 2000);
+  CHECK(turns[0].outcome.kind == cuelist_TurnOutcome_too_late && turns[0].outcome.too_late == 1);
+  CHECK(reads(show.stage_at(3_cue, 0).lamps[0].pan, 43668, 3_cue));
+
+  LampState state = show.stage_at(3_cue, 1000).lamps[0];
+  CHECK(reads(state.pan, 43673, 3_cue) && state.swivels_while_lit);
 }
 
 void the_longest_travel_time_is_exact() {
@@ -381,6 +392,7 @@ int main() {
   lit_swivels_are_flagged();
   a_head_turns_in_the_dark();
   a_live_or_late_change_runs_as_written();
+  a_turn_that_is_cut_short_carries_on();
   the_longest_travel_time_is_exact();
   an_early_go_is_a_follow_on();
   an_empty_show_is_allowed();
