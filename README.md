@@ -105,8 +105,8 @@ if (turn.outcome.kind == cuelist_TurnOutcome_made) {    // otherwise, see turn.o
 
 ## What's proved
 A *control* is one lamp's intensity, pan or tilt. proved.stet and proofs/turn_rules.stet state most of
-these about the calls themselves, for every plot that's accepted. Throughout, a turn counts as its
-cue's change, made early.
+these about the calls themselves, for every plot that's accepted. Throughout, a whole turn counts as
+its cue's change, made early, and one that's cut short as the early part of that change.
 - **Jumping gives what playing gives.** Compile a plot and ask about any cue and elapsed time. The
   stage has every lamp, in the order given, and each control has the level, the cue and the motion
   that playing the written cues, settings and presets would give it. The latest cue, whether the
@@ -120,16 +120,18 @@ cue's change, made early.
 - **A settled stage holds.** Once `is_settled` is true, no longer elapsed time changes a level or its
   cue, and from the next millisecond nothing is moving.
 - **A fade doesn't jump.** It starts from wherever the earlier cues have put the control. If a control
-  has no snaps, it never steps further in a millisecond than its quickest fade would over the whole
-  range.
+  has no snaps, it never steps further in a millisecond than its quickest fade or turn would over the
+  whole range.
 - **Lit swivels are flagged.** A lamp is flagged just when it's lit and its pan or tilt is moving. One
   that's lit for two milliseconds running, and turns between them, is flagged in at least one. A
   control isn't moving if it's where it was a millisecond ago, and no cue is fading it elsewhere.
 - **The report agrees with the stage.** Jumping to an entry of `lit_swivels()` shows its lamp flagged.
   If any stage flags a lamp, the report has that lamp by then, under a cue that's still running.
-- **A turn is never seen.** Throughout a turn, the lamp is dark and the stage isn't settled. A wanted
-  turn is made just if it's over by the time its cue starts, and only a follow-on or the first cue can
-  be too soon.
+- **A turn is never seen.** Throughout a turn, whole or cut short, the lamp is dark and the stage
+  isn't settled. A wanted turn is made just if it can begin before its cue starts, and runs until it
+  ends or the cue starts. Only a follow-on or the first cue can be too soon for the whole turn.
+- **A head that's cut short doesn't jump.** It stays where the whole turn would have it as the cue
+  starts, until that cue or a later one changes it. The cue's fade starts from there.
 - **Travel times change no intensity,** nor the cue responsible for it, at any cue and elapsed time.
 - **Turns are shown and reported.** A lamp is prepared for the last cue whose turn has begun and that
   has yet to start, and otherwise for none. `turns()` has every wanted turn and no others, each with

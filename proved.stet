@@ -144,7 +144,7 @@ spec fn Watched.instant(self, asked: Int, elapsed_ms: Int) -> Int {
 
 spec data TimedChange { start: Int, fade_ms: Milliseconds, level: Level }
 
-// What the cue does to the control, and when. A turn counts as its cue's change, made early.
+// What the cue does to the control, and when. A whole turn counts as its cue's change, made early.
 spec fn Watched.change_in(self, index: Size) -> TimedChange? {
   require index < @cues.size
 
@@ -157,11 +157,23 @@ spec fn Watched.change_in(self, index: Size) -> TimedChange? {
   TimedChange { start: @start_of(index) + delay_ms, fade_ms, level }
 }
 
+// The turn that runs ahead of the cue's change, until the cue starts and cuts it short.
+spec fn Watched.early_part(self, index: Size) -> TimedChange? {
+  require index < @cues.size
+
+  change = try written.change(@presets, @cues[index], @address())
+  turn = try @plot().made_turn(index)
+  if @control is :intensity or turn.late_ms == 0 { return none }
+
+  start = timeline.time_of(@cues, @turning_ms(), turn.start)
+  TimedChange { start, fade_ms: turn.length_ms, level: change.level }
+}
+
 // True if the cue changes the control, and has begun to by this time.
 spec fn Watched.has_begun(self, index: Size, time: Int) -> Bool {
   require index < @cues.size
 
-  @change_in(index) is some(change) and change.start <= time
+  (@early_part(index) else @change_in(index)) is some(change) and change.start <= time
 }
 
 spec fn Watched.home(self) -> Level { written.home(@lamps[@lamp_index], @control) }
@@ -253,13 +265,16 @@ pub proof fn an_interruption_is_seamless(
 
   time = watched.instant(asked, elapsed_ms)
 
-  require watched.change_in(setter) is some(change) and change.fade_ms > 0 and time == change.start
+  require (watched.early_part(setter) else watched.change_in(setter)) is some(change)
+    and change.fade_ms > 0
+    and time == change.start
   require every later in setter + 1..cues.size { not watched.has_begun(later, time) }
 
   claim watched.on(watched.show.stage_at(cues[asked].number, elapsed_ms)).level
     == played.level(watched.home(), watched.moves(setter), time)
 
   shown_as_played(watched, asked, elapsed_ms)
+  one_more_cue(watched, setter + 1)
   holds_through(watched, setter, cues.size, time)
 }
 
@@ -271,6 +286,10 @@ pub proof fn nothing_jumps(watched: Watched, quickest: Int, asked: Size, elapsed
   require asked < cues.size, 0 <= elapsed_ms < Int.max_value(), quickest > 0
   require every index in 0..cues.size {
     if watched.change_in(index) is some(change) { change.fade_ms >= quickest }
+  }
+
+  require every index in 0..cues.size {
+    if watched.early_part(index) is some(turn) { turn.fade_ms >= quickest }
   }
 
   before = watched.on(watched.show.stage_at(cues[asked].number, elapsed_ms))

@@ -21,7 +21,7 @@ pub fn LampMoves.new(
 ) -> LampMoves {
   proved require is_timed_as_played(schedule.slots, plot.cues, turning_ms)
   proved require lamp.are_from(plot) and are_plotted(turns, plot, plot.cues.size)
-  proved require plot.is_waited_for(turning_ms)
+  proved require plot.is_timed_by(turning_ms)
 
   claim result.home == lamp.home
   claim result.intensity == plot.moves(turning_ms, :intensity, plot.cues.size)
@@ -46,7 +46,7 @@ fn place(
 ) -> List<Move> {
   proved require is_timed_as_played(schedule.slots, plot.cues, turning_ms)
   proved require changes == plot.changes_before(control, plot.cues.size)
-  proved require are_plotted(turns, plot, plot.cues.size) and plot.is_waited_for(turning_ms)
+  proved require are_plotted(turns, plot, plot.cues.size) and plot.is_timed_by(turning_ms)
 
   claim result == plot.moves(turning_ms, control, plot.cues.size)
 
@@ -58,6 +58,7 @@ fn place(
     proof turning.nothing_between(plot, turning_ms, control, done)
     move = as_written(asked, schedule)
     if control is not :intensity and turns.get(asked.index) is some(turn) and turn.is_made() {
+      proof turning.stops_in_time(plot, turning_ms, asked.index)
       start = schedule.time_of(turn.start)
       cut_ms = Milliseconds(turn.late_ms)
       moves.push(Move { ..move, start, duration: turn.length_ms, cut_ms })

@@ -25,22 +25,35 @@ proof fn is_timed(watched: Watched) {
   turning.every_lamp_is_waited_for(watched.lamps, watched.presets, watched.cues, watched.lamp_index)
 }
 
-// The last of `count` cues adds a move just if it changes the control.
+// The last of `count` cues adds a move just if it changes the control, and another before that if
+// it cuts a turn short.
 proof fn one_more_cue(watched: Watched, count: Size) {
   require 0 < count <= watched.cues.size
 
-  claim if watched.change_in(count - 1) is some(TimedChange { start, fade_ms, level }) {
-    0 <= start
-      and start + fade_ms < end_of_time
-      and watched.moves(count)
-        == watched.moves(count - 1)
-          + [Move { cue: watched.cues[count - 1].number, start, duration: fade_ms, target: level }]
+  index = count - 1
+  cue = watched.cues[index].number
+  before = watched.moves(index)
+  after = watched.moves(count)
+  claim if watched.change_in(index) is some(change) {
+    change.is_made_by(after[after.size - 1], cue, change.start + change.fade_ms)
+      and if watched.early_part(index) is some(turn) {
+        after == before + [after[after.size - 2]] + [after[after.size - 1]]
+          and turn.is_made_by(after[after.size - 2], cue, watched.start_of(index))
+          and turn.start < watched.start_of(index) <= change.start
+      } else {
+        after == before + [after[after.size - 1]]
+      }
   } else {
-    watched.moves(count) == watched.moves(count - 1)
+    after == before and watched.early_part(index) is none
   }
 
   is_timed(watched)
-  turning.ends_in_time(watched.plot(), watched.turning_ms(), count - 1)
+  turning.stops_in_time(watched.plot(), watched.turning_ms(), index)
+}
+
+spec fn TimedChange.is_made_by(self, move: Move, cue: CueNumber, until: Int) -> Bool {
+  (move.cue, move.start, move.duration, move.target) == (cue, @start, @fade_ms, @level)
+    and move.end() == until
 }
 
 proof fn holds_through(watched: Watched, setter: Size, count: Int, time: Int) {
@@ -78,9 +91,16 @@ proof fn slow_through(watched: Watched, count: Int, quickest: Int) {
     if watched.change_in(index) is some(change) { change.fade_ms >= quickest }
   }
 
+  require every index in 0..count {
+    if watched.early_part(index) is some(turn) { turn.fade_ms >= quickest }
+  }
+
   claim every move in watched.moves(count) { move.duration >= quickest }
 
-  if count > 0 { slow_through(watched, count - 1, quickest) }
+  if count > 0 {
+    one_more_cue(watched, count)
+    slow_through(watched, count - 1, quickest)
+  }
 }
 
 proof fn own_change_stays(parts: [Part], count: Int, at: Address) {
@@ -121,12 +141,13 @@ proof fn lit_moves_fit_their_cues(watched: Watched, count: Size, time: Time) {
   require count <= watched.cues.size, is_lit(watched, time)
 
   claim every move in watched.moves(count) {
-    if move.start <= time < move.start + max(move.duration, 1) {
+    if move.start <= time < max(move.end(), move.start + 1) {
       any slot in watched.show.slots() { slot.cue == move.cue and slot.start <= time <= slot.end }
     }
   }
 
   if count > 0 {
+    one_more_cue(watched, count)
     lit_moves_fit_their_cues(watched, count - 1, time)
     a_lit_change_fits_its_cue(watched, count - 1, time)
   }
@@ -141,8 +162,11 @@ proof fn a_lit_change_fits_its_cue(watched: Watched, index: Size, time: Time) {
     slot.start <= time <= slot.end
   }
 
+  claim if watched.early_part(index) is some(turn) { not turn.start <= time < slot.start }
+
   is_timed(watched)
-  if watched.plot().whole_turn(index) is some(turn) {
+  turning.stops_in_time(watched.plot(), watched.turning_ms(), index)
+  if watched.plot().made_turn(index) is some(turn) {
     turning.is_dark_while_turning(watched.plot(), watched.turning_ms(), index, turn, time)
   }
 }
@@ -151,11 +175,10 @@ proof fn no_move_outlasts_its_sequence(watched: Watched, asked: Size, count: Siz
   require asked < watched.cues.size, count <= watched.cues.size
 
   settled = watched.settled(asked)
-  claim every move in watched.moves(count) {
-    move.start + move.duration <= settled or settled + 1 < move.start
-  }
+  claim every move in watched.moves(count) { move.end() <= settled or settled + 1 < move.start }
 
   if count > 0 {
+    one_more_cue(watched, count)
     no_move_outlasts_its_sequence(watched, asked, count - 1)
     no_change_outlasts_its_sequence(watched, asked, count - 1)
   }
@@ -169,9 +192,14 @@ proof fn no_change_outlasts_its_sequence(watched: Watched, asked: Size, index: S
     change.start + change.fade_ms <= settled or settled + 1 < change.start
   }
 
+  claim if watched.early_part(index) is some(turn) {
+    watched.start_of(index) <= settled or settled + 1 < turn.start
+  }
+
   is_timed(watched)
+  turning.stops_in_time(watched.plot(), watched.turning_ms(), index)
   timeline.compare_cues(watched.cues, watched.turning_ms(), index, asked)
-  if watched.plot().whole_turn(index) is some(turn) {
+  if watched.plot().made_turn(index) is some(turn) {
     timeline.compare_cues(watched.cues, watched.turning_ms(), turn.start.go, asked)
   }
 }

@@ -4,13 +4,13 @@ part of proved
 
 spec data Interval { start: Int, end: Int }
 
-// When the watched lamp turns for the cue, if it does.
+// When the watched lamp turns for the cue, if it does, whether that's whole or cut short.
 spec fn Watched.turn_for(self, index: Int) -> Interval? {
   require 0 <= index < @cues.size
 
-  turn = try @plot().whole_turn(index)
+  turn = try @plot().made_turn(index)
   start = timeline.time_of(@cues, @turning_ms(), turn.start)
-  Interval { start, end: start + turn.length_ms }
+  Interval { start, end: timeline.time_of(@cues, @turning_ms(), turn.stop()) }
 }
 
 // A lamp is dark throughout its turn, the stage hasn't settled, and the turn's cue has yet to
@@ -31,28 +31,58 @@ pub proof fn a_turn_is_never_seen(watched: Watched, index: Size, asked: Size, el
 
   is_timed(watched)
   shown_as_played(Watched { ..watched, control: :intensity }, asked, elapsed_ms)
-  turning.ends_in_time(watched.plot(), watched.turning_ms(), index)
-  if watched.plot().whole_turn(index) is some(made) {
+  turning.stops_in_time(watched.plot(), watched.turning_ms(), index)
+  if watched.plot().made_turn(index) is some(made) {
     turning.is_dark_while_turning(watched.plot(), watched.turning_ms(), index, made, time)
     timeline.compare_cues(cues, watched.turning_ms(), made.start.go, asked)
   }
 }
 
-// A turn is made just if it ends by the time that its cue starts. Only a follow-on or the first cue
-// can be too soon for that.
-pub proof fn a_turn_is_made_if_it_fits(watched: Watched, index: Size, turn: PlottedTurn) {
+// A turn is made just if it can begin before its cue starts, and runs until it ends or the cue
+// starts. Only a follow-on or the first cue can be too soon for the whole turn.
+pub proof fn a_turn_is_made_as_far_as_it_fits(watched: Watched, index: Size, turn: PlottedTurn) {
   cues = watched.cues
 
   require index < cues.size, watched.plot().turn(index) == turn
 
-  end = timeline.time_of(cues, watched.turning_ms(), turn.end())
-  claim turn.late_ms == max(end - watched.start_of(index), 0)
+  start = timeline.time_of(cues, watched.turning_ms(), turn.start)
+  end = start + turn.length_ms
+  due = watched.start_of(index)
+  claim watched.turn_for(index)
+    == if start < due { Interval { start, end: min(end, due) } } else { none }
+  claim turn.late_ms == max(end - due, 0)
   claim if index > 0 and cues[index].trigger is :manual { turn.late_ms == 0 }
 
   is_timed(watched)
-  turning.ends_in_time(watched.plot(), watched.turning_ms(), index)
+  turning.stops_in_time(watched.plot(), watched.turning_ms(), index)
   turning.begins_among_earlier_cues(watched.plot(), index)
   timeline.starts_with_its_go(cues, watched.turning_ms(), index)
+}
+
+// When a cue cuts its turn short, the control stays where the whole turn would have it then. The
+// cue's written change finds it there, so only a snap can make it jump.
+pub proof fn a_head_stops_where_it_is(watched: Watched, index: Size, asked: Size, elapsed_ms: Int) {
+  cues = watched.cues
+
+  require index < cues.size, asked < cues.size, elapsed_ms >= 0
+
+  time = watched.instant(asked, elapsed_ms)
+  due = watched.start_of(index)
+
+  require watched.change_in(index) is some(change)
+    and due <= time <= change.start
+    and (time < change.start or change.fade_ms > 0)
+  require every later in index + 1..cues.size { not watched.has_begun(later, time) }
+
+  shown = watched.on(watched.show.stage_at(cues[asked].number, elapsed_ms))
+  claim if watched.early_part(index) is some(turn) {
+    from = played.level(watched.home(), watched.moves(index), turn.start)
+    shown.level == from + (turn.level - from) * (due - turn.start) / turn.fade_ms
+  }
+
+  shown_as_played(watched, asked, elapsed_ms)
+  one_more_cue(watched, index + 1)
+  if watched.early_part(index) is not none { holds_through(watched, index, cues.size, time) }
 }
 
 // Two shows with the same cues and presets give a lamp the same intensity, from the same cue. Their

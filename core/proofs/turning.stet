@@ -230,16 +230,18 @@ pub proof fn begins_among_earlier_cues(plot: LampPlot, index: Size) {
   }
 }
 
-pub proof fn ends_in_time(plot: LampPlot, turning_ms: [Int], index: Size) {
+// A turn stops by the time that its cue starts, and just then if it's late.
+pub proof fn stops_in_time(plot: LampPlot, turning_ms: [Int], index: Size) {
   require index < plot.cues.size, plot.is_timed_by(turning_ms)
 
-  claim if plot.whole_turn(index) is some(turn) {
-    end = timeline.time_of(plot.cues, turning_ms, turn.end())
-    end <= timeline.times(plot.cues, turning_ms, turn.start.go).all_ended
-      and end <= timeline.times(plot.cues, turning_ms, index).start
+  due = timeline.times(plot.cues, turning_ms, index)
+  claim if plot.turn(index) is some(turn) {
+    stop = timeline.time_of(plot.cues, turning_ms, turn.stop())
+    stop <= timeline.settled(plot.cues, turning_ms, turn.start.go)
+      and if turn.late_ms == 0 { stop <= due.start } else { stop == due.start }
   }
 
-  if plot.whole_turn(index) is some(turn) {
+  if plot.turn(index) is some(turn) {
     begins_among_earlier_cues(plot, index)
     timeline.starts_with_its_go(plot.cues, turning_ms, index)
     timeline.compare_cues(plot.cues, turning_ms, turn.start.go, index)
@@ -255,21 +257,21 @@ pub proof fn is_dark_while_turning(
 ) {
   cues = plot.cues
 
-  require index < cues.size, plot.is_timed_by(turning_ms), plot.whole_turn(index) == turn
+  require index < cues.size, plot.is_timed_by(turning_ms), plot.made_turn(index) == turn
 
   now = Mark {
     ..turn.start,
     elapsed_ms: time - timeline.times(cues, turning_ms, turn.start.go).start,
   }
 
-  is_turning = turn.start.elapsed_ms <= now.elapsed_ms < turn.end().elapsed_ms
+  is_turning = turn.start.elapsed_ms <= now.elapsed_ms < turn.stop().elapsed_ms
   claim if is_turning {
     played.level(0, plot.moves(turning_ms, :intensity, cues.size), time) == 0
   }
 
   // Only the earlier cues have started, and they give what they'd give with no turns.
   if is_turning {
-    ends_in_time(plot, turning_ms, index)
+    stops_in_time(plot, turning_ms, index)
     later_cues_wait(plot, turning_ms, index, cues.size, time)
     prove timeline.instant(cues, turning_ms, now.go, now.elapsed_ms) == time
     turns_change_no_intensity(plot, turning_ms, index, now.go, now.elapsed_ms)
