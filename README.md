@@ -130,6 +130,8 @@ its cue's change, made early, and one that's cut short as the early part of that
 - **A turn is never seen.** Throughout a turn, whole or cut short, the lamp is dark and the stage
   isn't settled. A wanted turn is made just if it can begin before its cue starts, and runs until it
   ends or the cue starts. Only a follow-on or the first cue can be too soon for the whole turn.
+- **A turn keeps its pace.** Until it stops, each control that its cue sets is on the straight line of
+  the whole turn, from where the earlier cues leave it, and names that cue. No later cue interrupts it.
 - **A head that's cut short doesn't jump.** It stays where the whole turn would have it as the cue
   starts, until that cue or a later one changes it. The cue's fade starts from there.
 - **Travel times change no intensity,** nor the cue responsible for it, at any cue and elapsed time.
@@ -154,6 +156,9 @@ its cue's change, made early, and one that's cut short as the early part of that
 ## What's only tested
 - **The definitions, and an operator who waits longer.** Stages and reports are compared, on generated
   plots, with a separate desk that plays every millisecond from the top.
+- **An early GO.** The proofs about turns are each about one show. That a head carries on when you
+  change over to the newly compiled one is tested by pressing every GO of generated plots at every
+  millisecond before the stage has settled.
 - **The order of `lit_swivels()` and `turns()`,** that they have no repeats, and which of two running
   cues a lit swivel names.
 - **What a refusal says.** Each kind of mistake has an example, and most are also put at random places

@@ -65,6 +65,8 @@ proof fn holds_through(watched: Watched, setter: Size, count: Int, time: Int) {
   claim played.responsible(watched.moves(count), time) == cues[setter].number
   claim played.level(watched.home(), watched.moves(count), time)
     == played.level(watched.home(), watched.moves(setter + 1), time)
+  claim played.is_moving(watched.home(), watched.moves(count), time)
+    == played.is_moving(watched.home(), watched.moves(setter + 1), time)
   claim if watched.change_in(setter) is some(change) and time >= change.start + change.fade_ms {
     played.level(watched.home(), watched.moves(count), time) == change.level
   }
@@ -201,6 +203,51 @@ proof fn no_change_outlasts_its_sequence(watched: Watched, asked: Size, index: S
   timeline.compare_cues(watched.cues, watched.turning_ms(), index, asked)
   if watched.plot().made_turn(index) is some(turn) {
     timeline.compare_cues(watched.cues, watched.turning_ms(), turn.start.go, asked)
+  }
+}
+
+proof fn no_cue_interrupts_a_turn(watched: Watched, index: Size, later: Size, time: Int) {
+  require index < later < watched.cues.size
+  require watched.turn_for(index) is some(turn) and time < turn.end
+
+  claim not watched.has_begun(later, time)
+
+  is_timed(watched)
+  turning.stops_in_time(watched.plot(), watched.turning_ms(), index)
+  turning.later_turns_wait(watched.plot(), watched.turning_ms(), index, later)
+  timeline.sequences_are_apart(watched.cues, watched.turning_ms(), index, later)
+}
+
+// The earlier cues' changes to the control have taken it all the way before a turn begins.
+proof fn a_turn_starts_from_rest(watched: Watched, index: Size) {
+  require index < watched.cues.size, watched.control is not :intensity
+
+  claim if watched.turn_for(index) is some(turn) {
+    played.level(watched.home(), watched.moves(index), turn.start)
+      == watched.plot().level_before(watched.control, index)
+  }
+
+  plot = watched.plot()
+  if plot.made_turn(index) is some(turn) {
+    is_timed(watched)
+    start = timeline.time_of(watched.cues, watched.turning_ms(), turn.start)
+    turning.begins_after_the_last_change(plot, watched.turning_ms(), watched.control, index)
+    left_at_its_last_level(watched, index, start)
+  }
+}
+
+proof fn left_at_its_last_level(watched: Watched, count: Size, time: Int) {
+  require count <= watched.cues.size
+  require if watched.plot().changes_before(watched.control, count).last() is some(last) {
+    watched.change_in(last.index) is some(change) and change.start + change.fade_ms <= time
+  }
+
+  claim played.level(watched.home(), watched.moves(count), time)
+    == watched.plot().level_before(watched.control, count)
+
+  if count > 0 {
+    one_more_cue(watched, count)
+    if watched.change_in(count - 1) is none { left_at_its_last_level(watched, count - 1, time) }
   }
 }
 

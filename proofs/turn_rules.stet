@@ -59,6 +59,40 @@ pub proof fn a_turn_is_made_as_far_as_it_fits(watched: Watched, index: Size, tur
   timeline.starts_with_its_go(cues, watched.turning_ms(), index)
 }
 
+// While a turn runs, its cue is taking the control from where the earlier cues leave it, at the
+// pace of the whole turn. That's so however soon the cue starts, and whatever later cues do.
+pub proof fn a_turn_keeps_its_pace(watched: Watched, index: Size, asked: Size, elapsed_ms: Int) {
+  cues = watched.cues
+  plot = watched.plot()
+
+  require index < cues.size, asked < cues.size, elapsed_ms >= 0, watched.control is not :intensity
+
+  time = watched.instant(asked, elapsed_ms)
+  shown = watched.on(watched.show.stage_at(cues[asked].number, elapsed_ms))
+  claim if watched.turn_for(index) is some(turn)
+      and turn.start <= time < turn.end
+      and plot.turn_length(index) is some(length_ms)
+      and plot.change(watched.control, index) is some(change) {
+    from = Int(plot.level_before(watched.control, index))
+    shown.level == from + (change.level - from) * (time - turn.start) / length_ms
+      and shown.cue == cues[index].number
+      and (shown.is_moving or change.level == from)
+  }
+
+  if watched.turn_for(index) is some(turn)
+      and turn.start <= time < turn.end
+      and plot.change(watched.control, index) is not none {
+    prove every later in index + 1..cues.size { not watched.has_begun(later, time) } by {
+      no_cue_interrupts_a_turn(watched, index, later, time)
+    }
+
+    shown_as_played(watched, asked, elapsed_ms)
+    one_more_cue(watched, index + 1)
+    holds_through(watched, index, cues.size, time)
+    a_turn_starts_from_rest(watched, index)
+  }
+}
+
 // When a cue cuts its turn short, the control stays where the whole turn would have it then. The
 // cue's written change finds it there, so only a snap can make it jump.
 pub proof fn a_head_stops_where_it_is(watched: Watched, index: Size, asked: Size, elapsed_ms: Int) {
@@ -76,13 +110,19 @@ pub proof fn a_head_stops_where_it_is(watched: Watched, index: Size, asked: Size
 
   shown = watched.on(watched.show.stage_at(cues[asked].number, elapsed_ms))
   claim if watched.early_part(index) is some(turn) {
-    from = played.level(watched.home(), watched.moves(index), turn.start)
+    from = Int(watched.plot().level_before(watched.control, index))
     shown.level == from + (turn.level - from) * (due - turn.start) / turn.fade_ms
   }
 
   shown_as_played(watched, asked, elapsed_ms)
   one_more_cue(watched, index + 1)
-  if watched.early_part(index) is not none { holds_through(watched, index, cues.size, time) }
+  if watched.early_part(index) is some(turn) {
+    holds_through(watched, index, cues.size, time)
+    found = played.level(watched.home(), watched.moves(index), turn.start)
+    prove shown.level == found + (turn.level - found) * (due - turn.start) / turn.fade_ms
+    a_turn_starts_from_rest(watched, index)
+    prove found == watched.plot().level_before(watched.control, index)
+  }
 }
 
 // Two shows with the same cues and presets give a lamp the same intensity, from the same cue. Their

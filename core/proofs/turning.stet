@@ -248,6 +248,81 @@ pub proof fn stops_in_time(plot: LampPlot, turning_ms: [Int], index: Size) {
   }
 }
 
+pub proof fn begins_after_the_last_change(
+  plot: LampPlot,
+  turning_ms: [Int],
+  control: Control,
+  index: Size,
+) {
+  cues = plot.cues
+
+  require index < cues.size <= Size.max_items(), plot.is_timed_by(turning_ms)
+  require control is not :intensity
+
+  claim if plot.turn(index) is some(turn)
+      and plot.changes_before(control, index).last() is some(last) {
+    end = if plot.whole_turn(last.index) is some(before) {
+      timeline.time_of(cues, turning_ms, before.end())
+    } else {
+      timeline.times(cues, turning_ms, last.index).start
+        + last.change.delay_ms
+        + last.change.fade_ms
+    }
+
+    end <= timeline.time_of(cues, turning_ms, turn.start)
+  }
+
+  if plot.turn(index) is some(turn) and plot.changes_before(control, index).last() is some(last) {
+    later_turns_wait(plot, turning_ms, last.index, index)
+    begins_among_earlier_cues(plot, index)
+    timeline.starts_with_its_go(cues, turning_ms, last.index)
+    timeline.starts_with_its_go(cues, turning_ms, turn.start.go)
+    timeline.compare_cues(cues, turning_ms, last.index, turn.start.go)
+  }
+}
+
+// Once a cue has turned a control, nothing that a later cue does to it begins before that stops.
+proof fn later_turns_queue(plot: LampPlot, control: Control, index: Size, count: Size) {
+  require index < count < plot.cues.size <= Size.max_items(), valid.can_be_timed(plot.cues, [])
+  require control is not :intensity, plot.change(control, index) is not none
+  decreases count
+
+  claim if plot.made_turn(index) is some(turn) and plot.turn(count) is some(next) {
+    not next.start.is_before(turn.stop())
+  }
+
+  if plot.changes_before(control, count).last() is some(last) {
+    prove index <= last.index
+    begins_among_earlier_cues(plot, index)
+    timeline.starts_with_its_go(plot.cues, [], index)
+    timeline.sequences_are_apart(plot.cues, [], max(index - 1, 0), index)
+    timeline.sequences_are_apart(plot.cues, [], index, last.index)
+    if index < last.index { later_turns_queue(plot, control, index, last.index) }
+  }
+}
+
+pub proof fn later_turns_wait(plot: LampPlot, turning_ms: [Int], index: Size, other: Size) {
+  cues = plot.cues
+
+  require index < other < cues.size <= Size.max_items(), plot.is_timed_by(turning_ms)
+
+  claim if plot.made_turn(index) is some(turn) and plot.turn(other) is some(next) {
+    timeline.time_of(cues, turning_ms, turn.stop())
+      <= timeline.time_of(cues, turning_ms, next.start)
+  }
+
+  if plot.made_turn(index) is some(turn) and plot.turn(other) is some(next) {
+    control: Control = if plot.change(:pan, index) is none { :tilt } else { :pan }
+    later_turns_queue(plot, control, index, other)
+    stops_in_time(plot, turning_ms, index)
+    begins_among_earlier_cues(plot, index)
+    begins_among_earlier_cues(plot, other)
+    timeline.starts_with_its_go(cues, turning_ms, turn.start.go)
+    timeline.starts_with_its_go(cues, turning_ms, next.start.go)
+    timeline.compare_cues(cues, turning_ms, turn.start.go, next.start.go)
+  }
+}
+
 pub proof fn is_dark_while_turning(
   plot: LampPlot,
   turning_ms: [Int],
