@@ -127,8 +127,6 @@ proof fn swivels_within_its_cue(watched: Watched, cue: CueNumber, time: Time) {
 
   claim any slot in watched.show.slots() { slot.cue == cue and slot.start <= time <= slot.end }
 
-  prove is_lit(watched, time)
-
   lit_moves_fit_their_cues(Watched { ..watched, control: :pan }, watched.cues.size, time)
   lit_moves_fit_their_cues(Watched { ..watched, control: :tilt }, watched.cues.size, time)
 }

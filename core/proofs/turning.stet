@@ -315,10 +315,7 @@ pub proof fn later_turns_wait(plot: LampPlot, turning_ms: [Int], index: Size, ot
     control: Control = if plot.change(:pan, index) is none { :tilt } else { :pan }
     later_turns_queue(plot, control, index, other)
     stops_in_time(plot, turning_ms, index)
-    begins_among_earlier_cues(plot, index)
     begins_among_earlier_cues(plot, other)
-    timeline.starts_with_its_go(cues, turning_ms, turn.start.go)
-    timeline.starts_with_its_go(cues, turning_ms, next.start.go)
     timeline.compare_cues(cues, turning_ms, turn.start.go, next.start.go)
   }
 }
