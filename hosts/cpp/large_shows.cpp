@@ -112,6 +112,32 @@ void one_long_darkness() {
   CHECK(timed("list the lit swivels", [&] { return show.lit_swivels(); }).empty());
 }
 
+// Each cue flashes the lamp a millisecond before its turn would end, and the next turn begins at once.
+void every_turn_cut_short() {
+  constexpr int64_t turn_count = 250000, travel_ms = UINT32_MAX;
+  std::vector<Cue> cues = {{0_cue}};
+  for (int number = 1; number <= turn_count; number++) {
+    Part flash = {.settings = {intensity(1, full), pan(1, number % 2 * full)}};
+    cues.push_back({number * 1_cue, after_start(travel_ms - 1), {flash}});
+    cues.push_back({number * 1_cue + 0.5_cue, after_start(0), {{.settings = {intensity(1, 0)}}}});
+  }
+
+  Show show = timed("compile 250,000 of the longest turns, each cut short",
+                    [&] { return Show({moving_lamp(1, 0, 0, travel_ms)}, {}, cues); });
+  CHECK(show.timings()[0].settles_after_ms == turn_count * (travel_ms - 1));
+  CHECK(timed("list the lit swivels", [&] { return show.lit_swivels(); }).empty());
+
+  auto turns = timed("list the turns", [&] { return show.turns(); });
+  CHECK(turns.size() == turn_count);
+  for (int number = 1; number <= turn_count; number++) {
+    const WantedTurn &turn = turns[number - 1];
+    CHECK(turn.outcome.kind == cuelist_TurnOutcome_too_late && turn.outcome.too_late == 1);
+    LampState state = show.stage_at(0_cue, number * (travel_ms - 1) - 1).lamps[0];
+    CHECK(state.pan.level == (number % 2 ? full - 1 : 1));
+    CHECK(state.prepared_for.is_some && state.prepared_for.value == turn.cue);
+  }
+}
+
 }  // namespace
 
 int main() {
@@ -122,4 +148,5 @@ int main() {
   }
 
   one_long_darkness();
+  every_turn_cut_short();
 }
