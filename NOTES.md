@@ -1,10 +1,7 @@
 # Notes
 
 ## Open questions
-- **May a head that's still and dark jump at an early GO?** It can today. Say cue 1 would light a lamp
-  after a 5 s delay, and cue 2 sets it to 0. A GO for cue 2 after 3 s cancels the lighting, so in the
-  new show the lamp has been dark all along, and cue 3's turn began before the GO. The head is then
-  found part or all of the way there. Stopping that would change shows in which every turn fits.
+None.
 
 ## Rules that must always hold
 1. Jumping to a cue gives exactly the levels that playing there would give, with each manual cue

@@ -103,6 +103,12 @@ if (turn.outcome.kind == cuelist_TurnOutcome_made) {    // otherwise, see turn.o
 - **On the stage.** From the turn's first instant, its cue is responsible for the controls that it
   sets. The lamp's `prepared_for` names that cue until it starts, or the lamp's next turn begins.
 
+## Known fault
+A head that's still and dark shouldn't jump at an early GO, but it can. Say cue 1 would light a lamp
+after a 5 s delay, and cue 2 sets it to 0. A GO for cue 2 after 3 s cancels the lighting, so in the new
+show the lamp has been dark all along, and cue 3's turn began before the GO. The head is then found
+part or all of the way there.
+
 ## What's proved
 A *control* is one lamp's intensity, pan or tilt. proved.stet and proofs/turn_rules.stet state most of
 these about the calls themselves, for every plot that's accepted. Throughout, a whole turn counts as
