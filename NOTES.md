@@ -1,7 +1,10 @@
 # Notes
 
 ## Open questions
-None.
+- **Should a lamp that's parked above 0 still turn ahead of its cues?** It doesn't today. The ticket
+  "Park a lamp" has the head go on as it does now, but such a lamp is never dark, so any turn would
+  break rule 7. The rule is kept: its pan and tilt run as written, and are flagged. So parking or
+  releasing it can find the head somewhere else, and a stage can settle sooner while it's parked.
 
 ## Rules that must always hold
 1. Jumping to a cue gives exactly the levels that playing there would give, with each manual cue
@@ -16,12 +19,16 @@ None.
 8. Travel times never change an intensity, or the cue responsible for it, at any cue and elapsed time.
 9. At an early GO, a head that's turning carries on from where it is, without a jump, unless a cue
    snaps it.
+10. A parked lamp has its parked intensity at every cue and elapsed time. That intensity is never
+    moving, and no cue is responsible for it.
+11. Parking a lamp changes no other lamp's levels, nor the cues responsible for them.
 
 In rules 1 to 5, a whole turn counts as its cue's change made early, and finishes before the next GO.
-One that's cut short counts as the early part of its cue's change.
+One that's cut short counts as the early part of its cue's change. No cue changes a parked intensity,
+and it's that intensity that makes a parked lamp lit or dark.
 
 ## Other rules
-- Before the first cue, every lamp is dark, and a moving lamp points at its home.
+- Before the first cue, every lamp is dark unless it's parked, and a moving lamp points at its home.
 - A fade is a straight line, rounded toward the level that it began at.
 - A lamp has intensity, pan and tilt, and no colour or zoom. It's lit at any intensity above 0.
 - A later cue's change cancels an earlier cue's change to that control that's still in its delay.
@@ -34,7 +41,8 @@ One that's cut short counts as the early part of its cue's change.
 - A cue that restates a level becomes responsible for it. For a preset's level, the cue that
   recalled it is responsible.
 - A recall with an empty list of lamps takes nothing, and one may list a lamp twice.
-- A part that changes nothing, or whose fade is taken over, still counts toward its cue's length.
+- A part that changes nothing, whose fade is taken over, or that sets a parked intensity, still counts
+  toward its cue's length.
 - A stage lists the lamps in the order that they were given, whatever their numbers. `lit_swivels` is
   in cue order, and lists a cue's lamps in that same order.
 - A plot is refused if it repeats a lamp's or a preset's number, names a lamp or a preset that doesn't
@@ -42,12 +50,15 @@ One that's cut short counts as the early part of its cue's change.
   cue's own settings, takes a lamp from a preset that doesn't set it, begins with a follow-on, has a
   cue number that doesn't rise, has an unknown control or kind of trigger, has a level or a time that's
   out of range (a travel time runs from 1 to 2^32 - 1 ms), or runs for 2^62 ms or more with its turns.
-  Only the first mistake that's found is reported.
+  A parked intensity is a level, and a setting of one is checked like any other. Only the first mistake
+  that's found is reported.
 
 ### Turns
 - A cue wants a turn for a lamp with a travel time if the earlier cues leave it at intensity 0, and
   this one sets or recalls both an intensity above 0 and a new pan or tilt. It wants none if the pan or
   the tilt that wins is from a live part, even one that only restates a level.
+- A lamp that's parked at 0 turns just as if it weren't parked, by the intensities that the cues give
+  it. No cue wants a turn for one that's parked above 0.
 - A whole turn replaces the cue's pan and tilt changes, including one that only restates a level. They
   fade together for travel time × the larger distance ÷ 65535 ms, rounded up.
 - It begins once the intensity stays 0, the first cue has started, and the last changes in cue order to
