@@ -47,9 +47,15 @@ pub fn LampTracks.new(number: LampNumber, moves: LampMoves) -> LampTracks {
   }
 
   home = moves.home else Aim { pan: 0, tilt: 0 }
+  intensity = if moves.parked_intensity is some(level) {
+    Track.new(level, [])
+  } else {
+    Track.new(0, moves.intensity)
+  }
+
   LampTracks {
     number,
-    intensity: Track.new(0, moves.intensity),
+    intensity,
     pan: Track.new(home.pan, moves.pan),
     tilt: Track.new(home.tilt, moves.tilt),
   }

@@ -6,11 +6,17 @@ import ./schedule { Schedule, is_timed_as_played }
 import ./track { Move }
 import ./turning { LampPlot }
 import ./turns { Turns, are_plotted }
-import ./units { Milliseconds }
+import ./units { Level, Milliseconds }
 import ./written { CueChange }
 
 // One lamp's moves, in cue order.
-pub data LampMoves { home: Aim?, intensity: List<Move>, pan: List<Move>, tilt: List<Move> }
+pub data LampMoves {
+  home: Aim?,
+  parked_intensity: Level?,
+  intensity: List<Move>,
+  pan: List<Move>,
+  tilt: List<Move>,
+}
 
 pub fn LampMoves.new(
   lamp: LampChanges,
@@ -30,6 +36,7 @@ pub fn LampMoves.new(
 
   LampMoves {
     home: lamp.home,
+    parked_intensity: lamp.parked_intensity,
     intensity: place(lamp.intensity, :intensity, turns, schedule, plot, turning_ms),
     pan: place(lamp.pan, :pan, turns, schedule, plot, turning_ms),
     tilt: place(lamp.tilt, :tilt, turns, schedule, plot, turning_ms),

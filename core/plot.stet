@@ -7,7 +7,7 @@ pub type PresetNumber = Int
 
 pub data Aim { pan: Level, tilt: Level }
 
-// Every lamp is dark before the first cue.
+// Every lamp is dark before the first cue, unless it's parked.
 pub data Lamp {
   number: LampNumber,
   // Where a moving lamp points before any cue aims it. A fixed lamp has none.
@@ -15,6 +15,8 @@ pub data Lamp {
   // How long a moving lamp's head needs to go from 0 to 65535, which can't be 0. Only a lamp that
   // has this is turned in the dark.
   travel_ms: Milliseconds? = none,
+  // A lamp that has this is parked: it stays at this intensity, whatever the cues set.
+  parked_intensity: Level? = none,
 }
 
 pub type Control = intensity | pan | tilt

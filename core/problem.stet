@@ -40,6 +40,8 @@ pub type Problem =
   // New cases go last, so that C's numbers for the others stay the same.
   | travel_out_of_range(LampNumber)
   | fixed_lamp_travels(LampNumber)
+  // This too is found by cuelist.hpp.
+  | parked_out_of_range(LampNumber)
 
 pub Problem is Shown {
   fn text(self) -> Text {
@@ -62,6 +64,7 @@ pub Problem is Shown {
       :time_out_of_range(cue) => "{name(cue)} has a wait, delay or fade outside 0 to 4294967295 ms"
       :travel_out_of_range(lamp) => "lamp {lamp} has a travel time outside 1 to 4294967295 ms"
       :fixed_lamp_travels(lamp) => "lamp {lamp} has a travel time, but is fixed"
+      :parked_out_of_range(lamp) => "lamp {lamp} is parked at an intensity outside 0 to 65535"
     }
   }
 }

@@ -5,7 +5,7 @@ import ./plot { Aim, Control, Cue, Lamp, LampNumber, Part, Preset, PresetNumber,
 import ./problem { BadRecall, BadSetting, LampNotInPreset, Problem, Source }
 import ./schedule { Slot }
 import ./turning { LampPlot }
-import ./units { Milliseconds }
+import ./units { Level, Milliseconds }
 import ./valid
 import ./written { Address, Change, CueChange }
 
@@ -13,6 +13,7 @@ import ./written { Address, Change, CueChange }
 pub data LampChanges {
   home: Aim?,
   travel_ms: Milliseconds?,
+  parked_intensity: Level?,
   intensity: List<CueChange> = [],
   pan: List<CueChange> = [],
   tilt: List<CueChange> = [],
@@ -104,7 +105,8 @@ pub fn Rig.new(lamps: [Lamp], presets: [Preset]) -> Rig fails Problem {
     if lamp.travel_ms == 0 { fail :travel_out_of_range(lamp.number) }
     if lamp.travel_ms is not none and lamp.home is none { fail :fixed_lamp_travels(lamp.number) }
 
-    rig.lamps[lamp.number] = LampChanges { home: lamp.home, travel_ms: lamp.travel_ms }
+    Lamp { home, travel_ms, parked_intensity, .. } = lamp
+    rig.lamps[lamp.number] = LampChanges { home, travel_ms, parked_intensity }
     rig.written_lamps = proof_only(rig.written_lamps + [lamp])
   }
 

@@ -23,7 +23,8 @@ pub fn Move.end(self) -> Time { @start + (@duration - @cut_ms) }
 // One control of one lamp, at one instant.
 pub data Reading {
   level: Level,
-  // The cue that set this level or is fading it. It's none until a cue has touched the control.
+  // The cue that set this level or is fading it. It's none until a cue has touched the control, and
+  // for a parked intensity.
   cue: CueNumber?,
   // True while a fade is taking it to another level, and at the instant that a snap changes it.
   is_moving: Bool,

@@ -1,6 +1,7 @@
 // Short ways to write a plot and to read a stage.
 
 import ../core/plot { Aim, Cue, Lamp, LampNumber, Part, Preset, Setting }
+import ../core/track { Reading }
 import ../core/units { CueNumber, Level, Milliseconds }
 import ../cuelist { Show, problem_text }
 
@@ -22,6 +23,10 @@ pub fn tilt(lamp: LampNumber, level: Level) -> Setting { Setting { lamp, control
 pub fn fade(fade_ms: Milliseconds, settings: [Setting], delay_ms: Milliseconds = 0) -> Part {
   Part { delay_ms, fade_ms, settings }
 }
+
+pub fn still(level: Level, cue: CueNumber?) -> Reading { Reading { level, cue, is_moving: false } }
+
+pub fn moving(level: Level, cue: CueNumber) -> Reading { Reading { level, cue, is_moving: true } }
 
 pub fn intensities(show: Show, cue: CueNumber, elapsed_ms: Int) -> List<Level> {
   show.stage_at(cue, elapsed_ms).lamps.map(lamp => lamp.intensity.level)

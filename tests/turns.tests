@@ -3,11 +3,10 @@
 import ../core/lamp { LampState }
 import ../core/plot { Aim, Cue, Lamp, Part, Preset, Recall, Trigger }
 import ../core/swivels { LitSwivel }
-import ../core/track { Reading }
 import ../core/turn_report { TurnOutcome, TurnStart, WantedTurn }
 import ../core/units { CueNumber, Level }
 import ../cuelist { Show }
-import ./helpers { fade, lit, pan, tilt }
+import ./helpers { fade, lit, moving, pan, still, tilt }
 
 const head = Lamp { number: 1, home: Aim { pan: 0, tilt: 0 }, travel_ms: 3000 }
 const entrance = fade(4000, [lit(1, 65535), pan(1, 43690), tilt(1, 10000)])
@@ -35,10 +34,6 @@ fn timing(show: Show, cue: CueNumber) -> (Int, Int) {
 fn state(show: Show, cue: CueNumber, elapsed_ms: Int) -> LampState {
   show.stage_at(cue, elapsed_ms).lamps[0]
 }
-
-fn still(level: Level, cue: CueNumber?) -> Reading { Reading { level, cue, is_moving: false } }
-
-fn moving(level: Level, cue: CueNumber) -> Reading { Reading { level, cue, is_moving: true } }
 
 fn sweeps_as_written(show: Show) -> Bool {
   lamp = state(show, 3, 1000)

@@ -68,6 +68,7 @@ struct Lamp {
   int64_t number;
   std::optional<Aim> home;
   std::optional<int64_t> travel_ms = std::nullopt;
+  std::optional<int64_t> parked_intensity = std::nullopt;
 };
 
 inline Lamp fixed_lamp(int64_t number) { return {.number = number, .home = std::nullopt}; }
@@ -189,7 +190,10 @@ class LentPlot {
  public:
   LentPlot(const std::vector<Lamp> &lamps, const std::vector<Preset> &presets, const std::vector<Cue> &cues) {
     for (const Lamp &lamp : lamps) {
-      lamps_.push_back({.number = lamp.number, .home = checked_home(lamp), .travel_ms = checked_travel(lamp)});
+      lamps_.push_back({.number = lamp.number,
+                        .home = checked_home(lamp),
+                        .travel_ms = checked_travel(lamp),
+                        .parked_intensity = checked_parking(lamp)});
     }
 
     for (const Preset &preset : presets) {
@@ -231,6 +235,12 @@ class LentPlot {
       throw BadPlot({.kind = cuelist_Problem_travel_out_of_range, .travel_out_of_range = lamp.number});
     }
     return {true, uint32_t(*lamp.travel_ms)};
+  }
+
+  static cuelist_U16OrNone checked_parking(const Lamp &lamp) {
+    if (!lamp.parked_intensity) return {};
+    cuelist_Problem problem = {.kind = cuelist_Problem_parked_out_of_range, .parked_out_of_range = lamp.number};
+    return {true, checked_level(*lamp.parked_intensity, problem)};
   }
 
   static cuelist_Trigger checked_trigger(const Cue &cue) {

@@ -336,6 +336,33 @@ void every_travel_time_is_accepted_or_refused() {
   CHECK(mistake_in_lamp({4, std::nullopt, 3000}) == "lamp 4 has a travel time, but is fixed");
 }
 
+void a_lamp_is_parked_and_released() {
+  std::vector<Lamp> rig = lamps;
+  auto lamp_2 = [&] {
+    return Show(rig, {}, {{1_cue, manual(), {{.settings = {intensity(2, 5)}}}}}).stage_at(1_cue, 0).lamps[1];
+  };
+
+  for (int64_t level : {0, 30000, 65535}) {
+    rig[1].parked_intensity = level;
+    Reading reading = lamp_2().intensity;
+    CHECK(reading.level == level && !reading.cue.is_some && !reading.is_moving);
+  }
+
+  rig[1].parked_intensity = std::nullopt;
+  CHECK(reads(lamp_2().intensity, 5, 1_cue));
+}
+
+// The edges include -1 and 65536.
+void every_parked_intensity_is_accepted_or_refused() {
+  for (int64_t level : edge_numbers()) {
+    for (Lamp lamp : {fixed_lamp(2), moving_lamp(2, 0, 0, 3000)}) {
+      lamp.parked_intensity = level;
+      CHECK(mistake_in_lamp(lamp) ==
+            (0 <= level && level <= 65535 ? "accepted" : "lamp 2 is parked at an intensity outside 0 to 65535"));
+    }
+  }
+}
+
 std::string refusal(CueNumber cue, int64_t elapsed_ms) {
   try {
     sample().stage_at(cue, elapsed_ms);
@@ -404,6 +431,8 @@ int main() {
   every_home_is_exact_or_refused();
   every_time_is_exact_or_refused();
   every_travel_time_is_accepted_or_refused();
+  a_lamp_is_parked_and_released();
+  every_parked_intensity_is_accepted_or_refused();
   a_bad_question_throws();
   a_show_still_answers_once_moved_from();
   threads_share_a_show();
