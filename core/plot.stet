@@ -15,7 +15,8 @@ pub data Lamp {
   // How long a moving lamp's head needs to go from 0 to 65535, which can't be 0. Only a lamp that
   // has this is turned in the dark.
   travel_ms: Milliseconds? = none,
-  // A lamp that has this is parked: it stays at this intensity, whatever the cues set.
+  // A lamp that has this is parked: it stays at this intensity, whatever the cues set. If that's
+  // above 0, the lamp is never dark, so it isn't turned ahead of its cues.
   parked_intensity: Level? = none,
 }
 

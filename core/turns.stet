@@ -72,6 +72,9 @@ pub fn plan(lamp: LampChanges, schedule: Schedule, plot: ProofOnly<LampPlot>) ->
   var turns: Turns = Map()
   if lamp.travel_ms is none { return turns }
 
+  // A lamp that's parked above 0 has no darkness to turn in.
+  if lamp.parked_intensity is some(level) and level > 0 { return turns }
+
   var light = Light.new(), is_left_dark = true
   for done, asked in lamp.intensity {
     spec count = written.cues_covered(lamp.intensity, done)

@@ -98,3 +98,16 @@ test "a lamp that's parked at 0 turns as if it weren't parked" {
   expect states.all(state => state.intensity == still(0, none))
   expect show.turns() == entrance(none).turns() and show.timings() == entrance(none).timings()
 }
+
+test "a lamp that's parked above 0 is never dark, so its changes run as written" {
+  level: Level = each(1, 30000, 65535)
+  show = entrance(level)
+  expect show.stage_at(2, 3000).lamps[0].pan == still(0, none)
+  expect show.stage_at(2, 3000).lamps[0].prepared_for is none
+  expect show.turns() == [] and show.timings()[1].settles_after_ms == 2000
+
+  state = show.stage_at(3, 1000).lamps[0]
+  expect state.intensity == still(level, none) and state.pan == moving(10922, 3)
+  expect state.swivels_while_lit
+  expect show.lit_swivels() == [LitSwivel { cue: 3, lamp: 3, elapsed_ms: 0 }]
+}
