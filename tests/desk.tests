@@ -47,10 +47,14 @@ type Desk {
 
 // The operator presses GO once the stage has been still for `pause` frames.
 pub fn play(lamps: [Lamp], presets: [Preset], cues: [Cue], pause: Int) -> Recording {
+  // Turns go by the intensities that the cues give, but a lamp that's held lit can't make any.
+  released = lamps.map(lamp => Lamp { ..lamp, parked_intensity: none })
+  can_go_dark = lamps.filter(lamp => lamp.parked_intensity is none or lamp.parked_intensity == 0)
+
   var made = List<Turn>(), report = List<WantedTurn>()
   for index, cue in cues {
-    earlier = run(lamps, presets, cues[..index], made, pause)
-    for lamp in lamps {
+    earlier = run(released, presets, cues[..index], made, pause)
+    for lamp in can_go_dark {
       turn = earlier.wanted_turn(lamp, cue) else continue
 
       // The way to see if there's time for a turn is to try it.
@@ -254,6 +258,11 @@ fn Desk.prepared_for(self, lamp: Int) -> CueNumber? {
 }
 
 fn Desk.read(self, address: Address, movers: [(Address, CueNumber)]) -> Reading {
+  lamp = @lamps.first_where(each => each.number == address.0) else panic("no lamp")
+  if address.1 is :intensity and lamp.parked_intensity is some(level) {
+    return Reading { level, cue: none, is_moving: false }
+  }
+
   fader = @faders.get(address) else panic("no fader")
   is_moving = movers.any(mover => mover.0 == address)
   Reading { level: u16(fader.level), cue: fader.change?.cue, is_moving }

@@ -5,13 +5,13 @@ import ../core/lamp { LampState }
 import ../core/plot { Control, Cue, LampNumber }
 import ../core/units { CueNumber, Milliseconds }
 import ../cuelist { Show }
-import ./plots { CueCount, Plot, any_plot }
+import ./plots { CueCount, Plot, any_parked_plot, any_plot }
 
 test "at an early GO, a head that's moving carries on from where it is" (
   seed: u64,
   count: CueCount,
 ) {
-  Plot { lamps, presets, cues } = any_plot(seed, count)
+  Plot { lamps, presets, cues } = each(any_plot(seed, count), any_parked_plot(seed, count))
   waited = Show.compile(lamps, presets, cues)
   for go in 1..cues.size {
     if cues[go].trigger is not :manual { continue }

@@ -1,11 +1,13 @@
-// Examples of parking a lamp.
+// Examples of parking a lamp, and a comparison of generated shows with and without parking.
 
+import ../core/lamp { LampState }
 import ../core/plot { Aim, Cue, Lamp, Part, Preset, Recall }
 import ../core/swivels { LitSwivel }
 import ../core/track { Reading }
 import ../core/units { CueNumber, Level }
 import ../cuelist { Show }
 import ./helpers { fade, lit, moving, pan, refusal, still }
+import ./plots { CueCount, Plot, any_parked_plot, any_plot }
 
 const wash = Preset { number: 7, settings: [lit(1, 40000), lit(2, 20000)] }
 
@@ -110,4 +112,38 @@ test "a lamp that's parked above 0 is never dark, so its changes run as written"
   expect state.intensity == still(level, none) and state.pan == moving(10922, 3)
   expect state.swivels_while_lit
   expect show.lit_swivels() == [LitSwivel { cue: 3, lamp: 3, elapsed_ms: 0 }]
+}
+
+test "parking changes nothing but its own lamp's intensity, and its turns if it's lit" (
+  seed: u64,
+  count: CueCount,
+) {
+  Plot { lamps, presets, cues } = any_parked_plot(seed, count)
+  released_lamps = any_plot(seed, count).lamps
+  show = Show.compile(lamps, presets, cues)
+  released = Show.compile(released_lamps, presets, cues)
+  untimed =
+    Show.compile(released_lamps.map(lamp => Lamp { ..lamp, travel_ms: none }), presets, cues)
+  for index, timing in released.timings() {
+    expect show.timings()[index].length_ms == timing.length_ms
+    for elapsed in 0..timing.settles_after_ms + 2 {
+      stage = show.stage_at(timing.cue, elapsed)
+      before = released.stage_at(timing.cue, elapsed)
+      expect stage.latest_cue == before.latest_cue
+
+      for position, state in stage.lamps {
+        if lamps[position].parked_intensity is some(level) {
+          model = if level == 0 { before } else { untimed.stage_at(timing.cue, elapsed) }
+          expect state == held_at(model.lamps[position], level)
+        } else {
+          expect state == before.lamps[position]
+        }
+      }
+    }
+  }
+}
+
+fn held_at(state: LampState, level: Level) -> LampState {
+  swivels_while_lit = level > 0 and (state.pan.is_moving or state.tilt.is_moving)
+  LampState { ..state, intensity: still(level, none), swivels_while_lit }
 }

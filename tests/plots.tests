@@ -105,3 +105,13 @@ pub fn any_plot(seed: u64, count: CueCount) -> Plot {
 
   Plot { lamps, presets, cues }
 }
+
+const parkings: [Level?; 6] = [none, none, 0, 0, 1, 65535]
+
+// The same plot as `any_plot` gives, with some of its lamps parked.
+pub fn any_parked_plot(seed: u64, count: CueCount) -> Plot {
+  var plot = any_plot(seed, count), rng = random.new(~seed)
+  for edit lamp in plot.lamps { lamp.parked_intensity = parkings[rng.below(parkings.size)] }
+
+  plot
+}
