@@ -32,8 +32,8 @@ spec fn is_as_played(state: LampState, plot: LampPlot, turning_ms: [Int], time: 
   state.lamp == plot.lamp.number
     and state.swivels_while_lit == (state.intensity.level > 0 and is_turning)
     and every control: Control {
-      home = written.home(plot.lamp, control)
-      moves = plot.moves(turning_ms, control, plot.cues.size)
+      home = plot.shown_home(control)
+      moves = plot.shown_moves(turning_ms, control, plot.cues.size)
       reading(state, control).level == played.level(home, moves, time)
         and reading(state, control).cue == played.responsible(moves, time)
         and reading(state, control).is_moving == played.is_moving(home, moves, time)
@@ -145,8 +145,11 @@ spec fn Watched.instant(self, asked: Int, elapsed_ms: Int) -> Int {
 spec data TimedChange { start: Int, fade_ms: Milliseconds, level: Level }
 
 // What the cue does to the control, and when. A whole turn counts as its cue's change, made early.
+// No cue does anything to a parked intensity.
 spec fn Watched.change_in(self, index: Size) -> TimedChange? {
   require index < @cues.size
+
+  if @plot().parked(@control) is not none { return none }
 
   Change { delay_ms, fade_ms, level, .. } = try written.change(@presets, @cues[index], @address())
   if @control is not :intensity and @plot().whole_turn(index) is some(turn) {
@@ -176,12 +179,12 @@ spec fn Watched.has_begun(self, index: Size, time: Int) -> Bool {
   (@early_part(index) else @change_in(index)) is some(change) and change.start <= time
 }
 
-spec fn Watched.home(self) -> Level { written.home(@lamps[@lamp_index], @control) }
+spec fn Watched.home(self) -> Level { @plot().shown_home(@control) }
 
 spec fn Watched.moves(self, count: Int) -> [Move] {
   require 0 <= count <= @cues.size
 
-  @plot().moves(@turning_ms(), @control, count)
+  @plot().shown_moves(@turning_ms(), @control, count)
 }
 
 spec fn Watched.on(self, stage: Stage) -> Reading {

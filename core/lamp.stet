@@ -6,7 +6,6 @@ import ./plot { Aim, Control, LampNumber }
 import ./track { Reading, Track }
 import ./turning { LampPlot }
 import ./units { CueNumber, Time, end_of_time }
-import ./written
 
 // A fixed lamp's pan and tilt are 0, with no cue responsible.
 pub data LampState {
@@ -33,13 +32,19 @@ spec fn LampTracks.track(self, control: Control) -> Track {
 // True if each track gives what playing the written cues would do to the lamp, at every instant.
 pub spec fn LampTracks.plays(self, plot: LampPlot, turning_ms: [Int]) -> Bool {
   @number == plot.lamp.number and every control: Control {
-    moves = plot.moves(turning_ms, control, plot.cues.size)
-    @track(control).plays(written.home(plot.lamp, control), moves)
+    moves = plot.shown_moves(turning_ms, control, plot.cues.size)
+    @track(control).plays(plot.shown_home(control), moves)
   }
 }
 
 pub fn LampTracks.new(number: LampNumber, moves: LampMoves) -> LampTracks {
-  claim result.number == number and result.intensity.plays(0, moves.intensity)
+  claim result.number == number
+  claim if moves.parked_intensity is some(level) {
+    result.intensity.plays(level, [])
+  } else {
+    result.intensity.plays(0, moves.intensity)
+  }
+
   claim if moves.home is some(aim) {
     result.pan.plays(aim.pan, moves.pan) and result.tilt.plays(aim.tilt, moves.tilt)
   } else {

@@ -29,7 +29,7 @@ pub fn LampMoves.new(
   proved require lamp.are_from(plot) and are_plotted(turns, plot, plot.cues.size)
   proved require plot.is_timed_by(turning_ms)
 
-  claim result.home == lamp.home
+  claim result.home == lamp.home and result.parked_intensity == lamp.parked_intensity
   claim result.intensity == plot.moves(turning_ms, :intensity, plot.cues.size)
   claim result.pan == plot.moves(turning_ms, :pan, plot.cues.size)
   claim result.tilt == plot.moves(turning_ms, :tilt, plot.cues.size)

@@ -31,6 +31,7 @@ fn LampChanges.of(self, control: Control) -> edit List<CueChange> {
 pub spec fn LampChanges.are_from(self, plot: LampPlot) -> Bool {
   @home == plot.lamp.home
     and @travel_ms == plot.lamp.travel_ms
+    and @parked_intensity == plot.lamp.parked_intensity
     and @intensity == plot.changes_before(:intensity, plot.cues.size)
     and @pan == plot.changes_before(:pan, plot.cues.size)
     and @tilt == plot.changes_before(:tilt, plot.cues.size)
@@ -63,6 +64,7 @@ pub type Rig {
     entry.key == lamp.number
       and entry.value.home == lamp.home
       and entry.value.travel_ms == lamp.travel_ms
+      and entry.value.parked_intensity == lamp.parked_intensity
   }
   claim every _, by_lamp in @presets {
     every _, of_lamp in by_lamp {

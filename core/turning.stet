@@ -60,6 +60,8 @@ pub spec fn LampPlot.comes_up(self, index: Int) -> Bool {
 pub spec fn LampPlot.turn_length(self, index: Int) -> Milliseconds? {
   require 0 <= index < @cues.size
 
+  if @lamp.parked_intensity is some(level) and level > 0 { return none }
+
   travel_ms = try @lamp.travel_ms
   distance = max(@distance(:pan, index), @distance(:tilt, index))
   is_live = @is_live(:pan, index) or @is_live(:tilt, index)
@@ -226,4 +228,21 @@ pub spec fn LampPlot.moves(self, turning_ms: [Int], control: Control, count: Int
 
   if count == 0 { return [] }
   @moves(turning_ms, control, count - 1) + @placed(turning_ms, control, count - 1)
+}
+
+// The level that the control is parked at, if it is. Only an intensity can be.
+pub spec fn LampPlot.parked(self, control: Control) -> Level? {
+  if control is :intensity { @lamp.parked_intensity } else { none }
+}
+
+// The level that the stage shows before the first cue.
+pub spec fn LampPlot.shown_home(self, control: Control) -> Level {
+  @parked(control) else written.home(@lamp, control)
+}
+
+// The moves that reach the stage. A parked intensity's don't, though they still decide the turns.
+pub spec fn LampPlot.shown_moves(self, turning_ms: [Int], control: Control, count: Int) -> [Move] {
+  require 0 <= count <= @cues.size
+
+  if @parked(control) is none { @moves(turning_ms, control, count) } else { [] }
 }

@@ -118,6 +118,7 @@ fn wanted(
   proved require lamp.are_from(plot) and valid.has_valid_travel(plot.lamp)
   proved require are_plotted(turns, plot, slot.index) and can_be_timed(turns)
   proved require light.moves == plot.moves([], :intensity, slot.index) and plot.comes_up(slot.index)
+  proved require lamp.parked_intensity is none or lamp.parked_intensity == 0
 
   claim result?.plotted() == plot.turn(slot.index)
 

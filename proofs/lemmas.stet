@@ -132,8 +132,8 @@ proof fn swivels_within_its_cue(watched: Watched, cue: CueNumber, time: Time) {
 }
 
 spec fn is_lit(watched: Watched, time: Int) -> Bool {
-  moves = watched.plot().moves(watched.turning_ms(), :intensity, watched.cues.size)
-  played.level(0, moves, time) > 0
+  moves = watched.plot().shown_moves(watched.turning_ms(), :intensity, watched.cues.size)
+  played.level(watched.plot().shown_home(:intensity), moves, time) > 0
 }
 
 // A move that's under way while the lamp is lit can't be a turn.
@@ -235,7 +235,7 @@ proof fn a_turn_starts_from_rest(watched: Watched, index: Size) {
 }
 
 proof fn left_at_its_last_level(watched: Watched, count: Size, time: Int) {
-  require count <= watched.cues.size
+  require count <= watched.cues.size, watched.control is not :intensity
   require if watched.plot().changes_before(watched.control, count).last() is some(last) {
     watched.change_in(last.index) is some(change) and change.start + change.fade_ms <= time
   }
@@ -253,6 +253,7 @@ proof fn intensity_is_as_written(watched: Watched, asked: Size, elapsed_ms: Int)
   cues = watched.cues
 
   require watched.control is :intensity, asked < cues.size, elapsed_ms >= 0
+  require watched.plot().parked(:intensity) is none
 
   shown = watched.on(watched.show.stage_at(cues[asked].number, elapsed_ms))
   moves = written.moves(watched.presets, cues, [], cues.size, watched.address())

@@ -89,7 +89,15 @@ pub proof fn a_turn_keeps_its_pace(watched: Watched, index: Size, asked: Size, e
     shown_as_played(watched, asked, elapsed_ms)
     one_more_cue(watched, index + 1)
     holds_through(watched, index, cues.size, time)
+    found = played.level(watched.home(), watched.moves(index), turn.start)
+    if (watched.early_part(index) else watched.change_in(index)) is some(made) {
+      prove made.start == turn.start and plot.turn_length(index) == made.fade_ms
+      prove shown.level == found + (made.level - found) * (time - turn.start) / made.fade_ms
+      prove shown.is_moving or made.level == found
+    }
+
     a_turn_starts_from_rest(watched, index)
+    prove found == plot.level_before(watched.control, index)
   }
 }
 
@@ -126,7 +134,7 @@ pub proof fn a_head_stops_where_it_is(watched: Watched, index: Size, asked: Size
 }
 
 // Two shows with the same cues and presets give a lamp the same intensity, from the same cue. Their
-// lamps may differ in any way.
+// lamps may differ in any way, so long as this one is parked alike in both.
 pub proof fn travel_times_change_no_intensity(
   one: Watched,
   other: Watched,
@@ -136,14 +144,20 @@ pub proof fn travel_times_change_no_intensity(
   cues = one.cues
 
   require other.cues == cues, other.presets == one.presets, other.address() == one.address()
+  require other.plot().parked(:intensity) == one.plot().parked(:intensity)
   require one.control is :intensity, asked < cues.size, elapsed_ms >= 0
 
   first = one.on(one.show.stage_at(cues[asked].number, elapsed_ms))
   second = other.on(other.show.stage_at(cues[asked].number, elapsed_ms))
   claim first.level == second.level and first.cue == second.cue
 
-  intensity_is_as_written(one, asked, elapsed_ms)
-  intensity_is_as_written(other, asked, elapsed_ms)
+  if one.plot().parked(:intensity) is none {
+    intensity_is_as_written(one, asked, elapsed_ms)
+    intensity_is_as_written(other, asked, elapsed_ms)
+  } else {
+    shown_as_played(one, asked, elapsed_ms)
+    shown_as_played(other, asked, elapsed_ms)
+  }
 }
 
 // True if the cue's turn has begun by this time, and the cue hasn't started.
