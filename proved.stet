@@ -1,9 +1,10 @@
 // The rules in NOTES.md, proved about what the caller calls and for every plot that's accepted.
-// Those about turns are in proofs/turn_rules.stet. None of this is built.
+// Those about turns and parking are in proofs/turn_rules.stet and proofs/parking_rules.stet. None
+// of this is built.
 //
 // `asked` is the position in `cues` of the cue that's jumped to.
 
-part proofs/lemmas, proofs/turn_rules
+part proofs/lemmas, proofs/parking_rules, proofs/turn_rules
 
 import ./core/lamp { LampState, LampTracks }
 import ./core/played

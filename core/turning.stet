@@ -3,7 +3,7 @@
 //
 // `index` is a cue's position in the list.
 
-part proofs/turning
+part proofs/turning, proofs/waits
 
 import ./played
 import ./plot { Control, Cue, Lamp, Preset }
