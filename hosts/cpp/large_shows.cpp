@@ -19,13 +19,16 @@ auto timed(const char *name, Work work) {
 }
 
 // Each cue sets the intensity of a tenth of the lamps, and aims them from a preset.
-void a_large_rig(std::optional<int64_t> travel_ms) {
+void a_large_rig(std::optional<int64_t> travel_ms, bool has_parked_lamps = false) {
   constexpr int lamp_count = 2000, cue_count = 3000, group_size = 200, preset_count = 100;
   std::mt19937 random(1);
   auto any_level = [&] { return uint16_t(random() % 2 ? random() : 0); };
 
   std::vector<Lamp> lamps;
   for (int lamp = 0; lamp < lamp_count; lamp++) lamps.push_back(moving_lamp(lamp, 0, 0, travel_ms));
+  if (has_parked_lamps) {
+    for (int lamp = 0; lamp < lamp_count; lamp += 2) lamps[lamp].parked_intensity = lamp % 4 ? lamp : 0;
+  }
 
   std::vector<Preset> presets;
   for (int number = 0; number < preset_count; number++) {
@@ -51,14 +54,14 @@ void a_large_rig(std::optional<int64_t> travel_ms) {
   Show show = timed("compile 2,000 lamps and 3,000 cues, with 1.8 million changes",
                     [&] { return Show(lamps, presets, cues); });
 
-  // By the next manual cue, each lamp is at the last level that it was given.
+  // By the next manual cue, each lamp is at the last level that it was given, unless it's parked.
   std::vector<uint16_t> tracked(lamp_count);
   timed("ask for 1,000 stages", [&] {
     for (int number = 0; number < cue_count; number++) {
       for (const Setting &setting : cues[number].parts[0].settings) tracked[setting.lamp] = setting.level;
       if (number % 3 != 2) continue;
       for (const LampState &state : show.stage_at(number * 1_cue, INT64_MAX).lamps) {
-        CHECK(state.intensity.level == tracked[state.lamp]);
+        CHECK(state.intensity.level == lamps[state.lamp].parked_intensity.value_or(tracked[state.lamp]));
       }
     }
     return true;
@@ -149,4 +152,7 @@ int main() {
 
   one_long_darkness();
   every_turn_cut_short();
+
+  std::puts("With a quarter of the lamps parked at 0, and a quarter above it:");
+  a_large_rig(3000, true);
 }
