@@ -3,8 +3,8 @@
 A library for a C++ rehearsal program. It compiles a cue list in which levels carry forward, with
 delays, overlapping fades, shared presets and follow-ons. Asked about any cue and elapsed time, it
 returns every lamp's level and the cue responsible, and flags lamps that swivel while lit. It can also
-turn a moving lamp's head in the dark, ready for the cue that brings it up. Your program keeps the
-clock, the controls and the output to the lights.
+turn a moving lamp's head in the dark, ready for the cue that brings it up, and park a lamp at one
+intensity. Your program keeps the clock, the controls and the output to the lights.
 
 ## Try it
 
@@ -103,6 +103,26 @@ if (turn.outcome.kind == cuelist_TurnOutcome_made) {    // otherwise, see turn.o
 - **On the stage.** From the turn's first instant, its cue is responsible for the controls that it
   sets. The lamp's `prepared_for` names that cue until it starts, or the lamp's next turn begins.
 
+## Park a lamp
+To hold a lamp at one intensity whatever cue you jump to, give it a *parked intensity*, from 0 to 65535,
+and compile again with the same cues and presets. Any lamp can be parked, fixed or moving.
+
+```cpp
+lamps[0].parked_intensity = 30000;         // working light, or 0 to keep it dark
+show = Show(lamps, presets, cues);
+
+lamps[0].parked_intensity = std::nullopt;  // released
+show = Show(lamps, presets, cues);
+```
+
+- **On every stage** the lamp has that intensity. It's never moving, and no cue is responsible for it.
+- **Cues and presets** may still set it. They're checked for mistakes, and take their time, as ever.
+- **The head** goes on following the cues. A swivel is flagged just if the lamp is parked above 0.
+- **Parked at 0,** it makes the turns that it would if it were released.
+- **Parked above 0,** it's never dark, so no cue wants a turn for it. Its pan and tilt run as written,
+  as if it had no travel time, and the stage doesn't wait for it to turn. So where it would have turned
+  ahead, parking or releasing it finds the head somewhere else.
+
 ## Known fault
 A head that's still and dark shouldn't jump at an early GO, but it can. Say cue 1 would light a lamp
 after a 5 s delay, and cue 2 sets it to 0. A GO for cue 2 after 3 s cancels the lighting, so in the new
@@ -110,9 +130,10 @@ show the lamp has been dark all along, and cue 3's turn began before the GO. The
 part or all of the way there.
 
 ## What's proved
-A *control* is one lamp's intensity, pan or tilt. proved.stet and proofs/turn_rules.stet state most of
+A *control* is one lamp's intensity, pan or tilt. proved.stet and the rules in proofs/ state most of
 these about the calls themselves, for every plot that's accepted. Throughout, a whole turn counts as
-its cue's change, made early, and one that's cut short as the early part of that change.
+its cue's change, made early, and one that's cut short as the early part of that change. A parked
+intensity counts as a control that starts at that level, and that no cue changes.
 - **Jumping gives what playing gives.** Compile a plot and ask about any cue and elapsed time. The
   stage has every lamp, in the order given, and each control has the level, the cue and the motion
   that playing the written cues, settings and presets would give it. The latest cue, whether the
@@ -144,6 +165,11 @@ its cue's change, made early, and one that's cut short as the early part of that
 - **Turns are shown and reported.** A lamp is prepared for the last cue whose turn has begun and that
   has yet to start, and otherwise for none. `turns()` has every wanted turn and no others, each with
   its length, and where it begins or how late it is.
+- **A parked lamp holds.** At every cue and elapsed time it has its parked intensity, which isn't
+  moving and names no cue.
+- **Parking changes no other lamp's levels,** nor the cues responsible, at any cue and elapsed time.
+- **A parked lamp's head follows the cues.** Its pan and tilt have the levels and the cues that they'd
+  have if it were released, or, when it's parked above 0, released with no travel time.
 - **Only mistakes are refused.** A plot is accepted just when it has none of the mistakes in NOTES.md.
   Finding an unknown control or trigger, or a number out of range, is the header's job, and is only
   tested. A question is refused just for an unknown cue or a negative time.
@@ -152,8 +178,9 @@ its cue's change, made early, and one that's cut short as the early part of that
 ### Where the proofs stop
 - They take their meaning of playing from four definitions: core/timeline.stet for when cues run,
   core/written.stet for what they ask of a control, core/turning.stet for which turns they want and
-  when, and core/played.stet for how a control fades. core/valid.stet defines a mistake. Only tests,
-  and reading those files, show that they're what a lighting designer means.
+  when, and for what parking does, and core/played.stet for how a control fades. core/valid.stet
+  defines a mistake. Only tests, and reading those files, show that they're what a lighting designer
+  means.
 - In that playing, the operator presses GO as soon as the stage has been at rest for a millisecond.
 - They end at the library's C interface, so they don't cover cuelist.hpp.
 - Running out of memory still ends the process. So does passing a malformed struct straight to
@@ -165,11 +192,14 @@ its cue's change, made early, and one that's cut short as the early part of that
 - **An early GO.** The proofs about turns are each about one show. That a head carries on when you
   change over to the newly compiled one is tested by pressing every GO of generated plots at every
   millisecond before the stage has settled.
+- **The rest of the stage, when a lamp is parked.** Generated plots are compared with and without
+  parking, to check that the other lamps' motion, flags and `prepared_for` stay the same too.
 - **The order of `lit_swivels()` and `turns()`,** that they have no repeats, and which of two running
   cues a lit swivel names.
 - **What a refusal says.** Each kind of mistake has an example, and most are also put at random places
   in generated plots.
 - **The C++ header.** test/hosts.sh tests that it passes on recalls, triggers, cue numbers, travel
-  times and live parts intact, that it refuses levels and times that are out of range and controls and
-  triggers that are unknown, that it frees all that the library allocates, and that threads can share a
-  show. It also runs the large shows, and prints their times without judging them.
+  times, parked intensities and live parts intact, that it refuses levels and times that are out of
+  range and controls and triggers that are unknown, that it frees all that the library allocates, and
+  that threads can share a show. It also runs the large shows, and prints their times without judging
+  them.
