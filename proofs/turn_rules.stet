@@ -56,7 +56,6 @@ pub proof fn a_turn_is_made_as_far_as_it_fits(watched: Watched, index: Size, tur
   is_timed(watched)
   turning.stops_in_time(watched.plot(), watched.turning_ms(), index)
   turning.begins_among_earlier_cues(watched.plot(), index)
-  timeline.starts_with_its_go(cues, watched.turning_ms(), index)
 }
 
 // While a turn runs, its cue is taking the control from where the earlier cues leave it, at the

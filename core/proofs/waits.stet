@@ -124,15 +124,12 @@ pub proof fn waits_change_no_level(
     prove waits.is_in_step(one[last], other[last])
     found = range_list(0, cues.size)
       .first_where(index => waits.is_in_step_from(index, one[last], other[last]))
-    prove found is not none
     if found is some(index) {
       waits_change_no_progress(waits, index, one[last], other[last], asked, elapsed_ms)
 
       // The last move starts from the same level too.
       delay_ms = one[last].start - timeline.times(cues, waits.one_ms, index).start
       waits_change_no_level(waits, home, one[..last], other[..last], index, delay_ms)
-      prove played.level(home, one[..last], one[last].start)
-        == played.level(home, other[..last], other[last].start)
     }
   }
 }
