@@ -130,10 +130,12 @@ show the lamp has been dark all along, and cue 3's turn began before the GO. The
 part or all of the way there.
 
 ## What's proved
-A *control* is one lamp's intensity, pan or tilt. proved.stet and the rules in proofs/ state most of
-these about the calls themselves, for every plot that's accepted. Throughout, a whole turn counts as
-its cue's change, made early, and one that's cut short as the early part of that change. A parked
-intensity counts as a control that starts at that level, and that no cue changes.
+These hold for every plot that's accepted. The proofs are in proved.stet and proofs/. They don't cover
+changing over to a newly compiled show at an early GO, where the known fault above can make a head jump.
+
+A *plot* is your lamps, presets and cues. A *control* is one lamp's intensity, pan or tilt, and a *snap*
+is a change with no fade time. A turn counts as its cue's change, begun early. No cue counts as changing
+a parked intensity.
 - **Jumping gives what playing gives.** Compile a plot and ask about any cue and elapsed time. The
   stage has every lamp, in the order given, and each control has the level, the cue and the motion
   that playing the written cues, settings and presets would give it. The latest cue, whether the
@@ -141,17 +143,18 @@ intensity counts as a control that starts at that level, and that no cue changes
 - **Cues are timed as written.** Each lasts as long as its longest part, and each follow-on starts
   exactly when it's written to. A manual cue starts only after every earlier cue and turn has ended,
   and no elapsed time starts a later one.
-- **A level holds.** A control is at home until a cue begins to change it. It then names that cue,
-  and has the written level from the end of the fade, until a later cue begins to change it. No
-  preset displaces a cue's own setting.
+- **A level holds.** A control keeps its starting level until a cue begins to change it. It then names
+  that cue, and has the written level from the end of the fade, until a later cue begins to change it.
+  No preset displaces a cue's own setting.
 - **A settled stage holds.** Once `is_settled` is true, no longer elapsed time changes a level or its
   cue, and from the next millisecond nothing is moving.
 - **A fade doesn't jump.** It starts from wherever the earlier cues have put the control. If a control
   has no snaps, it never steps further in a millisecond than its quickest fade or turn would over the
   whole range.
 - **Lit swivels are flagged.** A lamp is flagged just when it's lit and its pan or tilt is moving. One
-  that's lit for two milliseconds running, and turns between them, is flagged in at least one. A
-  control isn't moving if it's where it was a millisecond ago, and no cue is fading it elsewhere.
+  that's lit for two milliseconds running, and points somewhere else in the second, is flagged in at
+  least one. A control isn't moving if it's where it was a millisecond ago, and no cue is fading it
+  elsewhere.
 - **The report agrees with the stage.** Jumping to an entry of `lit_swivels()` shows its lamp flagged.
   If any stage flags a lamp, the report has that lamp by then, under a cue that's still running.
 - **A turn is never seen.** Throughout a turn, whole or cut short, the lamp is dark and the stage
@@ -159,8 +162,8 @@ intensity counts as a control that starts at that level, and that no cue changes
   ends or the cue starts. Only a follow-on or the first cue can be too soon for the whole turn.
 - **A turn keeps its pace.** Until it stops, each control that its cue sets is on the straight line of
   the whole turn, from where the earlier cues leave it, and names that cue. No later cue interrupts it.
-- **A head that's cut short doesn't jump.** It stays where the whole turn would have it as the cue
-  starts, until that cue or a later one changes it. The cue's fade starts from there.
+- **A turn that's cut short leaves the head where it has got to,** until its cue or a later one changes
+  it. A fade starts from there. A snap jumps the rest of the way, even if the lamp is lit by then.
 - **Travel times change no intensity,** nor the cue responsible for it, at any cue and elapsed time.
 - **Turns are shown and reported.** A lamp is prepared for the last cue whose turn has begun and that
   has yet to start, and otherwise for none. `turns()` has every wanted turn and no others, each with
@@ -169,7 +172,7 @@ intensity counts as a control that starts at that level, and that no cue changes
   moving and names no cue.
 - **Parking changes no other lamp's levels,** nor the cues responsible, at any cue and elapsed time.
 - **A parked lamp's head follows the cues.** Its pan and tilt have the levels and the cues that they'd
-  have if it were released, or, when it's parked above 0, released with no travel time.
+  have if it were released, except that a lamp that's parked above 0 makes no turns.
 - **Only mistakes are refused.** A plot is accepted just when it has none of the mistakes in NOTES.md.
   Finding an unknown control or trigger, or a number out of range, is the header's job, and is only
   tested. A question is refused just for an unknown cue or a negative time.
@@ -182,6 +185,8 @@ intensity counts as a control that starts at that level, and that no cue changes
   defines a mistake. Only tests, and reading those files, show that they're what a lighting designer
   means.
 - In that playing, the operator presses GO as soon as the stage has been at rest for a millisecond.
+- They're about the levels that the library gives, and not where a real head is. If a cue moves a head
+  faster than its travel time allows, it can still be swinging when the lamp lights, with no flag.
 - They end at the library's C interface, so they don't cover cuelist.hpp.
 - Running out of memory still ends the process. So does passing a malformed struct straight to
   cuelist.h, such as one with an invalid `kind`, which cuelist.hpp refuses with `BadPlot`.
@@ -189,9 +194,9 @@ intensity counts as a control that starts at that level, and that no cue changes
 ## What's only tested
 - **The definitions, and an operator who waits longer.** Stages and reports are compared, on generated
   plots, with a separate desk that plays every millisecond from the top.
-- **An early GO.** The proofs about turns are each about one show. That a head carries on when you
-  change over to the newly compiled one is tested by pressing every GO of generated plots at every
-  millisecond before the stage has settled.
+- **An early GO.** That a moving head carries on when you change over to the newly compiled show is
+  tested by pressing every GO of generated plots at every millisecond before the stage has settled.
+  That an intensity's fade carries on is tested by one example.
 - **The rest of the stage, when a lamp is parked.** Generated plots are compared with and without
   parking, to check that the other lamps' motion, flags and `prepared_for` stay the same too.
 - **The order of `lit_swivels()` and `turns()`,** that they have no repeats, and which of two running
