@@ -276,3 +276,86 @@ test "a later turn waits for the written changes that follow a turn that's cut s
   expect show.turns() == [turn(3, 2000, :too_late(1000)), turn(5, 2000, begins(4, 4000))]
   expect state(show, 4, 5000).pan == moving(21845, 5)
 }
+
+// The cues below take the lamp over while it's waiting to come up.
+const pending = Cue { number: 1, parts: [fade(0, [lit(1, 65535)], delay_ms: 5000)] }
+const blackout = Cue { number: 2, parts: [fade(0, [lit(1, 0)])] }
+const sweep = Cue { number: 3, parts: [fade(0, [lit(1, 65535)]), fade(4000, [pan(1, 65535)])] }
+
+fn pans(show: Show, cue: CueNumber, times: [Int]) -> List<Level> {
+  times.map(elapsed_ms => state(show, cue, elapsed_ms).pan.level)
+}
+
+fn is_at_home(lamp: LampState) -> Bool { lamp.pan == still(0, none) and lamp.prepared_for is none }
+
+test "an early GO that relights the lamp at once finds the head where it was, and flags it" {
+  pressed = following(blackout, :after_start(each(3000, 5000)))
+  show = show_of([pending, pressed, following(sweep, :after_start(0))])
+  expect is_at_home(state(show, 1, 2999))
+
+  at_go = state(show, 2, 0)
+  expect at_go.intensity.level == 65535 and at_go.pan == moving(0, 3) and at_go.swivels_while_lit
+  expect state(show, 2, 1000).pan == moving(16383, 3)
+  expect show.lit_swivels() == [LitSwivel { cue: 3, lamp: 1, elapsed_ms: 0 }]
+  expect show.turns() == [turn(3, 3000, :too_late(3000))]
+}
+
+test "a turn that begins at an early GO can be cut short" {
+  pressed = following(blackout, :after_start(3000))
+  show = show_of([pending, pressed, following(sweep, :after_start(100))])
+  expect show.turns() == [turn(3, 3000, :too_late(2900))]
+  expect state(show, 2, 0).pan == moving(0, 3) and state(show, 2, 0).prepared_for == 3
+  expect pans(show, 3, [0, 1000]) == [2184, 18021]
+  expect state(show, 3, 0).swivels_while_lit and state(show, 3, 1000).swivels_while_lit
+}
+
+test "a dark head begins its turn at the early GO that puts its lamp out, even if parked at 0" {
+  pressed = Cue { number: 2, trigger: :after_start(3000), parts: [fade(1000, [lit(1, 0)])] }
+  lamp = Lamp { ..head, parked_intensity: each(none, 0) }
+  show = Show.compile([lamp], [], [pending, pressed, up])
+  expect show.turns() == [turn(3, 2000, begins(2, 0))]
+  expect pans(show, 2, [0, 1000, 2000]) == [0, 21845, 43690]
+  expect timing(show, 2) == (1000, 2000)
+}
+
+test "a turn waits out the delay of the change that puts its lamp out" {
+  parts = [fade(1000, [lit(1, 0)], delay_ms: 500)]
+  show = show_of([pending, Cue { number: 2, trigger: :after_start(3000), parts }, up])
+  expect is_at_home(state(show, 2, 499))
+  expect show.turns() == [turn(3, 2000, begins(2, 500))]
+  expect pans(show, 2, [1500]) == [21845]
+  expect timing(show, 2) == (1500, 2500)
+}
+
+test "a turn waits for the first change in time that puts its lamp out, whichever cue that's in" {
+  show = show_of([
+    pending,
+    Cue { number: 2, trigger: :after_start(1000), parts: [fade(0, [lit(1, 0)], delay_ms: 6000)] },
+    Cue { ..blackout, number: 2.5, trigger: :after_start(2000) },
+    up,
+  ])
+
+  expect show.turns() == [turn(3, 2000, begins(2.5, 0))]
+  expect is_at_home(state(show, 2, 1999))
+  expect pans(show, 2.5, [1000]) == [21845]
+}
+
+test "a turn doesn't wait for a blackout if no earlier cue brings its lamp up" {
+  show = show_of([Cue { number: 1 }, blackout, up])
+  expect show.turns() == [turn(3, 2000, begins(1, 0))]
+  expect pans(show, 1, [1000]) == [21845]
+}
+
+test "a head that has turned for a cue stays there until that cue is taken over" {
+  show = show_of([
+    Cue { number: 1 },
+    Cue { number: 2, parts: pending.parts + [fade(0, [pan(1, 21845)])] },
+    Cue { ..blackout, number: 3, trigger: :after_start(3000) },
+    Cue { number: 4, parts: [fade(4000, [lit(1, 65535), pan(1, 65535)])] },
+  ])
+
+  expect show.turns() == [turn(2, 1000, begins(1, 0)), turn(4, 2000, begins(3, 0))]
+  expect timing(show, 1) == (0, 1000)
+  expect state(show, 2, 2999).pan == still(21845, 2)
+  expect pans(show, 3, [1000]) == [43690]
+}
