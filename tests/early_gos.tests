@@ -2,51 +2,92 @@
 // tells a caller to, it compiles again with that cue as a follow-on, and changes over to that show.
 
 import ../core/lamp { LampState }
-import ../core/plot { Control, Cue, LampNumber }
-import ../core/units { CueNumber, Milliseconds }
-import ../cuelist { Show }
-import ./plots { CueCount, Plot, any_parked_plot, any_plot }
+import ../core/plot { Control, Cue, LampNumber, Part, Preset }
+import ../core/units { Level, Milliseconds }
+import ../cuelist { Show, Stage }
+import ./plots { CueCount, Plot, any_parked_plot, any_plot, any_turning_plot }
 
-test "at an early GO, a head that's moving carries on from where it is" (
-  seed: u64,
-  count: CueCount,
-) {
-  Plot { lamps, presets, cues } = each(any_plot(seed, count), any_parked_plot(seed, count))
+// A GO for the cue at position `index`, pressed `elapsed_ms` after the cue before it starts.
+data EarlyGo { index: Size, elapsed_ms: Size }
+
+fn early_gos(show: Show) -> List<EarlyGo> {
+  timings = show.timings()
+  var gos = List<EarlyGo>()
+  for index in 1..timings.size {
+    if not timings[index].is_manual { continue }
+    for elapsed_ms in 0..timings[index - 1].settles_after_ms {
+      gos.push(EarlyGo { index, elapsed_ms })
+    }
+  }
+
+  gos
+}
+
+fn EarlyGo.compile(self, plot: Plot) -> Show {
+  var cues = copy plot.cues
+  cues[@index].trigger = :after_start(Milliseconds(@elapsed_ms))
+  Show.compile(plot.lamps, plot.presets, cues)
+}
+
+// Every stage from the top of the show until just before the GO.
+fn EarlyGo.past(self, show: Show) -> List<Stage> {
+  timings = show.timings()
+  var stages = List<Stage>()
+  for index, timing in timings[..@index] {
+    length_ms = if index == @index - 1 {
+      @elapsed_ms
+    } else if timings[index + 1].is_manual {
+      timing.settles_after_ms + 2  // This takes in the stage at rest.
+    } else {
+      timing.settles_after_ms - timings[index + 1].settles_after_ms
+    }
+
+    for elapsed_ms in 0..length_ms { stages.push(show.stage_at(timing.cue, elapsed_ms)) }
+  }
+
+  stages
+}
+
+test "an early GO doesn't change the past" (seed: u64, count: CueCount) {
+  plot = each(any_plot(seed, count), any_parked_plot(seed, count), any_turning_plot(seed, count))
+  waited = Show.compile(plot.lamps, plot.presets, plot.cues)
+  for go in early_gos(waited) { expect go.past(go.compile(plot)) == go.past(waited) }
+}
+
+test "at an early GO, every level carries on from where it is" (seed: u64, count: CueCount) {
+  plot = each(any_plot(seed, count), any_parked_plot(seed, count), any_turning_plot(seed, count))
+  Plot { lamps, presets, cues } = plot
   waited = Show.compile(lamps, presets, cues)
-  for go in 1..cues.size {
-    if cues[go].trigger is not :manual { continue }
-
-    previous = waited.timings()[go - 1]
-    for elapsed in 0..previous.settles_after_ms {
-      var pressed = copy cues
-      pressed[go].trigger = :after_start(Milliseconds(elapsed))
-      early = Show.compile(lamps, presets, pressed)
-      stage = early.stage_at(cues[go].number, 0)
-      starting = cues[go..].filter(cue => cue.number <= stage.latest_cue)
-
-      for position, before in waited.stage_at(previous.cue, elapsed).lamps {
-        if not before.pan.is_moving and not before.tilt.is_moving { continue }
-
-        after = stage.lamps[position]
-        expect after.pan.level == before.pan.level or may_snap(starting, after.lamp, :pan)
-        expect after.tilt.level == before.tilt.level or may_snap(starting, after.lamp, :tilt)
-
-        // Both shows agree on how it got there.
-        expect history(early, previous.cue, position, elapsed)
-          == history(waited, previous.cue, position, elapsed)
+  for go in early_gos(waited) {
+    stage = go.compile(plot).stage_at(cues[go.index].number, 0)
+    starting = cues[go.index..].filter(cue => cue.number <= stage.latest_cue)
+    for position, before in waited.stage_at(cues[go.index - 1].number, go.elapsed_ms).lamps {
+      for control in Control.all {
+        expect level(stage.lamps[position], control) == level(before, control)
+          or may_snap(starting, presets, before.lamp, control)
       }
     }
   }
 }
 
-// True if one of the cues starts with a snap that sets the control, or recalls any preset.
-fn may_snap(cues: [Cue], lamp: LampNumber, control: Control) -> Bool {
+fn level(lamp: LampState, control: Control) -> Level {
+  match control {
+    :intensity => lamp.intensity.level
+    :pan => lamp.pan.level
+    :tilt => lamp.tilt.level
+  }
+}
+
+// True if one of the cues starts with a snap that sets or recalls the control.
+fn may_snap(cues: [Cue], presets: [Preset], lamp: LampNumber, control: Control) -> Bool {
   cues.flat_map(cue => cue.parts).any(part => {
-    is_set = part.settings.any(setting => setting.lamp == lamp and setting.control == control)
-    part.delay_ms == 0 and part.fade_ms == 0 and (is_set or not part.recalls.is_empty())
+    part.delay_ms == 0 and part.fade_ms == 0 and controls_in(part, presets, lamp).has(control)
   })
 }
 
-fn history(show: Show, cue: CueNumber, position: Size, length_ms: Size) -> List<LampState> {
-  List.filled_by(length_ms, elapsed => show.stage_at(cue, elapsed).lamps[position])
+fn controls_in(part: Part, presets: [Preset], lamp: LampNumber) -> List<Control> {
+  recalls = part.recalls.filter(recall => recall.only_lamps?.has(lamp) else true)
+  recalled = presets.filter(preset => recalls.any(recall => recall.preset == preset.number))
+  settings = part.settings + recalled.flat_map(preset => preset.settings)
+  settings.filter(setting => setting.lamp == lamp).map(setting => setting.control)
 }

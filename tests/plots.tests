@@ -3,7 +3,7 @@
 import random
 import ../core/plot { Aim, Cue, Lamp, Part, Preset, Recall, Setting, Trigger }
 import ../core/units { CueNumber, Level }
-import ./helpers { lit, pan, tilt }
+import ./helpers { fade, lit, pan, tilt }
 
 pub data Plot { lamps: List<Lamp>, presets: List<Preset>, cues: List<Cue> }
 pub type CueCount = Int where 1 <= it <= 12
@@ -81,6 +81,14 @@ fn any_parts(edit rng: random.Rng, presets: [Preset]) -> List<Part> {
   parts
 }
 
+fn any_trigger(edit rng: random.Rng, index: Size) -> Trigger {
+  match if index == 0 { 0 } else { rng.below(4) } {
+    0 => :manual
+    1 => :after_end(any_time(edit rng))
+    else => :after_start(any_time(edit rng))
+  }
+}
+
 // The lamps are numbered 1 to 3 and the presets 0 to 3, but neither come in that order.
 pub fn any_plot(seed: u64, count: CueCount) -> Plot {
   var rng = random.new(seed), lamps = copy three_lamps, presets = copy two_presets
@@ -93,12 +101,7 @@ pub fn any_plot(seed: u64, count: CueCount) -> Plot {
 
   var cues = List<Cue>()
   for index in 0..count {
-    trigger: Trigger = match if index == 0 { 0 } else { rng.below(4) } {
-      0 => :manual
-      1 => :after_end(any_time(edit rng))
-      else => :after_start(any_time(edit rng))
-    }
-
+    trigger = any_trigger(edit rng, index)
     parts = any_parts(edit rng, presets)
     cues.push(Cue { number: CueNumber.units(500 * index), trigger, parts })
   }
@@ -114,4 +117,26 @@ pub fn any_parked_plot(seed: u64, count: CueCount) -> Plot {
   for edit lamp in plot.lamps { lamp.parked_intensity = parkings[rng.below(parkings.size)] }
 
   plot
+}
+
+// One moving lamp, which the cues keep bringing up somewhere new and putting out, often before it
+// has lit. `any_plot` seldom does that.
+pub fn any_turning_plot(seed: u64, count: CueCount) -> Plot {
+  var rng = random.new(seed), cues = List<Cue>()
+  for index in 0..count {
+    intensity = if rng.below(2) == 0 { 0 } else { max(any_level(edit rng), 1) }
+    var parts = List<Part>()
+    for setting in [lit(1, intensity), pan(1, any_level(edit rng)), tilt(1, any_level(edit rng))] {
+      // A cue that puts the lamp out seldom aims it, since a turn would have to wait for that.
+      chances = if intensity > 0 or setting.control is :intensity { 7 } else { 1 }
+      if rng.below(8) >= chances { continue }
+      parts.push(fade(any_time(edit rng), [setting], delay_ms: any_time(edit rng)))
+    }
+
+    trigger: Trigger = if rng.below(3) == 0 { :manual } else { any_trigger(edit rng, index) }
+    cues.push(Cue { number: CueNumber.units(500 * index), trigger, parts })
+  }
+
+  lamp = Lamp { number: 1, home: Aim { pan: 0, tilt: 3 }, travel_ms: any_time(edit rng) + 1 }
+  Plot { lamps: [lamp], presets: [], cues }
 }
