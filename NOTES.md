@@ -17,11 +17,13 @@
 7. A lamp is dark throughout its turn, whole or cut short, and the turn is over by the time its cue
    starts.
 8. Travel times never change an intensity, or the cue responsible for it, at any cue and elapsed time.
-9. At an early GO, a head that's turning carries on from where it is, without a jump, unless a cue
-   snaps it.
+9. At an early GO, every level carries on from where it is, without a jump, unless a cue snaps it.
+   That goes for a still head as well as a moving one.
 10. A parked lamp has its parked intensity at every cue and elapsed time. That intensity is never
     moving, and no cue is responsible for it.
 11. Parking a lamp changes no other lamp's levels, nor the cues responsible for them.
+12. An early GO doesn't change the past: every stage before the GO is the same in the new show as in
+    the old one.
 
 In rules 1 to 5, a whole turn counts as its cue's change made early, and finishes before the next GO.
 One that's cut short counts as the early part of its cue's change. No cue changes a parked intensity,
@@ -63,8 +65,9 @@ and it's that intensity that makes a parked lamp lit or dark.
   fade together for travel time × the larger distance ÷ 65535 ms, rounded up.
 - It begins once the intensity stays 0, the first cue has started, and the last changes in cue order to
   the pan and the tilt have ended. That goes by the earlier cues alone, with their own turns made.
-- A cue that's taken over before it has lit the lamp doesn't end the darkness. So a later cue's turn
-  can come straight after that cue's turn, before either cue has started.
+- It also waits for the lamp to be put out. Take the last earlier cue that gives it an intensity above
+  0, if there is one, even if it's taken over before it has lit the lamp. The turn doesn't begin until
+  the first in time of the later changes to that intensity begins, counting each one's delay.
 - The stage settles only when each turn that begins before the next manual cue has ended. Follow-ons
   never wait.
 - A turn that can begin before its cue starts, but would end after that, is cut short. It runs as the
@@ -72,4 +75,4 @@ and it's that intensity that makes a parked lamp lit or dark.
   from there, and a later turn waits for them. The part that isn't made adds to no settling time.
 - A turn that could begin only when its cue starts, or later, isn't made.
 - From a turn's first instant, its cue is responsible for the controls that it sets. The lamp is
-  prepared for that cue until the cue starts, or the lamp's next turn begins.
+  prepared for that cue until the cue starts.

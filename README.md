@@ -59,8 +59,8 @@ int main() {
 - **To play,** call `stage_at` each frame with the time since GO. Follow-ons start as their time
   comes, and the next manual cue waits. For a GO before the stage has settled, compile again with
   that cue's trigger as `after_start(ms)`, counted from the start of the cue before it, which has to
-  have started. Keep the original show for jumping. A head that's turning carries on from where it
-  is in the new show.
+  have started. Keep the original show for jumping. Every level carries on from where it is in the
+  new show, unless a cue snaps it.
 
 With 2,000 moving lamps, 3,000 cues and 1.8 million changes, compiling takes about 0.4 s, and a
 stage about 1 ms, with or without travel times. Compiling needs about 60 bytes for each change, and
@@ -93,7 +93,8 @@ if (turn.outcome.kind == cuelist_TurnOutcome_made) {    // otherwise, see turn.o
 - **How long.** The turn ignores the cue's delays and fades. Pan and tilt fade together, for the travel
   time × the larger distance ÷ 65535, rounded up.
 - **When.** It begins as soon as the earlier cues have left the lamp dark for good, and their last pan
-  and tilt changes have ended. That may be many cues earlier.
+  and tilt changes have ended. That may be many cues earlier. If a cue was about to bring the lamp up,
+  and is taken over before it has lit it, the turn also waits for the first change that puts it out.
 - **Waiting.** The stage isn't settled until the turn ends, so a manual cue's turn always fits, unless
   it's the first cue. A follow-on never waits.
 - **Too little time.** If a turn would end after its cue starts, `turns()` gives its whole length, and
@@ -101,7 +102,7 @@ if (turn.outcome.kind == cuelist_TurnOutcome_made) {    // otherwise, see turn.o
   it runs as the whole turn would, and the head stops as the cue starts. Otherwise none of it is made.
   Either way, the cue's pan and tilt changes run as written, from wherever the head is.
 - **On the stage.** From the turn's first instant, its cue is responsible for the controls that it
-  sets. The lamp's `prepared_for` names that cue until it starts, or the lamp's next turn begins.
+  sets. The lamp's `prepared_for` names that cue until it starts.
 
 ## Park a lamp
 To hold a lamp at one intensity whatever cue you jump to, give it a *parked intensity*, from 0 to 65535,
@@ -123,15 +124,9 @@ show = Show(lamps, presets, cues);
   as if it had no travel time, and the stage doesn't wait for it to turn. So where it would have turned
   ahead, parking or releasing it finds the head somewhere else.
 
-## Known fault
-A head that's still and dark shouldn't jump at an early GO, but it can. Say cue 1 would light a lamp
-after a 5 s delay, and cue 2 sets it to 0. A GO for cue 2 after 3 s cancels the lighting, so in the new
-show the lamp has been dark all along, and cue 3's turn began before the GO. The head is then found
-part or all of the way there.
-
 ## What's proved
 These hold for every plot that's accepted. The proofs are in proved.stet and proofs/. They don't cover
-changing over to a newly compiled show at an early GO, where the known fault above can make a head jump.
+changing over to a newly compiled show at an early GO, which is only tested.
 
 A *plot* is your lamps, presets and cues. A *control* is one lamp's intensity, pan or tilt, and a *snap*
 is a change with no fade time. A turn counts as its cue's change, begun early. No cue counts as changing
@@ -194,9 +189,9 @@ a parked intensity.
 ## What's only tested
 - **The definitions, and an operator who waits longer.** Stages and reports are compared, on generated
   plots, with a separate desk that plays every millisecond from the top.
-- **An early GO.** That a moving head carries on when you change over to the newly compiled show is
-  tested by pressing every GO of generated plots at every millisecond before the stage has settled.
-  That an intensity's fade carries on is tested by one example.
+- **An early GO.** Every GO of generated plots is pressed at every millisecond before the stage has
+  settled. In the newly compiled show, every stage before the GO has to be the same as in the old one,
+  and every level has to carry on from where it is, unless a cue snaps it.
 - **The rest of the stage, when a lamp is parked.** Generated plots are compared with and without
   parking, to check that the other lamps' motion, flags and `prepared_for` stay the same too.
 - **The order of `lit_swivels()` and `turns()`,** that they have no repeats, and which of two running

@@ -12,11 +12,15 @@ data Span { start: Time, end: Time } where start < end
 // The times at which the intensity is above 0.
 pub type Light {
   spans: List<Span>,
+  // When the first move to 0 begins, of those added since the last one that brings the lamp up.
+  // It's 0 if none has brought it up, and the end of time if nothing has put it out.
+  pub readonly put_out_from: Time = 0,
   // The intensity's moves that have been added.
   pub readonly moves: ProofOnly<List<Move>> = proof_only([]),
 }
   claim every time in 0..end_of_time { covers(@spans, time) == (played.level(0, @moves, time) > 0) }
   claim are_in_order(@spans)
+  claim @put_out_from == turning.put_out_from(@moves)
 
 spec fn are_in_order(spans: [Span]) -> Bool {
   every later in 0..spans.size {
@@ -55,6 +59,7 @@ pub fn Light.add(edit self, move: Move) {
     @spans.push(Span { start: move.start, end: move.start + move.duration })
   }
 
+  @put_out_from = if move.target > 0 { end_of_time } else { min(@put_out_from, move.start) }
   @moves = proof_only(@moves + [move])
 }
 

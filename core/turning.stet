@@ -81,12 +81,28 @@ pub spec fn dark_from(moves: [Move], end: Int) -> Int {
   if end == 0 or played.level(0, moves, end - 1) > 0 { end } else { dark_from(moves, end - 1) }
 }
 
-// When the earlier cues leave the lamp dark for good.
+// The moves after the last one to a level above 0 put the lamp out, whether or not that one has lit
+// it. This is when the first of them begins, or 0 if no move brings the lamp up.
+pub spec fn put_out_from(moves: [Move]) -> Int {
+  claim 0 <= result <= end_of_time
+  claim if moves.find_last_where(move => move.target > 0) is some(up) {
+    (every out in up + 1..moves.size { result <= moves[out].start })
+      and (up + 1 == moves.size or any out in up + 1..moves.size { result == moves[out].start })
+  } else {
+    result == 0
+  }
+
+  last = moves.last() else return 0
+  if last.target > 0 { return end_of_time }
+  min(put_out_from(moves[..moves.size - 1]), last.start)
+}
+
+// When the earlier cues have begun to put the lamp out, and have left it dark for good.
 pub spec fn LampPlot.goes_dark(self, index: Int) -> Mark {
   require 0 <= index < @cues.size
 
   moves = written.moves(@presets, @cues, [], index, @address(:intensity))
-  timeline.mark_at(@cues, dark_from(moves, end_of_time))
+  timeline.mark_at(@cues, max(dark_from(moves, end_of_time), put_out_from(moves)))
 }
 
 // When the last of the earlier cues' changes to the control ends, with their own turns made.

@@ -42,6 +42,8 @@ type Desk {
   ends: List<Int> = [],
   // The frame at which each control's last change, in cue order, ends.
   change_ends: Map<Address, Int> = Map(),
+  // For each lamp that a cue has brought up, the frames at which the later changes to 0 begin.
+  blackouts: Map<Int, List<Int>> = Map(),
   recording: Recording = Recording {},
 }
 
@@ -101,7 +103,8 @@ fn Desk.wanted_turn(self, lamp: Lamp, cue: Cue) -> Turn? {
     frame.lamps.any(state => state.lamp == lamp.number and state.intensity.level > 0)
   })
 
-  var frame = (last_lit else -1) + 1, distance = 0
+  first_blackout = @blackouts.get(lamp.number)?.min() else 0
+  var frame = max((last_lit else -1) + 1, first_blackout), distance = 0
   for control in [Control.pan, Control.tilt] {
     address = (lamp.number, control)
     frame = max(frame, @change_ends.get(address) else 0)
@@ -167,6 +170,12 @@ fn Desk.start(edit self, cue: Cue) {
   @ends.push(@now() + (cue.parts.map(part => Int(part.delay_ms) + part.fade_ms).max() else 0))
 
   for address, change in @changes_in(cue) {
+    if address.1 is :intensity and change.target > 0 {
+      @blackouts[address.0] = []
+    } else if address.1 is :intensity and edit @blackouts.get(address.0) is some(frames) {
+      frames.push(@recording.starts[index] + change.delay)
+    }
+
     own_turn = @turns.first_where(turn => turn.index == index and turn.sets(address))
     if own_turn is some(turn) and not turn.is_cut_short {
       @change_ends[address] = (@begins(turn) else panic("not begun")) + turn.fade

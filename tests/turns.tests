@@ -143,7 +143,7 @@ test "a turn waits for a change that only restates a level, even of a control th
 }
 
 // Cue 3 stops cue 2 from ever lighting the lamp.
-fn two_turns_in_a_row() -> Show {
+fn taken_over() -> Show {
   show_of([
     Cue { number: 1 },
     Cue { number: 2, parts: [fade(0, [lit(1, 9), pan(1, 65535)], delay_ms: 10)] },
@@ -152,11 +152,11 @@ fn two_turns_in_a_row() -> Show {
   ])
 }
 
-test "a turn can come straight after the turn of a cue that never lights the lamp" {
-  show = two_turns_in_a_row()
-  expect show.turns() == [turn(2, 3000, begins(1, 0)), turn(4, 1000, begins(1, 3000))]
-  expect timing(show, 1) == (0, 4000)
-  expect state(show, 2, 0).pan == still(65535, 2) and state(show, 2, 0).tilt == still(21845, 4)
+test "a turn waits until a cue that never lights the lamp has been taken over" {
+  show = taken_over()
+  expect show.turns() == [turn(2, 3000, begins(1, 0)), turn(4, 1000, begins(3, 0))]
+  expect timing(show, 1) == (0, 3000) and timing(show, 3) == (0, 1000)
+  expect state(show, 2, 0).pan == still(65535, 2) and state(show, 2, 0).tilt == still(0, none)
 }
 
 fn prepared(show: Show, cue: CueNumber, times: [Int]) -> List<CueNumber?> {
@@ -170,9 +170,9 @@ test "a lamp is prepared from its turn's first instant until its cue starts" {
   expect prepared(show_of([on, out, following(up, :after_end(2000))]), 2, [3999, 4000]) == [3, none]
 }
 
-test "a lamp stops being prepared for a cue when its next turn begins" {
-  expect prepared(two_turns_in_a_row(), 1, [0, 2999, 3000]) == [2, 2, 4]
-  expect prepared(two_turns_in_a_row(), 2, [0, 99]) == [4, 4]
+test "a lamp stays prepared for a cue that will be taken over, until that cue starts" {
+  expect prepared(taken_over(), 1, [0, 2999, 3000, Int.max_value()]) == [2, 2, 2, 2]
+  expect prepared(taken_over(), 2, [0, 4, 5, 99]) == [none, none, 4, 4]
 }
 
 test "the report is in cue order, and then in the order that the lamps were given" {

@@ -184,12 +184,23 @@ proof fn intensity_is_left(plot: LampPlot, count: Size, time: Int) {
   if count > 0 { intensity_is_left(plot, count - 1, time) }
 }
 
+proof fn is_put_out_in_time(plot: LampPlot, count: Size) {
+  require count <= plot.cues.size, valid.can_be_timed(plot.cues, [])
+
+  ended = if count == 0 { 0 } else { timeline.times(plot.cues, [], count - 1).all_ended }
+  claim if plot.level_before(:intensity, count) == 0 {
+    put_out_from(plot.moves([], :intensity, count)) <= ended
+  }
+
+  if count > 0 { is_put_out_in_time(plot, count - 1) }
+}
+
 // A lamp that the earlier cues leave at 0 goes dark during one of them, and stays dark.
 proof fn goes_dark_for_good(plot: LampPlot, index: Size, time: Int) {
   require index < plot.cues.size, valid.can_be_timed(plot.cues, []), plot.comes_up(index)
 
   moves = plot.moves([], :intensity, index)
-  dark = dark_from(moves, end_of_time)
+  dark = max(dark_from(moves, end_of_time), put_out_from(moves))
   latest = timeline.latest(plot.cues, [], plot.cues.size, dark)
   previous = max(index - 1, 0)
   claim plot.goes_dark(index) == timeline.mark_at(plot.cues, dark)
@@ -199,7 +210,8 @@ proof fn goes_dark_for_good(plot: LampPlot, index: Size, time: Int) {
 
   ended = timeline.times(plot.cues, [], previous).all_ended
   intensity_runs_as_written(plot, [], index)
-  intensity_is_left(plot, index, max(ended, dark - 1))
+  intensity_is_left(plot, index, max(ended, dark_from(moves, end_of_time) - 1))
+  is_put_out_in_time(plot, index)
 
   // So it goes dark within a sequence, and not after the last one.
   timeline.no_time_is_skipped(plot.cues, latest, previous, dark)
@@ -364,7 +376,8 @@ proof fn stays_dark(plot: LampPlot, index: Size, now: Mark) {
   claim played.level(0, moves, time) == 0
 
   goes_dark_for_good(plot, index, time)
-  latest = timeline.latest(cues, [], cues.size, dark_from(moves, end_of_time))
+  dark = max(dark_from(moves, end_of_time), put_out_from(moves))
+  latest = timeline.latest(cues, [], cues.size, dark)
   timeline.compare_cues(cues, [], latest, now.go)
 }
 

@@ -99,7 +99,7 @@ void one_long_sequence(std::optional<int64_t> travel_ms) {
   CHECK(timed("list the lit swivels", [&] { return show.lit_swivels(); }).empty());
 }
 
-// Each cue that would light the lamp is cancelled at once, so all the turns queue up in the first cue.
+// Each cue that would light the lamp is cancelled at once, and the next turn begins then.
 void one_long_darkness() {
   constexpr int64_t turn_count = 250000, travel_ms = UINT32_MAX;
   std::vector<Cue> cues = {{0_cue}};
@@ -110,7 +110,9 @@ void one_long_darkness() {
 
   Show show = timed("compile 250,000 of the longest turns, back to back",
                     [&] { return Show({moving_lamp(1, 0, 0, travel_ms)}, {}, cues); });
-  CHECK(show.timings()[0].settles_after_ms == turn_count * travel_ms);
+  for (const CueTiming &timing : show.timings()) {
+    CHECK(timing.settles_after_ms == (timing.cue < turn_count * 1_cue ? travel_ms : 0));
+  }
   CHECK(timed("list the turns", [&] { return show.turns(); }).size() == turn_count);
   CHECK(timed("list the lit swivels", [&] { return show.lit_swivels(); }).empty());
 }
