@@ -160,9 +160,9 @@ a parked intensity.
 - **A turn that's cut short leaves the head where it has got to,** until its cue or a later one changes
   it. A fade starts from there. A snap jumps the rest of the way, even if the lamp is lit by then.
 - **Travel times change no intensity,** nor the cue responsible for it, at any cue and elapsed time.
-- **Turns are shown and reported.** A lamp is prepared for the last cue whose turn has begun and that
-  has yet to start, and otherwise for none. `turns()` has every wanted turn and no others, each with
-  its length, and where it begins or how late it is.
+- **Turns are shown and reported.** A lamp is prepared for a cue from the moment that its turn begins
+  until that cue starts, and otherwise for none. `turns()` has every wanted turn and no others, each
+  with its length, and where it begins or how late it is.
 - **A parked lamp holds.** At every cue and elapsed time it has its parked intensity, which isn't
   moving and names no cue.
 - **Parking changes no other lamp's levels,** nor the cues responsible, at any cue and elapsed time.

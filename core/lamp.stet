@@ -78,7 +78,7 @@ pub fn LampTracks.state_at(self, time: Time, latest_cue: CueNumber) -> LampState
   tilt = @tilt.reading_at(time)
   swivels_while_lit = intensity.level > 0 and (pan.is_moving or tilt.is_moving)
 
-  // Only a turn gives a control to a cue that has yet to start, and turns come in cue order.
+  // Only a turn gives a control to a cue that has yet to start, and only to one at a time.
   aimed_by = max(pan.cue else latest_cue, tilt.cue else latest_cue)
   prepared_for = if aimed_by > latest_cue { aimed_by } else { none }
   LampState { lamp: @number, intensity, pan, tilt, swivels_while_lit, prepared_for }

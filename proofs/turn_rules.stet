@@ -166,7 +166,7 @@ spec fn Watched.is_ahead_of(self, index: Int, time: Int) -> Bool {
   @turn_for(index) is some(turn) and turn.start <= time < @start_of(index)
 }
 
-// A lamp is prepared for the last cue that it's ahead of, and otherwise for none.
+// A lamp is prepared for the cue that it's ahead of, and otherwise for none.
 pub proof fn a_turned_lamp_is_prepared(watched: Watched, asked: Size, elapsed_ms: Int) {
   cues = watched.cues
 
@@ -179,7 +179,16 @@ pub proof fn a_turned_lamp_is_prepared(watched: Watched, asked: Size, elapsed_ms
   }
 
   claim every index, cue in cues {
-    if watched.is_ahead_of(index, time) { state.prepared_for is some(last) and cue.number <= last }
+    if watched.is_ahead_of(index, time) { state.prepared_for == cue.number }
+  }
+
+  prove every later in 0..cues.size {
+    every index in 0..later {
+      not (watched.is_ahead_of(index, time) and watched.is_ahead_of(later, time))
+    }
+  } by {
+    is_timed(watched)
+    turning.later_turns_wait(watched.plot(), watched.turning_ms(), index, later)
   }
 
   only_turns_are_early(Watched { ..watched, control: :pan }, asked, elapsed_ms)

@@ -286,6 +286,7 @@ pub proof fn begins_after_the_last_change(
 
   if plot.turn(index) is some(turn) and plot.changes_before(control, index).last() is some(last) {
     later_turns_wait(plot, turning_ms, last.index, index)
+    stops_in_time(plot, turning_ms, last.index)
     begins_among_earlier_cues(plot, index)
     timeline.starts_with_its_go(cues, turning_ms, last.index)
     timeline.starts_with_its_go(cues, turning_ms, turn.start.go)
@@ -293,42 +294,37 @@ pub proof fn begins_after_the_last_change(
   }
 }
 
-// Once a cue has turned a control, nothing that a later cue does to it begins before that stops.
-proof fn later_turns_queue(plot: LampPlot, control: Control, index: Size, count: Size) {
-  require index < count < plot.cues.size <= Size.max_items(), valid.can_be_timed(plot.cues, [])
-  require control is not :intensity, plot.change(control, index) is not none
-  decreases count
+proof fn is_put_out_later(plot: LampPlot, up: Size, count: Size) {
+  require up < count <= plot.cues.size, valid.can_be_timed(plot.cues, []), plot.comes_up(up)
 
-  claim if plot.made_turn(index) is some(turn) and plot.turn(count) is some(next) {
-    not next.start.is_before(turn.stop())
-  }
+  claim timeline.times(plot.cues, [], up).start <= put_out_from(plot.moves([], :intensity, count))
 
-  if plot.changes_before(control, count).last() is some(last) {
-    prove index <= last.index
-    begins_among_earlier_cues(plot, index)
-    timeline.starts_with_its_go(plot.cues, [], index)
-    timeline.sequences_are_apart(plot.cues, [], max(index - 1, 0), index)
-    timeline.sequences_are_apart(plot.cues, [], index, last.index)
-    if index < last.index { later_turns_queue(plot, control, index, last.index) }
-  }
+  timeline.sequences_are_apart(plot.cues, [], up, count - 1)
+  if up < count - 1 { is_put_out_later(plot, up, count - 1) }
 }
 
+// Once a cue wants a turn, no later cue's turn begins before that cue starts.
 pub proof fn later_turns_wait(plot: LampPlot, turning_ms: [Int], index: Size, other: Size) {
   cues = plot.cues
 
   require index < other < cues.size <= Size.max_items(), plot.is_timed_by(turning_ms)
 
-  claim if plot.made_turn(index) is some(turn) and plot.turn(other) is some(next) {
-    timeline.time_of(cues, turning_ms, turn.stop())
-      <= timeline.time_of(cues, turning_ms, next.start)
+  claim if plot.turn(index) is not none and plot.turn(other) is some(next) {
+    timeline.times(cues, turning_ms, index).start <= timeline.time_of(cues, turning_ms, next.start)
   }
 
-  if plot.made_turn(index) is some(turn) and plot.turn(other) is some(next) {
-    control: Control = if plot.change(:pan, index) is none { :tilt } else { :pan }
-    later_turns_queue(plot, control, index, other)
-    stops_in_time(plot, turning_ms, index)
+  if plot.turn(index) is not none and plot.turn(other) is some(next) {
+    is_put_out_later(plot, index, other)
+    goes_dark_for_good(plot, other, 0)
+    moves = plot.moves([], :intensity, other)
+    dark = max(dark_from(moves, end_of_time), put_out_from(moves))
+    latest = timeline.latest(cues, [], cues.size, dark)
+    prove index <= latest
+    timeline.sequences_are_apart(cues, [], index, latest)
+    prove not next.start.is_before(timeline.mark_in(cues, index, 0))
     begins_among_earlier_cues(plot, other)
-    timeline.compare_cues(cues, turning_ms, turn.start.go, next.start.go)
+    timeline.starts_with_its_go(cues, turning_ms, index)
+    timeline.compare_cues(cues, turning_ms, index, next.start.go)
   }
 }
 
