@@ -34,7 +34,8 @@ and it's that intensity that makes a parked lamp lit or dark.
 - A fade is a straight line, rounded toward the level that it began at.
 - A lamp has intensity, pan and tilt, and no colour or zoom. It's lit at any intensity above 0.
 - A later cue's change cancels an earlier cue's change to that control that's still in its delay.
-- An early GO is refused while a follow-on before it has yet to start.
+- A GO while a follow-on is waiting starts that follow-on, and counts as an early GO in every rule. One
+  that would skip a waiting follow-on is refused.
 - A change that runs as written takes its written time, however slow the head.
 - A fade is moving from its first instant until just before its last. A snap, which has no fade
   time, is moving for its one millisecond, even if the stage counts as settled by then.

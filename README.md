@@ -57,15 +57,44 @@ int main() {
 - **A follow-on** starts a set time after the cue before it starts or ends. So it can interrupt a
   fade, which it takes over from its current level when its own delay is up.
 - **To play,** call `stage_at` each frame with the time since GO. Follow-ons start as their time
-  comes, and the next manual cue waits. For a GO before the stage has settled, compile again with
-  that cue's trigger as `after_start(ms)`, counted from the start of the cue before it, which has to
-  have started. Keep the original show for jumping. Every level carries on from where it is in the
-  new show, unless a cue snaps it.
+  comes, and the next manual cue waits. For a GO before the stage has settled, see "Press GO early".
 
 With 2,000 moving lamps, 3,000 cues and 1.8 million changes, compiling takes about 0.4 s, and a
 stage about 1 ms, with or without travel times. Compiling needs about 60 bytes for each change, and
 as much again for each turn. Every level that a cue recalls is a change. So if all those cues recalled
 every control of that rig, it would need 1 GB.
+
+## Press GO early
+A GO is *early* if the stage hasn't settled: a cue or a turn is still running, or a follow-on is
+waiting. It starts the cue after the stage's `latest_cue`, whether that's a manual cue or a waiting
+follow-on. Compile again with that cue timed to start at the GO, and play on in the new show.
+
+```cpp
+// You're playing `show`, which was compiled from `cues`, and are `elapsed_ms` into cues[playing].
+Stage stage = show.stage_at(cues[playing].number, elapsed_ms);
+size_t latest = playing;
+while (cues[latest].number != stage.latest_cue) latest++;
+if (latest + 1 == cues.size()) return;  // There's no cue left to start.
+
+if (!stage.is_settled) {
+  // Both cues settle at the same moment, so this is how long after the one the other started.
+  auto timings = show.timings();
+  int64_t started_ms = timings[playing].settles_after_ms - timings[latest].settles_after_ms;
+  cues[latest + 1].trigger = after_start(elapsed_ms - started_ms);
+  show = Show(lamps, presets, cues);
+}
+playing = latest + 1;
+elapsed_ms = 0;
+```
+
+- **A waiting follow-on** starts at the GO. If cue 2 follows 60 s after cue 1 starts or ends, a GO 3 s
+  into cue 1 makes its trigger `after_start(3000)`. Its own follow-ons count from its new time, and the
+  next manual cue still waits for its own GO.
+- **A GO can't skip a waiting follow-on.** A later cue would need a negative wait, which throws
+  `BadPlot`. Press GO once for each cue, or jump.
+- **Nothing jumps.** Every stage before the GO is the same in both shows, and every level carries on
+  from where it is, unless a cue snaps it.
+- **Keep the changed cues** for the next early GO, and the original cues and show for jumping.
 
 ## Move in black
 If a cue brings up a dark lamp and aims it, the audience sees the beam swing into place. To stop that,
@@ -189,9 +218,9 @@ a parked intensity.
 ## What's only tested
 - **The definitions, and an operator who waits longer.** Stages and reports are compared, on generated
   plots, with a separate desk that plays every millisecond from the top.
-- **An early GO.** Every GO of generated plots is pressed at every millisecond before the stage has
-  settled. In the newly compiled show, every stage before the GO has to be the same as in the old one,
-  and every level has to carry on from where it is, unless a cue snaps it.
+- **An early GO.** Every cue of generated plots gets a GO at every millisecond that's early, whether
+  it's manual or a waiting follow-on. In the newly compiled show, every stage before the GO has to be
+  the same as in the old one, and every level has to carry on from where it is, unless a cue snaps it.
 - **The rest of the stage, when a lamp is parked.** Generated plots are compared with and without
   parking, to check that the other lamps' motion, flags and `prepared_for` stay the same too.
 - **The order of `lit_swivels()` and `turns()`,** that they have no repeats, and which of two running

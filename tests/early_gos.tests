@@ -1,10 +1,11 @@
-// Presses each GO of a generated show at every moment before the stage has settled. As README.md
-// tells a caller to, it compiles again with that cue as a follow-on, and changes over to that show.
+// Presses GO for each cue of a generated show at every moment that's early: before the stage has
+// settled, or while the cue is waiting to follow on. As README.md tells a caller to, it compiles
+// again with that cue timed to start at the GO, and changes over to that show.
 
 import ../core/lamp { LampState }
 import ../core/plot { Control, Cue, LampNumber, Part, Preset }
 import ../core/units { Level, Milliseconds }
-import ../cuelist { Show, Stage }
+import ../cuelist { CueTiming, Show, Stage }
 import ./plots { CueCount, Plot, any_parked_plot, any_plot, any_turning_plot }
 
 // A GO for the cue at position `index`, pressed `elapsed_ms` after the cue before it starts.
@@ -14,13 +15,17 @@ fn early_gos(show: Show) -> List<EarlyGo> {
   timings = show.timings()
   var gos = List<EarlyGo>()
   for index in 1..timings.size {
-    if not timings[index].is_manual { continue }
-    for elapsed_ms in 0..timings[index - 1].settles_after_ms {
+    for elapsed_ms in 0..due_after(timings[index - 1], timings[index]) {
       gos.push(EarlyGo { index, elapsed_ms })
     }
   }
 
   gos
+}
+
+// How long after a cue starts the next one follows on, or can have a GO that isn't early.
+fn due_after(cue: CueTiming, next: CueTiming) -> Int {
+  cue.settles_after_ms - if next.is_manual { 0 } else { next.settles_after_ms }
 }
 
 fn EarlyGo.compile(self, plot: Plot) -> Show {
@@ -39,7 +44,7 @@ fn EarlyGo.past(self, show: Show) -> List<Stage> {
     } else if timings[index + 1].is_manual {
       timing.settles_after_ms + 2  // This takes in the stage at rest.
     } else {
-      timing.settles_after_ms - timings[index + 1].settles_after_ms
+      due_after(timing, timings[index + 1])
     }
 
     for elapsed_ms in 0..length_ms { stages.push(show.stage_at(timing.cue, elapsed_ms)) }

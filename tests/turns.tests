@@ -359,3 +359,16 @@ test "a head that has turned for a cue stays there until that cue is taken over"
   expect state(show, 2, 2999).pan == still(21845, 2)
   expect pans(show, 3, [1000]) == [43690]
 }
+
+test "a GO starts a follow-on that's waiting, and the next manual cue still needs its own" {
+  waited = show_of([pending, following(blackout, :after_start(60_000)), up])
+  show = show_of([pending, following(blackout, :after_start(3000)), up])
+  for elapsed_ms in 0..3000 {
+    expect show.stage_at(1, elapsed_ms) == waited.stage_at(1, elapsed_ms)
+  }
+
+  expect show.stage_at(1, 3000).latest_cue == 2
+  expect pans(show, 2, [1000]) == [21845]
+  expect timing(show, 2) == (0, 2000)
+  expect show.stage_at(2, Int.max_value()).latest_cue == 2
+}

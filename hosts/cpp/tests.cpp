@@ -192,6 +192,53 @@ void an_early_go_is_a_follow_on() {
   CHECK(reads(Show(lamps, {}, cues).stage_at(2_cue, 0).lamps[0].intensity, 400, 2_cue));
 }
 
+// Plays a show, and presses GO as README.md says to.
+struct Operator {
+  std::vector<Cue> cues;
+  Show show = Show(lamps, {}, cues);
+  size_t playing = 0;
+  int64_t elapsed_ms = 0;
+
+  Stage stage() const { return show.stage_at(cues[playing].number, elapsed_ms); }
+
+  void go() {
+    Stage now = stage();
+    size_t latest = playing;
+    while (cues[latest].number != now.latest_cue) latest++;
+    if (latest + 1 == cues.size()) return;
+
+    if (!now.is_settled) {
+      auto timings = show.timings();
+      int64_t started_ms = timings[playing].settles_after_ms - timings[latest].settles_after_ms;
+      cues[latest + 1].trigger = after_start(elapsed_ms - started_ms);
+      show = Show(lamps, {}, cues);
+    }
+    playing = latest + 1;
+    elapsed_ms = 0;
+  }
+};
+
+void a_go_starts_a_waiting_follow_on() {
+  for (Trigger waiting : {after_start(60000), after_end(60000)}) {
+    Operator desk = {{
+      {1_cue, manual(), {{.fade_ms = 10000, .settings = {intensity(1, 10000)}}}},
+      {1.5_cue, after_start(1000)},
+      {2_cue, waiting, {{.fade_ms = 1000, .settings = {intensity(1, 0)}}}},
+      {2.5_cue, after_start(200)},
+      {3_cue, manual(), {{.fade_ms = 1000, .settings = {intensity(1, 9000)}}}},
+    }};
+    desk.elapsed_ms = 3000;
+    desk.go();
+    CHECK(desk.stage().latest_cue == 2_cue && reads(desk.stage().lamps[0].intensity, 3000, 2_cue));
+    CHECK(desk.show.stage_at(2_cue, 200).latest_cue == 2.5_cue);
+    CHECK(desk.show.stage_at(2_cue, INT64_MAX).latest_cue == 2.5_cue);
+
+    desk.elapsed_ms = 500;
+    desk.go();
+    CHECK(desk.stage().latest_cue == 3_cue && reads(desk.stage().lamps[0].intensity, 1500, 3_cue));
+  }
+}
+
 void an_empty_show_is_allowed() {
   Show show({}, {}, {});
   CHECK(show.timings().empty() && show.lit_swivels().empty() && show.turns().empty());
@@ -422,6 +469,7 @@ int main() {
   a_turn_that_is_cut_short_carries_on();
   the_longest_travel_time_is_exact();
   an_early_go_is_a_follow_on();
+  a_go_starts_a_waiting_follow_on();
   an_empty_show_is_allowed();
   a_bad_plot_throws();
   a_control_that_no_lamp_has_is_refused();
