@@ -1,10 +1,7 @@
 # Notes
 
 ## Open questions
-- **Should a lamp that's parked above 0 still turn ahead of its cues?** It doesn't today. The ticket
-  "Park a lamp" has the head go on as it does now, but such a lamp is never dark, so any turn would
-  break rule 7. The rule is kept: its pan and tilt run as written, and are flagged. So parking or
-  releasing it can find the head somewhere else, and a stage can settle sooner while it's parked.
+None.
 
 ## Rules that must always hold
 1. Jumping to a cue gives exactly the levels that playing there would give, with each manual cue
@@ -61,7 +58,7 @@ and it's that intensity that makes a parked lamp lit or dark.
   this one sets or recalls both an intensity above 0 and a new pan or tilt. It wants none if the pan or
   the tilt that wins is from a live part, even one that only restates a level.
 - A lamp that's parked at 0 turns just as if it weren't parked, by the intensities that the cues give
-  it. No cue wants a turn for one that's parked above 0.
+  it. No cue wants a turn for one that's parked above 0, so a stage can settle sooner while it's parked.
 - A whole turn replaces the cue's pan and tilt changes, including one that only restates a level. They
   fade together for travel time × the larger distance ÷ 65535 ms, rounded up.
 - It begins once the intensity stays 0, the first cue has started, and the last changes in cue order to

@@ -1,5 +1,8 @@
 # Reviews
 
+The owner has since decided all eight gaps below. The first of each review is mended, and README.md now
+explains a GO while a follow-on is waiting. The other five stay as they're built and documented.
+
 ## 2027-01-08, at 8431fe5
 No new bug was found. The known fault in README.md is still there, and is the first gap below.
 
