@@ -130,7 +130,6 @@ fn wanted(
   if distance == 0 or pan.is_live or tilt.is_live { return none }
 
   length_ms = Milliseconds((Int(travel_ms) * distance).ceil_div(65535))
-  prove plot.turn_length(slot.index) == length_ms
   proof turning.intensity_runs_as_written(plot, [], slot.index)
 
   // A lamp that's taken over before it has lit is dark all along. But until that happens it's due

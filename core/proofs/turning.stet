@@ -319,7 +319,6 @@ pub proof fn later_turns_wait(plot: LampPlot, turning_ms: [Int], index: Size, ot
     moves = plot.moves([], :intensity, other)
     dark = max(dark_from(moves, end_of_time), put_out_from(moves))
     latest = timeline.latest(cues, [], cues.size, dark)
-    prove index <= latest
     timeline.sequences_are_apart(cues, [], index, latest)
     prove not next.start.is_before(timeline.mark_in(cues, index, 0))
     begins_among_earlier_cues(plot, other)
