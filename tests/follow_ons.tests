@@ -1,6 +1,6 @@
 import ../core/plot { Cue }
 import ../cuelist { CueTiming, Show }
-import ./helpers { fade, intensities, lamps, lit, owners, refusal }
+import ./helpers { fade, intensities, lamps, lit, moving, owners, refusal, still }
 
 // Cue 2 takes lamp 1 from cue 1 in mid-fade, and cue 1's fade of lamp 2 outlasts both follow-ons.
 fn storm() -> Show {
@@ -27,6 +27,24 @@ test "a fade runs on through a follow-on's delay, and is then taken over without
   expect [399, 400, 450, 500].map(elapsed => intensities(show, 1, elapsed)[0]) == [399, 400, 200, 0]
   expect owners(show, 1, 399) == [1, 1, none]
   expect owners(show, 1, 400) == [2, 1, none]
+}
+
+test "a fade that's interrupted twice carries on each time, and the stage waits for the first cue" {
+  show = Show.compile(
+    lamps,
+    [],
+    [
+      Cue { number: 1, parts: [fade(10_000, [lit(1, 60000)])] },
+      Cue { number: 2, trigger: :after_start(5000), parts: [fade(4000, [lit(1, 0)])] },
+      Cue { number: 3, trigger: :after_start(1000), parts: [fade(1000, [lit(1, 42500)])] },
+    ],
+  )
+
+  expect show.stage_at(2, 0).lamps[0].intensity == moving(30000, 2)
+  expect show.stage_at(3, 0).lamps[0].intensity == moving(22500, 3)
+  expect show.stage_at(3, 500).lamps[0].intensity == moving(32500, 3)
+  expect show.stage_at(3, each(1000, 4000, Int.max_value())).lamps[0].intensity == still(42500, 3)
+  expect show.timings()[2].settles_after_ms == 4000
 }
 
 test "jumping to a follow-on finds the earlier fades still running" {

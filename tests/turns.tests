@@ -372,3 +372,77 @@ test "a GO starts a follow-on that's waiting, and the next manual cue still need
   expect timing(show, 2) == (0, 2000)
   expect show.stage_at(2, Int.max_value()).latest_cue == 2
 }
+
+// Both lamps come on, go out, and come up somewhere else. Lamp 2's head is half as fast.
+fn two_heads(trigger: Trigger = :manual, second_parked: Level? = none) -> Show {
+  slow = Lamp { ..head, number: 2, travel_ms: 6000, parked_intensity: second_parked }
+  both_up = [lit(1, 65535), lit(2, 65535)]
+  Show.compile(
+    [head, slow],
+    [],
+    [
+      Cue { number: 1, parts: [fade(0, both_up)] },
+      Cue { number: 2, parts: [fade(2000, [lit(1, 0), lit(2, 0)])] },
+      Cue { number: 3, trigger, parts: [fade(4000, both_up + [pan(1, 43690), pan(2, 43690)])] },
+    ],
+  )
+}
+
+test "each head turns at its own pace, and the stage waits for the slower" {
+  show = two_heads()
+  expect show.turns()
+    == [turn(3, 2000, begins(2, 2000)), WantedTurn { ..turn(3, 4000, begins(2, 2000)), lamp: 2 }]
+  expect show.stage_at(2, 4000).lamps.map(lamp => (lamp.pan, lamp.prepared_for))
+    == [(still(43690, 3), 3), (moving(21845, 3), 3)]
+  expect timing(show, 2) == (2000, 6000)
+  expect show.lit_swivels() == []
+}
+
+test "the stage doesn't wait for a head that's parked above 0, and the other turns as before" {
+  show = two_heads(second_parked: 30000)
+  expect show.turns() == [turn(3, 2000, begins(2, 2000))]
+  expect timing(show, 2) == (2000, 4000)
+  expect show.stage_at(3, 1000).lamps.map(lamp => (lamp.pan.level, lamp.swivels_while_lit))
+    == [(43690, false), (10922, true)]
+  expect show.lit_swivels() == [LitSwivel { cue: 3, lamp: 2, elapsed_ms: 0 }]
+}
+
+test "an early GO cuts short only the turn that's still running" {
+  show = two_heads(:after_start(5000))
+  expect show.turns()
+    == [turn(3, 2000, begins(2, 2000)), WantedTurn { ..turn(3, 4000, :too_late(1000)), lamp: 2 }]
+  expect show.stage_at(3, 0).lamps.map(lamp => lamp.pan.level) == [43690, 32767]
+  expect show.stage_at(3, 1000).lamps.map(lamp => (lamp.pan.level, lamp.swivels_while_lit))
+    == [(43690, false), (35497, true)]
+  expect show.lit_swivels() == [LitSwivel { cue: 3, lamp: 2, elapsed_ms: 1 }]
+}
+
+test "a whole turn replaces a change that only restates a level, but the cue keeps its length" {
+  parts = [fade(4000, [lit(1, 65535), tilt(1, 21846)]), fade(1000, [pan(1, 0)], delay_ms: 7000)]
+  show = show_of([on, out, Cue { number: 3, parts }])
+  expect show.turns() == [turn(3, 1001, begins(2, 2000))]
+  expect state(show, 2, 1999).pan == still(0, none)
+  expect state(show, 2, 2500).pan == still(0, 3) and state(show, 2, 2500).tilt == moving(10912, 3)
+  expect timing(show, 2) == (2000, 3001) and timing(show, 3) == (8000, 8000)
+}
+
+test "a turn waits for the second of two takeovers, even if that's by a preset" {
+  dark = Preset { number: 8, settings: [lit(1, 0)] }
+  recall_dark = Part { delay_ms: 250, recalls: [Recall { preset: 8, only_lamps: [1] }] }
+  show = Show.compile(
+    [head],
+    [dark],
+    [
+      pending,
+      following(blackout, :after_start(1000)),
+      Cue { ..pending, number: 2.3, trigger: :after_start(1000) },
+      Cue { number: 2.6, trigger: :after_start(1000), parts: [recall_dark] },
+      Cue { number: 3, parts: [fade(4000, [lit(1, 65535), pan(1, 43690)])] },
+    ],
+  )
+
+  expect show.turns() == [turn(3, 2000, begins(2.6, 250))]
+  expect is_at_home(state(show, 2.6, 249))
+  expect pans(show, 2.6, [1250]) == [21845]
+  expect timing(show, 2.6) == (250, 4000)
+}
