@@ -230,7 +230,7 @@ pub proof fn an_untouched_control_is_at_home(watched: Watched, asked: Size, elap
 
   shown_as_played(watched, asked, elapsed_ms)
   untouched_through(watched, cues.size, time)
-  played.an_untouched_control_is_at_home(watched.home(), watched.moves(cues.size), time)
+  played.home_holds_until_a_move(watched.home(), watched.moves(cues.size), time)
 }
 
 // Once the stage has settled, no level changes, however long the operator waits before the next GO.
@@ -304,7 +304,7 @@ pub proof fn nothing_jumps(watched: Watched, quickest: Int, asked: Size, elapsed
   shown_as_played(watched, asked, elapsed_ms + 1)
   slow_through(watched, cues.size, quickest)
   time = watched.instant(asked, elapsed_ms)
-  played.nothing_jumps(watched.home(), watched.moves(cues.size), quickest, time)
+  played.steps_are_bounded(watched.home(), watched.moves(cues.size), quickest, time)
 }
 
 // If a lamp is lit for two milliseconds running, and points somewhere else in the second, it's
@@ -340,7 +340,7 @@ pub proof fn a_still_control_is_not_moving(watched: Watched, asked: Size, elapse
   claim if has_stayed and played.fades_only_to(shown.level, moves, time) { not shown.is_moving }
 
   shown_as_played(watched, asked, elapsed_ms)
-  played.a_still_control_is_not_moving(watched.home(), moves, time)
+  played.stillness_is_not_motion(watched.home(), moves, time)
 }
 
 // Jumping to the cue and the time that the report gives for a lamp shows it flagged.

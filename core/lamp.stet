@@ -1,11 +1,10 @@
 // A compiled lamp, and its state at any time.
 
 import ./moves { LampMoves }
-import ./played
 import ./plot { Aim, Control, LampNumber }
 import ./track { Reading, Track }
 import ./turning { LampPlot }
-import ./units { CueNumber, Time, end_of_time }
+import ./units { CueNumber, Time }
 
 // A fixed lamp's pan and tilt are 0, with no cue responsible.
 pub data LampState {
@@ -82,33 +81,4 @@ pub fn LampTracks.state_at(self, time: Time, latest_cue: CueNumber) -> LampState
   aimed_by = max(pan.cue else latest_cue, tilt.cue else latest_cue)
   prepared_for = if aimed_by > latest_cue { aimed_by } else { none }
   LampState { lamp: @number, intensity, pan, tilt, swivels_while_lit, prepared_for }
-}
-
-// If a lamp is lit for two milliseconds running, and points somewhere else in the second, it's
-// flagged in at least one of them.
-pub proof fn no_swivel_is_missed(
-  number: LampNumber,
-  moves: LampMoves,
-  time: Time,
-  cue_before: CueNumber,
-  cue_after: CueNumber,
-) {
-  require moves.home is not none, time < end_of_time
-
-  claim is_flagged_if_turned(
-    LampTracks.new(number, moves).state_at(time, cue_before),
-    LampTracks.new(number, moves).state_at(time + 1, cue_after),
-  )
-
-  // Whichever of the two has turned is moving at one of those times.
-  if moves.home is some(home) {
-    played.every_change_is_moving(home.pan, moves.pan, time)
-    played.every_change_is_moving(home.tilt, moves.tilt, time)
-  }
-}
-
-spec fn is_flagged_if_turned(before: LampState, after: LampState) -> Bool {
-  is_lit = before.intensity.level > 0 and after.intensity.level > 0
-  has_turned = before.pan.level != after.pan.level or before.tilt.level != after.tilt.level
-  if is_lit and has_turned { before.swivels_while_lit or after.swivels_while_lit } else { true }
 }

@@ -1,5 +1,5 @@
 // Says what playing one control's moves gives, as plainly as possible. None of this is built. A
-// compiled Track is proved to agree with it, and the lemmas below are the rules that follow.
+// compiled Track is proved to agree with it. The rules in proved.stet rest on the lemmas below.
 //
 // `moves` is in cue order, and the control is at `home` before the first.
 
@@ -50,19 +50,7 @@ pub spec fn level_before_snaps(home: Level, moves: [Move], time: Int) -> Int {
   level_before_snaps(home, moves[..moves.size - 1], time)
 }
 
-// Until a later cue begins to change it, a level belongs to the cue that set it, and once that
-// cue's fade is over it holds.
-pub proof fn a_level_holds(home: Level, moves: [Move], index: Size, time: Int) {
-  require index < moves.size, moves[index].start <= time
-  require every later in index + 1..moves.size { time < moves[later].start }
-
-  claim responsible(moves, time) == moves[index].cue
-  claim if time >= moves[index].end() and moves[index].cut_ms == 0 {
-    level(home, moves, time) == moves[index].target
-  }
-}
-
-pub proof fn an_untouched_control_is_at_home(home: Level, moves: [Move], time: Int) {
+pub proof fn home_holds_until_a_move(home: Level, moves: [Move], time: Int) {
   require every move in moves { time < move.start }
 
   claim level(home, moves, time) == home and responsible(moves, time) is none
@@ -76,16 +64,9 @@ pub proof fn a_control_rests(home: Level, moves: [Move], time: Int) {
   claim not is_moving(home, moves, time + 1)
 }
 
-// A fade changes nothing up to and including its first instant, whatever it interrupts.
-pub proof fn an_interruption_is_seamless(home: Level, moves: [Move], next: Move, time: Int) {
-  require next.duration > 0, time <= next.start
-
-  claim level(home, moves + [next], time) == level(home, moves, time)
-}
-
 // However the fades interrupt each other, no millisecond has a larger step than the quickest fade
 // would take by itself over the whole range.
-pub proof fn nothing_jumps(home: Level, moves: [Move], quickest: Int, time: Int) {
+pub proof fn steps_are_bounded(home: Level, moves: [Move], quickest: Int, time: Int) {
   require quickest > 0
   require every move in moves { move.duration >= quickest }
 
@@ -115,16 +96,14 @@ pub spec fn fades_only_to(target: Int, moves: [Move], time: Int) -> Bool {
   }
 }
 
-pub proof fn a_still_control_is_not_moving(home: Level, moves: [Move], time: Int) {
+pub proof fn stillness_is_not_motion(home: Level, moves: [Move], time: Int) {
   now = level(home, moves, time)
   claim if now == level(home, moves, time - 1) and fades_only_to(now, moves, time) {
     not is_moving(home, moves, time)
   }
 
   fades_stop_at_their_target(home, moves, time)
-  if moves.size > 0 {
-    a_still_control_is_not_moving(home, moves[..moves.size - 1], time)
-  }
+  if moves.size > 0 { stillness_is_not_motion(home, moves[..moves.size - 1], time) }
 }
 
 proof fn fades_stop_at_their_target(home: Level, moves: [Move], time: Int) {
@@ -134,10 +113,4 @@ proof fn fades_stop_at_their_target(home: Level, moves: [Move], time: Int) {
   if moves.size > 0 {
     fades_stop_at_their_target(home, moves[..moves.size - 1], time)
   }
-}
-
-pub proof fn nothing_moves_between_fades(home: Level, moves: [Move], time: Int) {
-  require every move in moves { not move.start <= time <= move.end() }
-
-  claim not is_moving(home, moves, time)
 }
