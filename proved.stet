@@ -194,6 +194,12 @@ spec fn Watched.on(self, stage: Stage) -> Reading {
   reading(stage.lamps[@lamp_index], @control)
 }
 
+// True if both watch the same control of a lamp with the same number, under the same cues and
+// presets. The shows' other lamps may differ in any way.
+spec fn Watched.is_cued_like(self, other: Watched) -> Bool {
+  @cues == other.cues and @presets == other.presets and @address() == other.address()
+}
+
 // The last cue to have begun changing a control is named for it, and once its fade is over the
 // control has the level that it was written with.
 pub proof fn a_level_holds(watched: Watched, setter: Size, asked: Size, elapsed_ms: Int) {

@@ -249,26 +249,33 @@ proof fn left_at_its_last_level(watched: Watched, count: Size, time: Int) {
   }
 }
 
-proof fn intensity_is_as_written(watched: Watched, asked: Size, elapsed_ms: Int) {
-  cues = watched.cues
+// Two shows give a control the same level, from the same cue, however long their GOs wait.
+proof fn shown_alike(one: Watched, other: Watched, asked: Size, elapsed_ms: Int) {
+  cues = one.cues
 
-  require watched.control is :intensity, asked < cues.size, elapsed_ms >= 0
-  require watched.plot().parked(:intensity) is none
+  require one.is_cued_like(other)
+  require one.control is :intensity or one.plot().wants_turns_like(other.plot())
+  require one.plot().parked(one.control) == other.plot().parked(one.control)
+  require asked < cues.size, elapsed_ms >= 0
 
-  shown = watched.on(watched.show.stage_at(cues[asked].number, elapsed_ms))
-  moves = written.moves(watched.presets, cues, [], cues.size, watched.address())
-  time = timeline.instant(cues, [], asked, elapsed_ms)
-  claim shown.level == played.level(0, moves, time) and shown.cue == played.responsible(moves, time)
+  first = one.on(one.show.stage_at(cues[asked].number, elapsed_ms))
+  second = other.on(other.show.stage_at(cues[asked].number, elapsed_ms))
+  claim first.level == second.level and first.cue == second.cue
 
-  shown_as_played(watched, asked, elapsed_ms)
-  turning.turns_change_no_intensity(
-    watched.plot(),
-    watched.turning_ms(),
+  shown_as_played(one, asked, elapsed_ms)
+  shown_as_played(other, asked, elapsed_ms)
+  is_timed(one)
+  is_timed(other)
+  waits = turning.Waits { cues, one_ms: one.turning_ms(), other_ms: other.turning_ms() }
+  turning.waits_change_no_level(
+    one.plot(),
+    other.plot(),
+    waits,
+    one.control,
     cues.size,
     asked,
     elapsed_ms,
   )
-  turning.intensity_runs_as_written(watched.plot(), [], cues.size)
 }
 
 proof fn the_last_to_begin_is_responsible(watched: Watched, count: Size, time: Time) {

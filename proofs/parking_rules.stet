@@ -15,12 +15,6 @@ pub proof fn a_parked_lamp_keeps_its_intensity(watched: Watched, asked: Size, el
   shown_as_played(Watched { ..watched, control: :intensity }, asked, elapsed_ms)
 }
 
-// True if both watch the same control of a lamp with the same number, under the same cues and
-// presets. The shows' other lamps may differ in any way.
-spec fn Watched.is_cued_like(self, other: Watched) -> Bool {
-  @cues == other.cues and @presets == other.presets and @address() == other.address()
-}
-
 // A lamp's levels, and the cues responsible, don't depend on the other lamps. So parking one of
 // those changes nothing, even if that drops a turn that a GO used to wait for.
 pub proof fn parking_changes_no_other_lamp(
@@ -67,31 +61,4 @@ pub proof fn a_parked_head_follows_the_cues(
   claim first.level == second.level and first.cue == second.cue
 
   shown_alike(parked, released, asked, elapsed_ms)
-}
-
-proof fn shown_alike(one: Watched, other: Watched, asked: Size, elapsed_ms: Int) {
-  cues = one.cues
-
-  require one.is_cued_like(other), one.plot().wants_turns_like(other.plot())
-  require one.plot().parked(one.control) == other.plot().parked(one.control)
-  require asked < cues.size, elapsed_ms >= 0
-
-  first = one.on(one.show.stage_at(cues[asked].number, elapsed_ms))
-  second = other.on(other.show.stage_at(cues[asked].number, elapsed_ms))
-  claim first.level == second.level and first.cue == second.cue
-
-  shown_as_played(one, asked, elapsed_ms)
-  shown_as_played(other, asked, elapsed_ms)
-  is_timed(one)
-  is_timed(other)
-  waits = turning.Waits { cues, one_ms: one.turning_ms(), other_ms: other.turning_ms() }
-  turning.moves_keep_step(one.plot(), other.plot(), waits, one.control, cues.size)
-  turning.waits_change_no_level(
-    waits,
-    one.home(),
-    one.moves(cues.size),
-    other.moves(cues.size),
-    asked,
-    elapsed_ms,
-  )
 }

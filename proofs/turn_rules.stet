@@ -142,7 +142,7 @@ pub proof fn travel_times_change_no_intensity(
 ) {
   cues = one.cues
 
-  require other.cues == cues, other.presets == one.presets, other.address() == one.address()
+  require one.is_cued_like(other)
   require other.plot().parked(:intensity) == one.plot().parked(:intensity)
   require one.control is :intensity, asked < cues.size, elapsed_ms >= 0
 
@@ -150,13 +150,7 @@ pub proof fn travel_times_change_no_intensity(
   second = other.on(other.show.stage_at(cues[asked].number, elapsed_ms))
   claim first.level == second.level and first.cue == second.cue
 
-  if one.plot().parked(:intensity) is none {
-    intensity_is_as_written(one, asked, elapsed_ms)
-    intensity_is_as_written(other, asked, elapsed_ms)
-  } else {
-    shown_as_played(one, asked, elapsed_ms)
-    shown_as_played(other, asked, elapsed_ms)
-  }
+  shown_alike(one, other, asked, elapsed_ms)
 }
 
 // True if the cue's turn has begun by this time, and the cue hasn't started.

@@ -46,32 +46,6 @@ pub proof fn compare_cues(cues: [Cue], turning_ms: [Int], first: Int, second: In
   }
 }
 
-// How far the cue has got by this time. It's -1 before the cue starts, and stops at its end.
-pub spec fn progress(cues: [Cue], turning_ms: [Int], index: Int, time: Int) -> Int {
-  require 0 <= index < cues.size
-
-  max(-1, min(time - times(cues, turning_ms, index).start, length(cues[index].parts)))
-}
-
-// Wherever a question jumps to, each cue has got just as far as it would have with no turns.
-pub proof fn turns_change_no_progress(
-  cues: [Cue],
-  turning_ms: [Int],
-  index: Int,
-  asked: Int,
-  elapsed_ms: Int,
-) {
-  require 0 <= index < cues.size, 0 <= asked < cues.size, elapsed_ms >= 0
-
-  claim progress(cues, turning_ms, index, instant(cues, turning_ms, asked, elapsed_ms))
-    == progress(cues, [], index, instant(cues, [], asked, elapsed_ms))
-
-  starts_with_its_go(cues, turning_ms, index)
-  starts_with_its_go(cues, turning_ms, asked)
-  compare_cues(cues, turning_ms, index, asked)
-  compare_cues(cues, [], index, asked)
-}
-
 // No time falls between one sequence's rest and the next GO.
 pub proof fn no_time_is_skipped(cues: [Cue], index: Int, last: Int, time: Int) {
   require 0 <= index < cues.size, 0 <= last < cues.size, time <= times(cues, [], last).all_ended

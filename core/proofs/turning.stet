@@ -116,64 +116,6 @@ pub spec fn LampPlot.is_timed_by(self, turning_ms: [Int]) -> Bool {
     and valid.can_be_timed(@cues, [])
 }
 
-// What the last of `count` cues does to the intensity.
-proof fn intensity_step(plot: LampPlot, turning_ms: [Int], count: Size, time: Int) {
-  require 0 < count <= plot.cues.size, valid.can_be_timed(plot.cues, turning_ms)
-
-  index = count - 1
-  before = plot.moves(turning_ms, :intensity, index)
-  after = plot.moves(turning_ms, :intensity, count)
-  progress = timeline.progress(plot.cues, turning_ms, index, time)
-  claim if plot.change(:intensity, index) is some(change) and progress >= change.delay_ms {
-    from = played.level(0, before, timeline.instant(plot.cues, turning_ms, index, change.delay_ms))
-    played.responsible(after, time) == plot.cues[index].number
-      and played.level(0, after, time) == faded(from, change, progress - change.delay_ms)
-  } else {
-    played.responsible(after, time) == played.responsible(before, time)
-      and played.level(0, after, time) == played.level(0, before, time)
-  }
-}
-
-spec fn faded(from: Int, change: Change, elapsed_ms: Int) -> Int {
-  opaque
-
-  require elapsed_ms >= 0
-
-  if elapsed_ms >= change.fade_ms { return change.level }
-  from + (change.level - from) * elapsed_ms / change.fade_ms
-}
-
-pub proof fn turns_change_no_intensity(
-  plot: LampPlot,
-  turning_ms: [Int],
-  count: Size,
-  asked: Size,
-  elapsed_ms: Int,
-) {
-  require count <= plot.cues.size, asked < plot.cues.size, elapsed_ms >= 0
-  require valid.can_be_timed(plot.cues, turning_ms), valid.can_be_timed(plot.cues, [])
-
-  moves = plot.moves(turning_ms, :intensity, count)
-  time = timeline.instant(plot.cues, turning_ms, asked, elapsed_ms)
-  plain_moves = plot.moves([], :intensity, count)
-  plain_time = timeline.instant(plot.cues, [], asked, elapsed_ms)
-  claim played.level(0, moves, time) == played.level(0, plain_moves, plain_time)
-  claim played.responsible(moves, time) == played.responsible(plain_moves, plain_time)
-
-  if count > 0 {
-    last = count - 1
-    timeline.turns_change_no_progress(plot.cues, turning_ms, last, asked, elapsed_ms)
-    intensity_step(plot, turning_ms, count, time)
-    intensity_step(plot, [], count, plain_time)
-    turns_change_no_intensity(plot, turning_ms, last, asked, elapsed_ms)
-
-    // The last cue's fade starts from the same level too.
-    if plot.change(:intensity, last) is some(change) {
-      turns_change_no_intensity(plot, turning_ms, last, last, change.delay_ms)
-    }
-  }
-}
-
 proof fn intensity_is_left(plot: LampPlot, count: Size, time: Int) {
   require count <= plot.cues.size, valid.can_be_timed(plot.cues, [])
   require count == 0 or timeline.times(plot.cues, [], count - 1).all_ended <= time
@@ -353,7 +295,8 @@ pub proof fn is_dark_while_turning(
     stops_in_time(plot, turning_ms, index)
     later_cues_wait(plot, turning_ms, index, cues.size, time)
     prove timeline.instant(cues, turning_ms, now.go, now.elapsed_ms) == time
-    turns_change_no_intensity(plot, turning_ms, index, now.go, now.elapsed_ms)
+    waits = Waits { cues, one_ms: turning_ms, other_ms: [] }
+    waits_change_no_level(plot, plot, waits, :intensity, index, now.go, now.elapsed_ms)
     begins_among_earlier_cues(plot, index)
     stays_dark(plot, index, now)
   }

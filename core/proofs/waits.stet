@@ -1,4 +1,5 @@
-// Lemmas that compare a lamp in two shows, whose GOs wait for different turns.
+// Proves that how long the GOs wait for turns changes no level, by comparing a lamp in two shows.
+// The rules about travel times, about parking and that a turn is never seen all rest on this.
 
 part of turning
 
@@ -12,6 +13,54 @@ pub spec fn LampPlot.wants_turns_like(self, other: LampPlot) -> Bool {
     and @lamp.number == other.lamp.number
     and @lamp.home == other.lamp.home
     and every index in 0..@cues.size { @turn_length(index) == other.turn_length(index) }
+}
+
+// True if the two lamps' control is cued alike, so that only the waits tell its two shows apart.
+// No turn moves an intensity, so for that the lamps needn't want the same turns.
+pub spec fn Waits.are_all_that_differs(
+  self,
+  one: LampPlot,
+  other: LampPlot,
+  control: Control,
+) -> Bool {
+  one.cues == @cues
+    and other.cues == @cues
+    and one.presets == other.presets
+    and one.lamp.number == other.lamp.number
+    and valid.can_be_timed(@cues, @one_ms)
+    and valid.can_be_timed(@cues, @other_ms)
+    and (control is :intensity
+      or (one.wants_turns_like(other)
+        and one.is_timed_by(@one_ms)
+        and other.is_timed_by(@other_ms)))
+}
+
+// Wherever a question jumps to, the first `count` cues give the control the same level in both
+// shows, and the same cue is responsible.
+pub proof fn waits_change_no_level(
+  one: LampPlot,
+  other: LampPlot,
+  waits: Waits,
+  control: Control,
+  count: Size,
+  asked: Int,
+  elapsed_ms: Int,
+) {
+  cues = waits.cues
+
+  require waits.are_all_that_differs(one, other, control), count <= cues.size
+  require 0 <= asked < cues.size, elapsed_ms >= 0
+
+  home = written.home(one.lamp, control)
+  first = one.moves(waits.one_ms, control, count)
+  second = other.moves(waits.other_ms, control, count)
+  one_time = timeline.instant(cues, waits.one_ms, asked, elapsed_ms)
+  other_time = timeline.instant(cues, waits.other_ms, asked, elapsed_ms)
+  claim played.level(home, first, one_time) == played.level(home, second, other_time)
+  claim played.responsible(first, one_time) == played.responsible(second, other_time)
+
+  moves_keep_step(one, other, waits, control, count)
+  moves_in_step_play_alike(waits, home, first, second, asked, elapsed_ms)
 }
 
 proof fn turns_begin_alike(one: LampPlot, other: LampPlot, index: Size) {
@@ -47,19 +96,18 @@ spec fn Waits.is_in_step(self, one: Move, other: Move) -> Bool {
   any index in 0..@cues.size { @is_in_step_from(index, one, other) }
 }
 
-pub spec fn Waits.are_in_step(self, one: [Move], other: [Move]) -> Bool {
+spec fn Waits.are_in_step(self, one: [Move], other: [Move]) -> Bool {
   one.size == other.size and every at in 0..one.size { @is_in_step(one[at], other[at]) }
 }
 
-pub proof fn moves_keep_step(
+proof fn moves_keep_step(
   one: LampPlot,
   other: LampPlot,
   waits: Waits,
   control: Control,
   count: Size,
 ) {
-  require one.wants_turns_like(other), waits.cues == one.cues, count <= one.cues.size
-  require one.is_timed_by(waits.one_ms), other.is_timed_by(waits.other_ms)
+  require waits.are_all_that_differs(one, other, control), count <= one.cues.size
 
   claim waits.are_in_step(
     one.moves(waits.one_ms, control, count),
@@ -79,16 +127,18 @@ proof fn one_cue_keeps_step(
   control: Control,
   index: Size,
 ) {
-  require one.wants_turns_like(other), waits.cues == one.cues, index < one.cues.size
-  require one.is_timed_by(waits.one_ms), other.is_timed_by(waits.other_ms)
+  require waits.are_all_that_differs(one, other, control), index < one.cues.size
 
   first = one.placed(waits.one_ms, control, index)
   second = other.placed(waits.other_ms, control, index)
   claim waits.are_in_step(first, second)
 
-  turns_begin_alike(one, other, index)
-  stops_in_time(one, waits.one_ms, index)
-  stops_in_time(other, waits.other_ms, index)
+  if control is not :intensity {
+    turns_begin_alike(one, other, index)
+    stops_in_time(one, waits.one_ms, index)
+    stops_in_time(other, waits.other_ms, index)
+  }
+
   if one.change(control, index) is not none {
     if control is not :intensity and one.made_turn(index) is some(turn) {
       prove waits.is_in_step_from(turn.start.go, first[0], second[0])
@@ -99,8 +149,7 @@ proof fn one_cue_keeps_step(
   }
 }
 
-// Wherever a question jumps to, each move has got equally far in both shows.
-pub proof fn waits_change_no_level(
+proof fn moves_in_step_play_alike(
   waits: Waits,
   home: Level,
   one: [Move],
@@ -120,7 +169,7 @@ pub proof fn waits_change_no_level(
 
   if one.size > 0 {
     last = one.size - 1
-    waits_change_no_level(waits, home, one[..last], other[..last], asked, elapsed_ms)
+    moves_in_step_play_alike(waits, home, one[..last], other[..last], asked, elapsed_ms)
     prove waits.is_in_step(one[last], other[last])
     found = range_list(0, cues.size)
       .first_where(index => waits.is_in_step_from(index, one[last], other[last]))
@@ -129,11 +178,12 @@ pub proof fn waits_change_no_level(
 
       // The last move starts from the same level too.
       delay_ms = one[last].start - timeline.times(cues, waits.one_ms, index).start
-      waits_change_no_level(waits, home, one[..last], other[..last], index, delay_ms)
+      moves_in_step_play_alike(waits, home, one[..last], other[..last], index, delay_ms)
     }
   }
 }
 
+// Wherever a question jumps to, a move has got equally far in both shows.
 proof fn waits_change_no_progress(
   waits: Waits,
   index: Int,
