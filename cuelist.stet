@@ -162,7 +162,7 @@ export fn Show.timings(self) -> List<CueTiming> {
 // order. A cue's lamps are in the order that they were given to `compile`, whatever their numbers.
 export fn Show.lit_swivels(self) -> List<LitSwivel> { swivels.find_all(@schedule, @lamps) }
 
-// Lists every turn that a cue wants, whether or not there's time to make it. The list is in cue
+// Lists every turn that a cue wants, whether or not there's time for it. The list is in cue
 // order, and a cue's lamps are in the order that they were given to `compile`.
 export fn Show.turns(self) -> List<WantedTurn> {
   turn_report.list_all(@schedule, @lamps, @turns_by_lamp)

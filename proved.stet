@@ -145,7 +145,7 @@ spec fn Watched.instant(self, asked: Int, elapsed_ms: Int) -> Int {
 
 spec data TimedChange { start: Int, fade_ms: Milliseconds, level: Level }
 
-// What the cue does to the control, and when. A whole turn counts as its cue's change, made early.
+// What the cue does to the control, and when. A whole turn counts as its cue's change, run early.
 // No cue does anything to a parked intensity.
 spec fn Watched.change_in(self, index: Size) -> TimedChange? {
   require index < @cues.size
@@ -166,8 +166,8 @@ spec fn Watched.early_part(self, index: Size) -> TimedChange? {
   require index < @cues.size
 
   change = try written.change(@presets, @cues[index], @address())
-  turn = try @plot().made_turn(index)
-  if @control is :intensity or turn.late_ms == 0 { return none }
+  turn = try @plot().turn_that_runs(index)
+  if @control is :intensity or turn.is_whole() { return none }
 
   start = timeline.time_of(@cues, @turning_ms(), turn.start)
   TimedChange { start, fade_ms: turn.length_ms, level: change.level }

@@ -1,4 +1,4 @@
-// Puts a lamp's changes on the timeline, with its turns made.
+// Puts a lamp's changes on the timeline, along with the turns that run.
 
 import ./plot { Aim, Control }
 import ./rig { LampChanges }
@@ -64,7 +64,7 @@ fn place(
 
     proof turning.nothing_between(plot, turning_ms, control, done)
     move = as_written(asked, schedule)
-    if control is not :intensity and turns.get(asked.index) is some(turn) and turn.is_made() {
+    if control is not :intensity and turns.get(asked.index) is some(turn) and turn.runs() {
       proof turning.stops_in_time(plot, turning_ms, asked.index)
       start = schedule.time_of(turn.start)
       cut_ms = Milliseconds(turn.late_ms)

@@ -41,7 +41,7 @@ pub data Part {
   settings: List<Setting> = [],
   // A cue's own settings beat its presets, and a later preset beats an earlier one, across parts.
   recalls: List<Recall> = [],
-  // True for a sweep that's meant to be seen. Its pans and tilts are never made early, in the dark.
+  // True for a sweep that's meant to be seen. Its pans and tilts never run early, in the dark.
   is_live: Bool = false,
 }
 

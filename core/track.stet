@@ -10,7 +10,7 @@ pub data Move {
   start: Time,
   duration: Milliseconds,
   target: Level,
-  // How much of the end of the fade isn't made. The control stops wherever it has got to.
+  // How much of the end of the fade doesn't run. The control stops wherever it has got to.
   cut_ms: Milliseconds = 0,
 } where is_valid_timing(start, duration, cut_ms)
 

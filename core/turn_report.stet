@@ -9,8 +9,9 @@ import ./units { CueNumber }
 // A cue's wish to have a lamp aimed before it comes up.
 pub data WantedTurn { cue: CueNumber, lamp: LampNumber, length_ms: Int, outcome: TurnOutcome }
 
-// A turn that doesn't fit says how many milliseconds too late it would end. If that's less than its
-// length, it's cut short when its cue starts. Otherwise, none of it is made.
+// A turn is `made` if the whole of it fits. One that doesn't fit says how many milliseconds too
+// late it would end. If that's less than its length, it's cut short when its cue starts. Otherwise,
+// none of it runs.
 pub type TurnOutcome = made(TurnStart) | too_late(Int)
 
 // Where to jump to see a turn begin: the latest cue to have started then, and the time into it.

@@ -1,5 +1,5 @@
 // Says which turns the written cues want, when each begins, and what that makes of a lamp's moves.
-// None of this is built. The turns that are planned and made are proved to agree with it.
+// None of this is built. The turns that are planned and run are proved to agree with it.
 //
 // `index` is a cue's position in the list.
 
@@ -105,7 +105,8 @@ pub spec fn LampPlot.goes_dark(self, index: Int) -> Mark {
   timeline.mark_at(@cues, max(dark_from(moves, end_of_time), put_out_from(moves)))
 }
 
-// When the last of the earlier cues' changes to the control ends, with their own turns made.
+// When the last of the earlier cues' changes to the control ends. If it has a whole turn, that's
+// when the turn ends.
 pub spec fn LampPlot.free_from(self, control: Control, index: Int) -> Mark {
   require 0 <= index < @cues.size
   decreases (index, 0)
@@ -113,12 +114,17 @@ pub spec fn LampPlot.free_from(self, control: Control, index: Int) -> Mark {
   claim 0 <= result.go < @cues.size and result.elapsed_ms >= 0
 
   last = @changes_before(control, index).last() else return Mark { go: 0, elapsed_ms: 0 }
-  if @turn(last.index) is some(turn) and turn.late_ms == 0 { return turn.end() }
+  if @turn(last.index) is some(turn) and turn.is_whole() { return turn.end() }
   timeline.mark_in(@cues, last.index, last.change.delay_ms + last.change.fade_ms)
 }
 
-// It's made whole if it's 0 ms late.
+// `late_ms` is how long after its cue starts it would end, or 0 if it's in time.
 pub spec data PlottedTurn { start: Mark, length_ms: Milliseconds, late_ms: Int }
+
+pub spec fn PlottedTurn.is_whole(self) -> Bool { @late_ms == 0 }
+
+// True if it begins before its cue starts, and stops when that happens.
+pub spec fn PlottedTurn.is_cut_short(self) -> Bool { not @is_whole() and @late_ms < @length_ms }
 
 pub spec fn PlottedTurn.end(self) -> Mark {
   Mark { go: @start.go, elapsed_ms: @start.elapsed_ms + @length_ms }
@@ -159,15 +165,15 @@ pub spec fn LampPlot.turn(self, index: Int) -> PlottedTurn? {
 pub spec fn LampPlot.whole_turn(self, index: Int) -> PlottedTurn? {
   require 0 <= index < @cues.size
 
-  if @turn(index) is some(turn) and turn.late_ms == 0 { turn } else { none }
+  if @turn(index) is some(turn) and turn.is_whole() { turn } else { none }
 }
 
-// The cue's turn, if it's whole or is cut short. It isn't made unless it begins before its cue.
-pub spec fn LampPlot.made_turn(self, index: Int) -> PlottedTurn? {
+// A turn doesn't run at all unless it begins before its cue starts.
+pub spec fn LampPlot.turn_that_runs(self, index: Int) -> PlottedTurn? {
   require 0 <= index < @cues.size
 
   turn = try @turn(index)
-  if turn.late_ms == 0 or turn.late_ms < turn.length_ms { turn } else { none }
+  if turn.is_whole() or turn.is_cut_short() { turn } else { none }
 }
 
 // How long after the GO of the cue at `go` this cue's turn ends. It's 0 unless the turn is whole,
@@ -230,12 +236,12 @@ pub spec fn LampPlot.placed(self, turning_ms: [Int], control: Control, index: In
   as_written = written.placed(change, cue, timeline.times(@cues, turning_ms, index).start)
   if control is :intensity { return as_written }
 
-  turn = @made_turn(index) else return as_written
+  turn = @turn_that_runs(index) else return as_written
   if timeline.time_of(@cues, turning_ms, turn.stop()) >= end_of_time { return [] }
   start = timeline.time_of(@cues, turning_ms, turn.start)
   cut_ms = Milliseconds(turn.late_ms)
   early = Move { cue, start, duration: turn.length_ms, target: change.level, cut_ms }
-  if turn.late_ms == 0 { [early] } else { [early] + as_written }
+  if turn.is_whole() { [early] } else { [early] + as_written }
 }
 
 // The moves that the first `count` cues make, in cue order.

@@ -1,4 +1,7 @@
 // Decides which cues want a lamp turned beforehand, in the dark, and when each turn can begin.
+//
+// A turn that's *wanted* may be *whole*, be *cut short* by its cue, or have no time to begin. In
+// the first two cases it *runs*. Only the report says `made`, which is its word for a whole turn.
 
 import ./light { Light }
 import ./moves
@@ -21,7 +24,7 @@ pub data Turn {
 pub fn Turn.is_whole(self) -> Bool { @late_ms == 0 }
 
 // True if it can begin before its cue starts. Unless it's whole, it's cut short when that happens.
-pub fn Turn.is_made(self) -> Bool { @is_whole() or @late_ms < @length_ms }
+pub fn Turn.runs(self) -> Bool { @is_whole() or @late_ms < @length_ms }
 
 // When the whole turn ends, counted from the same GO as its start.
 fn Turn.end_ms(self) -> Int { @start.elapsed_ms + @length_ms }

@@ -35,10 +35,10 @@ proof fn one_more_cue(watched: Watched, count: Size) {
   before = watched.moves(index)
   after = watched.moves(count)
   claim if watched.change_in(index) is some(change) {
-    change.is_made_by(after[after.size - 1], cue, change.start + change.fade_ms)
+    change.is_played_by(after[after.size - 1], cue, change.start + change.fade_ms)
       and if watched.early_part(index) is some(turn) {
         after == before + [after[after.size - 2]] + [after[after.size - 1]]
-          and turn.is_made_by(after[after.size - 2], cue, watched.start_of(index))
+          and turn.is_played_by(after[after.size - 2], cue, watched.start_of(index))
           and turn.start < watched.start_of(index) <= change.start
       } else {
         after == before + [after[after.size - 1]]
@@ -51,7 +51,7 @@ proof fn one_more_cue(watched: Watched, count: Size) {
   turning.stops_in_time(watched.plot(), watched.turning_ms(), index)
 }
 
-spec fn TimedChange.is_made_by(self, move: Move, cue: CueNumber, until: Int) -> Bool {
+spec fn TimedChange.is_played_by(self, move: Move, cue: CueNumber, until: Int) -> Bool {
   (move.cue, move.start, move.duration, move.target) == (cue, @start, @fade_ms, @level)
     and move.end() == until
 }
@@ -166,7 +166,7 @@ proof fn a_lit_change_fits_its_cue(watched: Watched, index: Size, time: Time) {
 
   is_timed(watched)
   turning.stops_in_time(watched.plot(), watched.turning_ms(), index)
-  if watched.plot().made_turn(index) is some(turn) {
+  if watched.plot().turn_that_runs(index) is some(turn) {
     turning.is_dark_while_turning(watched.plot(), watched.turning_ms(), index, turn, time)
   }
 }
@@ -199,7 +199,7 @@ proof fn no_change_outlasts_its_sequence(watched: Watched, asked: Size, index: S
   is_timed(watched)
   turning.stops_in_time(watched.plot(), watched.turning_ms(), index)
   timeline.compare_cues(watched.cues, watched.turning_ms(), index, asked)
-  if watched.plot().made_turn(index) is some(turn) {
+  if watched.plot().turn_that_runs(index) is some(turn) {
     timeline.compare_cues(watched.cues, watched.turning_ms(), turn.start.go, asked)
   }
 }
@@ -226,7 +226,7 @@ proof fn a_turn_starts_from_rest(watched: Watched, index: Size) {
   }
 
   plot = watched.plot()
-  if plot.made_turn(index) is some(turn) {
+  if plot.turn_that_runs(index) is some(turn) {
     is_timed(watched)
     start = timeline.time_of(watched.cues, watched.turning_ms(), turn.start)
     turning.begins_after_the_last_change(plot, watched.turning_ms(), watched.control, index)

@@ -8,7 +8,7 @@ spec data Interval { start: Int, end: Int }
 spec fn Watched.turn_for(self, index: Int) -> Interval? {
   require 0 <= index < @cues.size
 
-  turn = try @plot().made_turn(index)
+  turn = try @plot().turn_that_runs(index)
   start = timeline.time_of(@cues, @turning_ms(), turn.start)
   Interval { start, end: timeline.time_of(@cues, @turning_ms(), turn.stop()) }
 }
@@ -32,15 +32,15 @@ pub proof fn a_turn_is_never_seen(watched: Watched, index: Size, asked: Size, el
   is_timed(watched)
   shown_as_played(Watched { ..watched, control: :intensity }, asked, elapsed_ms)
   turning.stops_in_time(watched.plot(), watched.turning_ms(), index)
-  if watched.plot().made_turn(index) is some(made) {
-    turning.is_dark_while_turning(watched.plot(), watched.turning_ms(), index, made, time)
-    timeline.compare_cues(cues, watched.turning_ms(), made.start.go, asked)
+  if watched.plot().turn_that_runs(index) is some(turn) {
+    turning.is_dark_while_turning(watched.plot(), watched.turning_ms(), index, turn, time)
+    timeline.compare_cues(cues, watched.turning_ms(), turn.start.go, asked)
   }
 }
 
-// A turn is made just if it can begin before its cue starts, and runs until it ends or the cue
+// A turn runs just if it can begin before its cue starts, and goes on until it ends or the cue
 // starts. Only a follow-on or the first cue can be too soon for the whole turn.
-pub proof fn a_turn_is_made_as_far_as_it_fits(watched: Watched, index: Size, turn: PlottedTurn) {
+pub proof fn a_turn_runs_as_far_as_it_fits(watched: Watched, index: Size, turn: PlottedTurn) {
   cues = watched.cues
 
   require index < cues.size, watched.plot().turn(index) == turn
@@ -51,7 +51,7 @@ pub proof fn a_turn_is_made_as_far_as_it_fits(watched: Watched, index: Size, tur
   claim watched.turn_for(index)
     == if start < due { Interval { start, end: min(end, due) } } else { none }
   claim turn.late_ms == max(end - due, 0)
-  claim if index > 0 and cues[index].trigger is :manual { turn.late_ms == 0 }
+  claim if index > 0 and cues[index].trigger is :manual { turn.is_whole() }
 
   is_timed(watched)
   turning.stops_in_time(watched.plot(), watched.turning_ms(), index)
@@ -89,10 +89,10 @@ pub proof fn a_turn_keeps_its_pace(watched: Watched, index: Size, asked: Size, e
     one_more_cue(watched, index + 1)
     holds_through(watched, index, cues.size, time)
     found = played.level(watched.home(), watched.moves(index), turn.start)
-    if (watched.early_part(index) else watched.change_in(index)) is some(made) {
-      prove made.start == turn.start and plot.turn_length(index) == made.fade_ms
-      prove shown.level == found + (made.level - found) * (time - turn.start) / made.fade_ms
-      prove shown.is_moving or made.level == found
+    if (watched.early_part(index) else watched.change_in(index)) is some(fade) {
+      prove fade.start == turn.start and plot.turn_length(index) == fade.fade_ms
+      prove shown.level == found + (fade.level - found) * (time - turn.start) / fade.fade_ms
+      prove shown.is_moving or fade.level == found
     }
 
     a_turn_starts_from_rest(watched, index)
@@ -196,8 +196,8 @@ spec fn Watched.is_reported_by(self, entry: WantedTurn, index: Int) -> Bool {
   turn = @plot().turn(index) else return false
   time = timeline.time_of(@cues, @turning_ms(), turn.start)
   has_outcome = match entry.outcome {
-    :too_late(ms) => turn.late_ms != 0 and ms == turn.late_ms
-    :made(start) => turn.late_ms == 0
+    :too_late(ms) => not turn.is_whole() and ms == turn.late_ms
+    :made(start) => turn.is_whole()
       and (any asked, cue in @cues {
         cue.number == start.cue and @start_of(asked) + start.elapsed_ms == time
       })

@@ -34,7 +34,7 @@ type Desk {
   lamps: List<Lamp>,
   presets: List<Preset>,
   cues: List<Cue>,
-  // The turns to make, in cue order.
+  // The turns to run, in cue order.
   turns: List<Turn>,
   faders: Map<Address, Fader> = Map(),
   waiting: List<(Address, Change)> = [],
@@ -53,24 +53,24 @@ pub fn play(lamps: [Lamp], presets: [Preset], cues: [Cue], pause: Int) -> Record
   released = lamps.map(lamp => Lamp { ..lamp, parked_intensity: none })
   can_go_dark = lamps.filter(lamp => lamp.parked_intensity is none or lamp.parked_intensity == 0)
 
-  var made = List<Turn>(), report = List<WantedTurn>()
+  var running = List<Turn>(), report = List<WantedTurn>()
   for index, cue in cues {
-    earlier = run(released, presets, cues[..index], made, pause)
+    earlier = run(released, presets, cues[..index], running, pause)
     for lamp in can_go_dark {
       turn = earlier.wanted_turn(lamp, cue) else continue
 
       // The way to see if there's time for a turn is to try it.
-      trial = run(lamps, presets, cues[..index + 1], made + [turn], pause)
+      trial = run(lamps, presets, cues[..index + 1], running + [turn], pause)
       time_left = trial.recording.starts[index] - (trial.begins(turn) else panic("not begun"))
       late = turn.fade - time_left
       start = TurnStart { cue: cues[turn.after].number, elapsed_ms: turn.delay }
       outcome: TurnOutcome = if late > 0 { :too_late(late) } else { :made(start) }
       report.push(WantedTurn { cue: cue.number, lamp: lamp.number, length_ms: turn.fade, outcome })
-      if time_left > 0 { made.push(Turn { ..turn, is_cut_short: late > 0 }) }
+      if time_left > 0 { running.push(Turn { ..turn, is_cut_short: late > 0 }) }
     }
   }
 
-  Recording { ..run(lamps, presets, cues, made, pause).recording, turns: report }
+  Recording { ..run(lamps, presets, cues, running, pause).recording, turns: report }
 }
 
 fn run(lamps: [Lamp], presets: [Preset], cues: [Cue], turns: [Turn], pause: Int) -> Desk {

@@ -237,7 +237,7 @@ test "a head that's cut short is still until its cue's delay is up" {
   expect aim_at(show, 3, 1000) == (32767, 7500)
 }
 
-test "a turn that could begin only as its cue starts isn't made, and prepares nothing" {
+test "a turn that could begin only as its cue starts doesn't run, and prepares nothing" {
   show = show_of([on, out, following(up, :after_start(2000))])
   expect show.turns() == [turn(3, 2000, :too_late(2000))]
   expect prepared(show, 2, List.filled_by(9000, ms => ms)).all(cue => cue is none)

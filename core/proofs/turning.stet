@@ -192,7 +192,7 @@ pub proof fn stops_in_time(plot: LampPlot, turning_ms: [Int], index: Size) {
   claim if plot.turn(index) is some(turn) {
     stop = timeline.time_of(plot.cues, turning_ms, turn.stop())
     stop <= timeline.settled(plot.cues, turning_ms, turn.start.go)
-      and if turn.late_ms == 0 { stop <= due.start } else { stop == due.start }
+      and if turn.is_whole() { stop <= due.start } else { stop == due.start }
   }
 
   if plot.turn(index) is some(turn) {
@@ -278,7 +278,7 @@ pub proof fn is_dark_while_turning(
 ) {
   cues = plot.cues
 
-  require index < cues.size, plot.is_timed_by(turning_ms), plot.made_turn(index) == turn
+  require index < cues.size, plot.is_timed_by(turning_ms), plot.turn_that_runs(index) == turn
 
   now = Mark {
     ..turn.start,

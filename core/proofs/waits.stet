@@ -140,9 +140,9 @@ proof fn one_cue_keeps_step(
   }
 
   if one.change(control, index) is not none {
-    if control is not :intensity and one.made_turn(index) is some(turn) {
+    if control is not :intensity and one.turn_that_runs(index) is some(turn) {
       prove waits.is_in_step_from(turn.start.go, first[0], second[0])
-      if turn.late_ms > 0 { prove waits.is_in_step_from(index, first[1], second[1]) }
+      if turn.is_cut_short() { prove waits.is_in_step_from(index, first[1], second[1]) }
     } else {
       prove waits.is_in_step_from(index, first[0], second[0])
     }
