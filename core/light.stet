@@ -1,4 +1,5 @@
-// Keeps track of when one lamp is lit, as its cues are added one by one. A Track could say too, but
+// Keeps track of when one lamp is lit, and of when it's put out, as its cues are added one by one.
+// A turn waits until the lamp is both dark and put out. A Track could say when it's dark too, but
 // only by searching back through every fade that has left the lamp dark.
 
 import ./played
@@ -9,12 +10,12 @@ import ./units { Time, end_of_time }
 // It doesn't include its end.
 data Span { start: Time, end: Time } where start < end
 
-// The times at which the intensity is above 0.
 pub type Light {
+  // The times at which the intensity is above 0.
   spans: List<Span>,
   // When the first move to 0 begins, of those added since the last one that brings the lamp up.
   // It's 0 if none has brought it up, and the end of time if nothing has put it out.
-  pub readonly put_out_from: Time = 0,
+  put_out_from: Time = 0,
   // The intensity's moves that have been added.
   pub readonly moves: ProofOnly<List<Move>> = proof_only([]),
 }
@@ -38,8 +39,16 @@ pub fn Light.new() -> Light {
   Light { spans: [] }
 }
 
+// A lamp that's taken over before it has lit is dark all along. But until that happens it's due to
+// light, and the takeover may be an early GO, which mustn't start a turn in the past.
+pub fn Light.dark_and_out_from(self) -> Time {
+  claim result == turning.dark_and_out_from(@moves)
+
+  max(@dark_from(), @put_out_from)
+}
+
 // Returns the first time from which the intensity stays 0, or the end of time if it never does.
-pub fn Light.dark_from(self) -> Time {
+fn Light.dark_from(self) -> Time {
   claim result == turning.dark_from(@moves, end_of_time)
 
   @spans.last()?.end else 0

@@ -97,12 +97,17 @@ pub spec fn put_out_from(moves: [Move]) -> Int {
   min(put_out_from(moves[..moves.size - 1]), last.start)
 }
 
-// When the earlier cues have begun to put the lamp out, and have left it dark for good.
-pub spec fn LampPlot.goes_dark(self, index: Int) -> Mark {
+// When the moves have left the lamp dark for good, and have begun to put it out.
+pub spec fn dark_and_out_from(moves: [Move]) -> Int {
+  max(dark_from(moves, end_of_time), put_out_from(moves))
+}
+
+// The same for the cues before this one, as a mark. Its turn can't begin any sooner.
+pub spec fn LampPlot.dark_and_out(self, index: Int) -> Mark {
   require 0 <= index < @cues.size
 
   moves = written.moves(@presets, @cues, [], index, @address(:intensity))
-  timeline.mark_at(@cues, max(dark_from(moves, end_of_time), put_out_from(moves)))
+  timeline.mark_at(@cues, dark_and_out_from(moves))
 }
 
 // When the last of the earlier cues' changes to the control ends. If it has a whole turn, that's
@@ -149,7 +154,7 @@ pub spec fn LampPlot.turn(self, index: Int) -> PlottedTurn? {
   claim result is none or @change(:pan, index) is not none or @change(:tilt, index) is not none
 
   length_ms = try @turn_length(index)
-  start = later(@goes_dark(index), later(@free_from(:pan, index), @free_from(:tilt, index)))
+  start = later(@dark_and_out(index), later(@free_from(:pan, index), @free_from(:tilt, index)))
 
   // A GO waits for the turns that begin before it, and a follow-on doesn't.
   due = timeline.mark_in(@cues, index, 0)

@@ -134,12 +134,9 @@ fn wanted(
 
   length_ms = Milliseconds((Int(travel_ms) * distance).ceil_div(65535))
   proof turning.intensity_runs_as_written(plot, [], slot.index)
-
-  // A lamp that's taken over before it has lit is dark all along. But until that happens it's due
-  // to light, and the takeover may be an early GO, which mustn't start a turn in the past.
-  goes_dark = schedule.instant_at(max(light.dark_from(), light.put_out_from))
-  prove goes_dark.mark() == plot.goes_dark(slot.index)
-  start = max(goes_dark, max(pan.free_from, tilt.free_from))
+  dark_and_out = schedule.instant_at(light.dark_and_out_from())
+  prove dark_and_out.mark() == plot.dark_and_out(slot.index)
+  start = max(dark_and_out, max(pan.free_from, tilt.free_from))
 
   // A turn can't be late if there's a GO to wait for it.
   due = schedule.instant_in(slot, slot.start)

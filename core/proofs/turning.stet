@@ -137,26 +137,26 @@ proof fn is_put_out_in_time(plot: LampPlot, count: Size) {
   if count > 0 { is_put_out_in_time(plot, count - 1) }
 }
 
-// A lamp that the earlier cues leave at 0 goes dark during one of them, and stays dark.
-proof fn goes_dark_for_good(plot: LampPlot, index: Size, time: Int) {
+// A lamp that the earlier cues leave at 0 is dark and out during one of them, and stays dark.
+proof fn is_dark_and_out_for_good(plot: LampPlot, index: Size, time: Int) {
   require index < plot.cues.size, valid.can_be_timed(plot.cues, []), plot.comes_up(index)
 
   moves = plot.moves([], :intensity, index)
-  dark = max(dark_from(moves, end_of_time), put_out_from(moves))
-  latest = timeline.latest(plot.cues, [], plot.cues.size, dark)
+  out = dark_and_out_from(moves)
+  latest = timeline.latest(plot.cues, [], plot.cues.size, out)
   previous = max(index - 1, 0)
-  claim plot.goes_dark(index) == timeline.mark_at(plot.cues, dark)
+  claim plot.dark_and_out(index) == timeline.mark_at(plot.cues, out)
   claim timeline.times(plot.cues, [], latest).go <= timeline.times(plot.cues, [], previous).go
-  claim dark <= timeline.settled(plot.cues, [], latest) + 1
-  claim if time >= dark { played.level(0, moves, time) == 0 }
+  claim out <= timeline.settled(plot.cues, [], latest) + 1
+  claim if time >= out { played.level(0, moves, time) == 0 }
 
   ended = timeline.times(plot.cues, [], previous).all_ended
   intensity_runs_as_written(plot, [], index)
   intensity_is_left(plot, index, max(ended, dark_from(moves, end_of_time) - 1))
   is_put_out_in_time(plot, index)
 
-  // So it goes dark within a sequence, and not after the last one.
-  timeline.no_time_is_skipped(plot.cues, latest, previous, dark)
+  // So that happens within a sequence, and not after the last one.
+  timeline.no_time_is_skipped(plot.cues, latest, previous, out)
   timeline.compare_cues(plot.cues, [], latest, previous)
 }
 
@@ -171,7 +171,7 @@ pub proof fn begins_among_earlier_cues(plot: LampPlot, index: Size) {
   }
 
   if plot.turn(index) is not none {
-    goes_dark_for_good(plot, index, 0)
+    is_dark_and_out_for_good(plot, index, 0)
     if plot.changes_before(:pan, index).last() is some(last) {
       begins_among_earlier_cues(plot, last.index)
       timeline.sequences_are_apart(plot.cues, [], last.index, index - 1)
@@ -257,10 +257,10 @@ pub proof fn later_turns_wait(plot: LampPlot, turning_ms: [Int], index: Size, ot
 
   if plot.turn(index) is not none and plot.turn(other) is some(next) {
     is_put_out_later(plot, index, other)
-    goes_dark_for_good(plot, other, 0)
+    is_dark_and_out_for_good(plot, other, 0)
     moves = plot.moves([], :intensity, other)
-    dark = max(dark_from(moves, end_of_time), put_out_from(moves))
-    latest = timeline.latest(cues, [], cues.size, dark)
+    out = dark_and_out_from(moves)
+    latest = timeline.latest(cues, [], cues.size, out)
     timeline.sequences_are_apart(cues, [], index, latest)
     prove not next.start.is_before(timeline.mark_in(cues, index, 0))
     begins_among_earlier_cues(plot, other)
@@ -307,15 +307,15 @@ proof fn stays_dark(plot: LampPlot, index: Size, now: Mark) {
 
   require index < cues.size, valid.can_be_timed(cues, []), plot.comes_up(index)
   require 0 <= now.go < cues.size, now.go == timeline.times(cues, [], now.go).go
-  require now.elapsed_ms >= 0, not now.is_before(plot.goes_dark(index))
+  require now.elapsed_ms >= 0, not now.is_before(plot.dark_and_out(index))
 
   moves = plot.moves([], :intensity, index)
   time = timeline.instant(cues, [], now.go, now.elapsed_ms)
   claim played.level(0, moves, time) == 0
 
-  goes_dark_for_good(plot, index, time)
-  dark = max(dark_from(moves, end_of_time), put_out_from(moves))
-  latest = timeline.latest(cues, [], cues.size, dark)
+  is_dark_and_out_for_good(plot, index, time)
+  out = dark_and_out_from(moves)
+  latest = timeline.latest(cues, [], cues.size, out)
   timeline.compare_cues(cues, [], latest, now.go)
 }
 
