@@ -3,7 +3,7 @@
 
 import ./plot { Cue, Part, Trigger }
 import ./problem { BadQuestion, Problem }
-import ./timeline { Mark }
+import ./timeline { PlottedMark }
 import ./units { CueNumber, Time, end_of_time }
 import ./valid
 
@@ -249,27 +249,27 @@ fn Schedule.find(self, cue: CueNumber) -> Slot? {
 
 // A time that's counted from the GO of the manual cue at position `go`. Unlike a Time, it stays the
 // same however long each GO has to wait for turns.
-pub data Instant { go: Size, elapsed_ms: Time }
+pub data Mark { go: Size, elapsed_ms: Time }
 
-pub Instant is Ordered
+pub Mark is Ordered
 
-pub spec fn Instant.mark(self) -> Mark { Mark { go: @go, elapsed_ms: @elapsed_ms } }
+pub spec fn Mark.plotted(self) -> PlottedMark { PlottedMark { go: @go, elapsed_ms: @elapsed_ms } }
 
-pub fn Schedule.instant_at(self, time: Time) -> Instant {
+pub fn Schedule.mark_at(self, time: Time) -> Mark {
   proved require @slots.size > 0 and @slots[0].start <= time
 
-  @instant_in(@latest_at(time), time)
+  @mark_in(@latest_at(time), time)
 }
 
 // This is quicker, if the time is known to be during the slot's cue.
-pub fn Schedule.instant_in(self, slot: Slot, time: Time) -> Instant {
+pub fn Schedule.mark_in(self, slot: Slot, time: Time) -> Mark {
   proved require @slots.has(slot) and slot.start <= time
 
-  Instant { go: slot.go, elapsed_ms: time - @slots[slot.go].start }
+  Mark { go: slot.go, elapsed_ms: time - @slots[slot.go].start }
 }
 
-pub fn Schedule.time_of(self, instant: Instant) -> Int {
-  proved require instant.go < @slots.size
+pub fn Schedule.time_of(self, mark: Mark) -> Int {
+  proved require mark.go < @slots.size
 
-  @slots[instant.go].start + instant.elapsed_ms
+  @slots[mark.go].start + mark.elapsed_ms
 }

@@ -22,7 +22,7 @@ test "a turn that would end past the timeline's limit is refused" {
   expect Schedule.new(cues, [0, end_of_time - 2]) fails :show_too_long(_)
 }
 
-test "a GO waits for turns and a follow-on doesn't, which leaves each instant the same" {
+test "a GO waits for turns and a follow-on doesn't, which leaves each mark the same" {
   cues = [
     Cue { number: 1 },
     Cue { number: 2, trigger: :after_end(10) },
@@ -34,7 +34,7 @@ test "a GO waits for turns and a follow-on doesn't, which leaves each instant th
   expect waiting.slots.map(slot => slot.start) == [0, 10, 102, 109]
   expect waiting.slots.map(slot => slot.settled) == [100, 100, 109, 109]
 
-  instant = Schedule.new(cues, []).instant_at(19)
-  expect instant == Instant { go: 2, elapsed_ms: 7 }
-  expect waiting.time_of(instant) == 109
+  mark = Schedule.new(cues, []).mark_at(19)
+  expect mark == Mark { go: 2, elapsed_ms: 7 }
+  expect waiting.time_of(mark) == 109
 }

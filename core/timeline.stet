@@ -72,21 +72,21 @@ pub spec fn instant(cues: [Cue], turning_ms: [Int], index: Int, elapsed_ms: Int)
   min(times(cues, turning_ms, index).start + elapsed_ms, settled(cues, turning_ms, index) + 1)
 }
 
-// A time that's counted from the GO of the manual cue at position `go`. It's a schedule's Instant,
+// A time that's counted from the GO of the manual cue at position `go`. It's a schedule's Mark,
 // without the limits.
-pub spec data Mark { go: Int, elapsed_ms: Int }
+pub spec data PlottedMark { go: Int, elapsed_ms: Int }
 
 // Whatever is counted from one GO is over before the next.
-pub spec fn Mark.is_before(self, other: Mark) -> Bool {
+pub spec fn PlottedMark.is_before(self, other: PlottedMark) -> Bool {
   @go < other.go or (@go == other.go and @elapsed_ms < other.elapsed_ms)
 }
 
-pub spec fn later(one: Mark, other: Mark) -> Mark {
+pub spec fn later(one: PlottedMark, other: PlottedMark) -> PlottedMark {
   if one.is_before(other) { other } else { one }
 }
 
 // The mark that's `elapsed_ms` into the cue.
-pub spec fn mark_in(cues: [Cue], index: Int, elapsed_ms: Int) -> Mark {
+pub spec fn mark_in(cues: [Cue], index: Int, elapsed_ms: Int) -> PlottedMark {
   require 0 <= index < cues.size
 
   claim result.elapsed_ms >= elapsed_ms and result.go == times(cues, [], result.go).go by {
@@ -94,7 +94,7 @@ pub spec fn mark_in(cues: [Cue], index: Int, elapsed_ms: Int) -> Mark {
   }
 
   Times { go, start, .. } = times(cues, [], index)
-  Mark { go, elapsed_ms: start + elapsed_ms - times(cues, [], go).start }
+  PlottedMark { go, elapsed_ms: start + elapsed_ms - times(cues, [], go).start }
 }
 
 // The position of the last cue to have started by this time, of the first `count`.
@@ -109,14 +109,14 @@ pub spec fn latest(cues: [Cue], turning_ms: [Int], count: Int, time: Int) -> Int
 }
 
 // The mark for a time in the show as it's played with no turns.
-pub spec fn mark_at(cues: [Cue], time: Int) -> Mark {
+pub spec fn mark_at(cues: [Cue], time: Int) -> PlottedMark {
   require cues.size > 0, time >= 0
 
   index = latest(cues, [], cues.size, time)
   mark_in(cues, index, time - times(cues, [], index).start)
 }
 
-pub spec fn time_of(cues: [Cue], turning_ms: [Int], mark: Mark) -> Int {
+pub spec fn time_of(cues: [Cue], turning_ms: [Int], mark: PlottedMark) -> Int {
   require 0 <= mark.go < cues.size
 
   times(cues, turning_ms, mark.go).start + mark.elapsed_ms

@@ -7,7 +7,7 @@ part proofs/turning, proofs/waits
 
 import ./played
 import ./plot { Control, Cue, Lamp, Preset }
-import ./timeline { Mark, later }
+import ./timeline { PlottedMark, later }
 import ./track { Move }
 import ./units { Level, Milliseconds, end_of_time }
 import ./valid
@@ -103,7 +103,7 @@ pub spec fn dark_and_out_from(moves: [Move]) -> Int {
 }
 
 // The same for the cues before this one, as a mark. Its turn can't begin any sooner.
-pub spec fn LampPlot.dark_and_out(self, index: Int) -> Mark {
+pub spec fn LampPlot.dark_and_out(self, index: Int) -> PlottedMark {
   require 0 <= index < @cues.size
 
   moves = written.moves(@presets, @cues, [], index, @address(:intensity))
@@ -112,32 +112,32 @@ pub spec fn LampPlot.dark_and_out(self, index: Int) -> Mark {
 
 // When the last of the earlier cues' changes to the control ends. If it has a whole turn, that's
 // when the turn ends.
-pub spec fn LampPlot.free_from(self, control: Control, index: Int) -> Mark {
+pub spec fn LampPlot.free_from(self, control: Control, index: Int) -> PlottedMark {
   require 0 <= index < @cues.size
   decreases (index, 0)
 
   claim 0 <= result.go < @cues.size and result.elapsed_ms >= 0
 
-  last = @changes_before(control, index).last() else return Mark { go: 0, elapsed_ms: 0 }
+  last = @changes_before(control, index).last() else return PlottedMark { go: 0, elapsed_ms: 0 }
   if @turn(last.index) is some(turn) and turn.is_whole() { return turn.end() }
   timeline.mark_in(@cues, last.index, last.change.delay_ms + last.change.fade_ms)
 }
 
 // `late_ms` is how long after its cue starts it would end, or 0 if it's in time.
-pub spec data PlottedTurn { start: Mark, length_ms: Milliseconds, late_ms: Int }
+pub spec data PlottedTurn { start: PlottedMark, length_ms: Milliseconds, late_ms: Int }
 
 pub spec fn PlottedTurn.is_whole(self) -> Bool { @late_ms == 0 }
 
 // True if it begins before its cue starts, and stops when that happens.
 pub spec fn PlottedTurn.is_cut_short(self) -> Bool { not @is_whole() and @late_ms < @length_ms }
 
-pub spec fn PlottedTurn.end(self) -> Mark {
-  Mark { go: @start.go, elapsed_ms: @start.elapsed_ms + @length_ms }
+pub spec fn PlottedTurn.end(self) -> PlottedMark {
+  PlottedMark { go: @start.go, elapsed_ms: @start.elapsed_ms + @length_ms }
 }
 
 // When the head stops. A turn that's late is cut short as its cue starts.
-pub spec fn PlottedTurn.stop(self) -> Mark {
-  Mark { go: @start.go, elapsed_ms: @start.elapsed_ms + @length_ms - @late_ms }
+pub spec fn PlottedTurn.stop(self) -> PlottedMark {
+  PlottedMark { go: @start.go, elapsed_ms: @start.elapsed_ms + @length_ms - @late_ms }
 }
 
 // The turn that the cue wants.

@@ -8,14 +8,14 @@ import ./moves
 import ./plot { Control }
 import ./problem { Problem }
 import ./rig { LampChanges }
-import ./schedule { Instant, Schedule, Slot, is_timed_as_played }
+import ./schedule { Mark, Schedule, Slot, is_timed_as_played }
 import ./turning { LampPlot, PlottedTurn }
 import ./units { Level, Milliseconds, end_of_time }
 import ./valid
 import ./written { CueChange }
 
 pub data Turn {
-  start: Instant,
+  start: Mark,
   length_ms: Milliseconds,
   // How long after its cue starts it would end, or 0 if it's in time.
   late_ms: Int,
@@ -33,7 +33,7 @@ fn Turn.end_ms(self) -> Int { @start.elapsed_ms + @length_ms }
 pub type Turns = Map<Size, Turn>
 
 pub spec fn Turn.plotted(self) -> PlottedTurn {
-  PlottedTurn { start: @start.mark(), length_ms: @length_ms, late_ms: @late_ms }
+  PlottedTurn { start: @start.plotted(), length_ms: @length_ms, late_ms: @late_ms }
 }
 
 // True if these are just the turns that the plot's first `count` cues want.
@@ -134,12 +134,12 @@ fn wanted(
 
   length_ms = Milliseconds((Int(travel_ms) * distance).ceil_div(65535))
   proof turning.intensity_runs_as_written(plot, [], slot.index)
-  dark_and_out = schedule.instant_at(light.dark_and_out_from())
-  prove dark_and_out.mark() == plot.dark_and_out(slot.index)
+  dark_and_out = schedule.mark_at(light.dark_and_out_from())
+  prove dark_and_out.plotted() == plot.dark_and_out(slot.index)
   start = max(dark_and_out, max(pan.free_from, tilt.free_from))
 
   // A turn can't be late if there's a GO to wait for it.
-  due = schedule.instant_in(slot, slot.start)
+  due = schedule.mark_in(slot, slot.start)
   late_ms = if start.go < due.go { 0 } else { start.elapsed_ms + length_ms - due.elapsed_ms }
   Turn { start, length_ms, late_ms: max(late_ms, 0) }
 }
@@ -150,7 +150,7 @@ data Axis {
   distance: Level = 0,
   is_live: Bool = false,
   // When the last of the earlier cues' changes ends.
-  free_from: Instant = Instant { go: 0, elapsed_ms: 0 },
+  free_from: Mark = Mark { go: 0, elapsed_ms: 0 },
 }
 
 fn Axis.new(
@@ -169,7 +169,7 @@ fn Axis.new(
 
   claim result.distance == plot.distance(control, index)
   claim result.is_live == plot.is_live(control, index)
-  claim result.free_from.mark() == plot.free_from(control, index)
+  claim result.free_from.plotted() == plot.free_from(control, index)
 
   var axis = Axis {}, from = home
   earlier = changes.partition_point(each => each.index < index)
@@ -177,10 +177,10 @@ fn Axis.new(
   if changes.get(earlier - 1) is some(last) {
     from = last.change.level
     axis.free_from = if whole(turns, last.index) is some(turn) {
-      Instant { ..turn.start, elapsed_ms: turn.end_ms() }
+      Mark { ..turn.start, elapsed_ms: turn.end_ms() }
     } else {
       move = moves.as_written(last, schedule)
-      schedule.instant_in(schedule.slots[last.index], move.start + move.duration)
+      schedule.mark_in(schedule.slots[last.index], move.start + move.duration)
     }
   }
 

@@ -280,7 +280,7 @@ pub proof fn is_dark_while_turning(
 
   require index < cues.size, plot.is_timed_by(turning_ms), plot.turn_that_runs(index) == turn
 
-  now = Mark {
+  now = PlottedMark {
     ..turn.start,
     elapsed_ms: time - timeline.times(cues, turning_ms, turn.start.go).start,
   }
@@ -302,7 +302,7 @@ pub proof fn is_dark_while_turning(
   }
 }
 
-proof fn stays_dark(plot: LampPlot, index: Size, now: Mark) {
+proof fn stays_dark(plot: LampPlot, index: Size, now: PlottedMark) {
   cues = plot.cues
 
   require index < cues.size, valid.can_be_timed(cues, []), plot.comes_up(index)
