@@ -5,7 +5,6 @@
 must not panic
 
 import ./core/lamp { LampState, LampTracks }
-import ./core/moves { LampMoves }
 import ./core/plot { Cue, Lamp, Preset }
 import ./core/problem { BadQuestion, Problem }
 import ./core/rig { Rig }
@@ -124,8 +123,9 @@ fn Show.with_turns(rig: Rig, cues: [Cue], take without_turns: Schedule) -> Show 
     spec plot = LampPlot { lamp: lamps[position], presets, cues }
     proof turning.every_lamp_is_waited_for(lamps, presets, cues, position)
     changes = rig.lamps.value_at(position)
-    moves = LampMoves.new(changes, planned, schedule, proof_only(plot), proof_only(turning_ms))
-    tracks.push(LampTracks.new(rig.lamps.key_at(position), moves))
+    tracks.push(
+      LampTracks.new(changes, planned, schedule, proof_only(plot), proof_only(turning_ms))
+    )
   }
 
   Show { schedule, lamps: tracks, turns_by_lamp }

@@ -1,9 +1,12 @@
 // A compiled lamp, and its state at any time.
 
-import ./moves { LampMoves }
+import ./moves { place }
 import ./plot { Aim, Control, LampNumber }
+import ./rig { LampChanges }
+import ./schedule { Schedule, is_timed_as_played }
 import ./track { Reading, Track }
 import ./turning { LampPlot }
+import ./turns { Turns, are_plotted }
 import ./units { CueNumber, Time }
 
 // A fixed lamp's pan and tilt are 0, with no cue responsible.
@@ -36,33 +39,29 @@ pub spec fn LampTracks.plays(self, plot: LampPlot, turning_ms: [Int]) -> Bool {
   }
 }
 
-pub fn LampTracks.new(number: LampNumber, moves: LampMoves) -> LampTracks {
-  claim result.number == number
-  claim if moves.parked_intensity is some(level) {
-    result.intensity.plays(level, [])
-  } else {
-    result.intensity.plays(0, moves.intensity)
-  }
+pub fn LampTracks.new(
+  changes: LampChanges,
+  turns: Turns,
+  schedule: Schedule,
+  plot: ProofOnly<LampPlot>,
+  turning_ms: ProofOnly<List<Int>>,
+) -> LampTracks {
+  proved require is_timed_as_played(schedule.slots, plot.cues, turning_ms)
+  proved require changes.are_from(plot) and are_plotted(turns, plot, plot.cues.size)
+  proved require plot.is_timed_by(turning_ms)
 
-  claim if moves.home is some(aim) {
-    result.pan.plays(aim.pan, moves.pan) and result.tilt.plays(aim.tilt, moves.tilt)
-  } else {
-    result.pan.plays(0, moves.pan) and result.tilt.plays(0, moves.tilt)
-  }
+  claim result.plays(plot, turning_ms)
 
-  home = moves.home else Aim { pan: 0, tilt: 0 }
-  intensity = if moves.parked_intensity is some(level) {
+  intensity = if changes.lamp.parked_intensity is some(level) {
     Track.new(level, [])
   } else {
-    Track.new(0, moves.intensity)
+    Track.new(0, place(changes.intensity, :intensity, turns, schedule, plot, turning_ms))
   }
 
-  LampTracks {
-    number,
-    intensity,
-    pan: Track.new(home.pan, moves.pan),
-    tilt: Track.new(home.tilt, moves.tilt),
-  }
+  home = changes.lamp.home else Aim { pan: 0, tilt: 0 }
+  pan = Track.new(home.pan, place(changes.pan, :pan, turns, schedule, plot, turning_ms))
+  tilt = Track.new(home.tilt, place(changes.tilt, :tilt, turns, schedule, plot, turning_ms))
+  LampTracks { number: changes.lamp.number, intensity, pan, tilt }
 }
 
 // `latest_cue` is the last cue to have started by this time.

@@ -1,49 +1,15 @@
 // Puts a lamp's changes on the timeline, along with the turns that run.
 
-import ./plot { Aim, Control }
-import ./rig { LampChanges }
+import ./plot { Control }
 import ./schedule { Schedule, is_timed_as_played }
 import ./track { Move }
 import ./turning { LampPlot }
 import ./turns { Turns, are_plotted }
-import ./units { Level, Milliseconds }
+import ./units { Milliseconds }
 import ./written { CueChange }
 
-// One lamp's moves, in cue order.
-pub data LampMoves {
-  home: Aim?,
-  parked_intensity: Level?,
-  intensity: List<Move>,
-  pan: List<Move>,
-  tilt: List<Move>,
-}
-
-pub fn LampMoves.new(
-  lamp: LampChanges,
-  turns: Turns,
-  schedule: Schedule,
-  plot: ProofOnly<LampPlot>,
-  turning_ms: ProofOnly<List<Int>>,
-) -> LampMoves {
-  proved require is_timed_as_played(schedule.slots, plot.cues, turning_ms)
-  proved require lamp.are_from(plot) and are_plotted(turns, plot, plot.cues.size)
-  proved require plot.is_timed_by(turning_ms)
-
-  claim result.home == lamp.home and result.parked_intensity == lamp.parked_intensity
-  claim result.intensity == plot.moves(turning_ms, :intensity, plot.cues.size)
-  claim result.pan == plot.moves(turning_ms, :pan, plot.cues.size)
-  claim result.tilt == plot.moves(turning_ms, :tilt, plot.cues.size)
-
-  LampMoves {
-    home: lamp.home,
-    parked_intensity: lamp.parked_intensity,
-    intensity: place(lamp.intensity, :intensity, turns, schedule, plot, turning_ms),
-    pan: place(lamp.pan, :pan, turns, schedule, plot, turning_ms),
-    tilt: place(lamp.tilt, :tilt, turns, schedule, plot, turning_ms),
-  }
-}
-
-fn place(
+// Returns one control's moves, in cue order.
+pub fn place(
   changes: [CueChange],
   control: Control,
   turns: Turns,

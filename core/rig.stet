@@ -1,19 +1,16 @@
 // Checks the plot's settings against its lamps, and sorts what the cues change by lamp and by
 // control.
 
-import ./plot { Aim, Control, Cue, Lamp, LampNumber, Part, Preset, PresetNumber, Recall, Setting }
+import ./plot { Control, Cue, Lamp, LampNumber, Part, Preset, PresetNumber, Recall, Setting }
 import ./problem { BadRecall, BadSetting, LampNotInPreset, Problem, Source }
 import ./schedule { Slot }
 import ./turning { LampPlot }
-import ./units { Level, Milliseconds }
 import ./valid
 import ./written { Address, Change, CueChange }
 
-// One lamp's changes, in cue order. A cue has at most one in each list.
+// A lamp and its changes, in cue order. A cue has at most one in each list.
 pub data LampChanges {
-  home: Aim?,
-  travel_ms: Milliseconds?,
-  parked_intensity: Level?,
+  lamp: Lamp,
   intensity: List<CueChange> = [],
   pan: List<CueChange> = [],
   tilt: List<CueChange> = [],
@@ -29,9 +26,7 @@ fn LampChanges.of(self, control: Control) -> edit List<CueChange> {
 
 // True if these are all the changes that the plot asks of its lamp.
 pub spec fn LampChanges.are_from(self, plot: LampPlot) -> Bool {
-  @home == plot.lamp.home
-    and @travel_ms == plot.lamp.travel_ms
-    and @parked_intensity == plot.lamp.parked_intensity
+  @lamp == plot.lamp
     and @intensity == plot.changes_before(:intensity, plot.cues.size)
     and @pan == plot.changes_before(:pan, plot.cues.size)
     and @tilt == plot.changes_before(:tilt, plot.cues.size)
@@ -61,10 +56,7 @@ pub type Rig {
 }
   claim @lamps.size == @written_lamps.size and every index, lamp in @written_lamps {
     entry = @lamps.entry_list()[index]
-    entry.key == lamp.number
-      and entry.value.home == lamp.home
-      and entry.value.travel_ms == lamp.travel_ms
-      and entry.value.parked_intensity == lamp.parked_intensity
+    entry.key == lamp.number and entry.value.lamp == lamp
   }
   claim every _, by_lamp in @presets {
     every _, of_lamp in by_lamp {
@@ -107,8 +99,7 @@ pub fn Rig.new(lamps: [Lamp], presets: [Preset]) -> Rig fails Problem {
     if lamp.travel_ms == 0 { fail :travel_out_of_range(lamp.number) }
     if lamp.travel_ms is not none and lamp.home is none { fail :fixed_lamp_travels(lamp.number) }
 
-    Lamp { home, travel_ms, parked_intensity, .. } = lamp
-    rig.lamps[lamp.number] = LampChanges { home, travel_ms, parked_intensity }
+    rig.lamps[lamp.number] = LampChanges { lamp }
     rig.written_lamps = proof_only(rig.written_lamps + [lamp])
   }
 
@@ -150,7 +141,9 @@ fn Rig.add_preset(edit self, preset: Preset) fails Problem {
   @written_presets = proof_only(@written_presets + [preset])
 }
 
-fn LampChanges.has(self, control: Control) -> Bool { control is :intensity or @home is not none }
+fn LampChanges.has(self, control: Control) -> Bool {
+  control is :intensity or @lamp.home is not none
+}
 
 // Cues have to be added in order. The first setting to reach a control keeps it, so the cue's own
 // settings go first, and then its presets from the last to the first.

@@ -5,7 +5,7 @@
 
 import ./light { Light }
 import ./moves
-import ./plot { Control }
+import ./plot { Aim, Control, Lamp }
 import ./problem { Problem }
 import ./rig { LampChanges }
 import ./schedule { Mark, Schedule, Slot, is_timed_as_played }
@@ -61,11 +61,19 @@ fn whole(turns: Turns, index: Size) -> Turn? {
   if turn.is_whole() { turn } else { none }
 }
 
+data Head { home: Aim, travel_ms: Milliseconds }
+
+// Returns the lamp's head, if that can turn in the dark. One that's parked above 0 is never dark.
+fn turning_head(lamp: Lamp) -> Head? {
+  if lamp.parked_intensity is some(level) and level > 0 { return none }
+  Head { home: try lamp.home, travel_ms: try lamp.travel_ms }
+}
+
 // The schedule is the one in which no GO waits for a turn.
-pub fn plan(lamp: LampChanges, schedule: Schedule, plot: ProofOnly<LampPlot>) -> Turns
+pub fn plan(changes: LampChanges, schedule: Schedule, plot: ProofOnly<LampPlot>) -> Turns
     fails Problem {
   proved require is_timed_as_played(schedule.slots, plot.cues, [])
-  proved require lamp.are_from(plot) and valid.has_valid_travel(plot.lamp)
+  proved require changes.are_from(plot) and valid.has_valid_travel(plot.lamp)
 
   claim if succeeds { are_plotted(result, plot, plot.cues.size) }
   claim succeeds or any index in 0..plot.cues.size {
@@ -73,25 +81,22 @@ pub fn plan(lamp: LampChanges, schedule: Schedule, plot: ProofOnly<LampPlot>) ->
   }
 
   var turns: Turns = Map()
-  if lamp.travel_ms is none { return turns }
-
-  // A lamp that's parked above 0 has no darkness to turn in.
-  if lamp.parked_intensity is some(level) and level > 0 { return turns }
+  head = turning_head(changes.lamp) else return turns
 
   var light = Light.new(), is_left_dark = true
-  for done, asked in lamp.intensity {
-    spec count = written.cues_covered(lamp.intensity, done)
+  for done, asked in changes.intensity {
+    spec count = written.cues_covered(changes.intensity, done)
 
     invariant are_plotted(turns, plot, count) and can_be_timed(turns)
     invariant light.moves == plot.moves([], :intensity, count)
-    invariant is_left_dark == (done == 0 or lamp.intensity[done - 1].change.level == 0)
+    invariant is_left_dark == (done == 0 or changes.intensity[done - 1].change.level == 0)
 
     proof turning.nothing_between(plot, [], :intensity, done)
     proof turning.changes_around(plot, :intensity, asked.index, done)
     prove are_plotted(turns, plot, asked.index)
     slot = schedule.slots[asked.index]
     comes_up = is_left_dark and asked.change.level > 0
-    if comes_up and wanted(lamp, slot, light, turns, schedule, plot) is some(turn) {
+    if comes_up and wanted(head, changes, slot, light, turns, schedule, plot) is some(turn) {
       if turn.is_whole() and turn.end_ms() >= end_of_time { fail :show_too_long(slot.cue) }
       turns[asked.index] = turn
     }
@@ -102,14 +107,15 @@ pub fn plan(lamp: LampChanges, schedule: Schedule, plot: ProofOnly<LampPlot>) ->
     is_left_dark = asked.change.level == 0
   }
 
-  proof turning.nothing_between(plot, [], :intensity, lamp.intensity.size)
+  proof turning.nothing_between(plot, [], :intensity, changes.intensity.size)
   turns
 }
 
 // Returns the turn, if any, for a cue that brings up a dark lamp. `light` and `turns` are those of
 // the earlier cues.
 fn wanted(
-  lamp: LampChanges,
+  head: Head,
+  changes: LampChanges,
   slot: Slot,
   light: Light,
   turns: Turns,
@@ -118,17 +124,16 @@ fn wanted(
 ) -> Turn? {
   proved require is_timed_as_played(schedule.slots, plot.cues, [])
     and schedule.slots.get(slot.index) == slot
-  proved require lamp.are_from(plot) and valid.has_valid_travel(plot.lamp)
+  proved require changes.are_from(plot) and valid.has_valid_travel(plot.lamp)
   proved require are_plotted(turns, plot, slot.index) and can_be_timed(turns)
   proved require light.moves == plot.moves([], :intensity, slot.index) and plot.comes_up(slot.index)
-  proved require lamp.parked_intensity is none or lamp.parked_intensity == 0
+  proved require turning_head(plot.lamp) == head
 
   claim result?.plotted() == plot.turn(slot.index)
 
-  home = try lamp.home
-  travel_ms = try lamp.travel_ms
-  pan = Axis.new(home.pan, lamp.pan, slot.index, turns, schedule, plot, proof_only(:pan))
-  tilt = Axis.new(home.tilt, lamp.tilt, slot.index, turns, schedule, plot, proof_only(:tilt))
+  Head { home, travel_ms } = head
+  pan = Axis.new(home.pan, changes.pan, slot.index, turns, schedule, plot, proof_only(:pan))
+  tilt = Axis.new(home.tilt, changes.tilt, slot.index, turns, schedule, plot, proof_only(:tilt))
   distance = max(pan.distance, tilt.distance)
   if distance == 0 or pan.is_live or tilt.is_live { return none }
 
