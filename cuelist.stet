@@ -4,7 +4,7 @@
 // A panic would end the caller's process in the middle of a rehearsal.
 must not panic
 
-import ./core/lamp { LampState, LampTracks }
+import ./core/lamp { LampState, LampTracks, compile_lamps }
 import ./core/plot { Cue, Lamp, Preset }
 import ./core/problem { BadQuestion, Problem }
 import ./core/rig { Rig }
@@ -12,10 +12,9 @@ import ./core/schedule { Position, Schedule, Slot, is_timed_as_played, is_timed_
 import ./core/swivels { LitSwivel }
 import ./core/turn_report { WantedTurn }
 import ./core/turning { LampPlot, turning_times }
-import ./core/turns { Turns }
+import ./core/turns { Plan, Turns }
 import ./core/units { CueNumber }
 import ./core/valid
-import ./core/written { Address }
 
 // A compiled cue list. It never changes, so several threads may ask about it at once.
 pub type Show { schedule: Schedule, lamps: List<LampTracks>, turns_by_lamp: List<Turns> }
@@ -69,66 +68,13 @@ export fn Show.compile(lamps: [Lamp], presets: [Preset], cues: [Cue]) -> Show fa
 
   var rig = Rig.new(lamps, presets)
   without_turns = Schedule.new(cues, [])
-  for index, cue in cues {
-    invariant rig.written_lamps == lamps and rig.written_presets == presets
-    invariant every at: Address { rig.changes(at) == written.changes(presets, cues, index, at) }
-    invariant every earlier in 0..index { valid.is_valid_cue(lamps, presets, cues[earlier]) }
+  rig.add_cues(cues, without_turns)
 
-    prove every at: Address { rig.is_free(at, without_turns.slots[index]) }
-    rig.add_cue(cue, without_turns.slots[index])
-  }
-
-  Show.with_turns(rig, cues, without_turns)
-}
-
-// Plans the turns, holds each GO back for them, and then puts every change on that timeline.
-fn Show.with_turns(rig: Rig, cues: [Cue], take without_turns: Schedule) -> Show fails Problem {
-  spec lamps = rig.written_lamps
-  spec presets = rig.written_presets
-
-  proved require is_timed_as_written(without_turns.slots, cues) and valid.can_be_timed(cues, [])
-  proved require is_timed_as_played(without_turns.slots, cues, []) and valid.are_valid_lamps(lamps)
-  proved require every position, lamp in lamps {
-    rig.lamps.value_at(position).are_from(LampPlot { lamp, presets, cues })
-  }
-
-  claim succeeds == valid.can_be_timed(cues, turning_times(lamps, presets, cues))
-  claim if succeeds { result.plays(lamps, presets, cues) }
-
-  var turns_by_lamp = List<Turns>(), turning_ms = List.filled(cues.size, 0)
-  for position in 0..rig.lamps.size {
-    invariant turns_by_lamp.size == position and every done, each in turns_by_lamp {
-      turns.are_plotted(each, LampPlot { lamp: lamps[done], presets, cues }, cues.size)
-    }
-
-    invariant turning_ms.size == cues.size and every go, ms in turning_ms {
-      ms == turning.turning_after(lamps, presets, cues, go, position)
-    }
-
-    spec plot = LampPlot { lamp: lamps[position], presets, cues }
-    proof turning.every_turn_can_be_timed(lamps, presets, cues, position)
-    planned = turns.plan(rig.lamps.value_at(position), without_turns, proof_only(plot))
-    turns.wait_for(edit turning_ms, planned, proof_only(plot))
-    turns_by_lamp.push(planned)
-  }
-
-  prove turning_ms == turning_times(lamps, presets, cues)
-  schedule = without_turns.waiting_for(cues, turning_ms)
-  var tracks = List<LampTracks>()
-  for position, planned in turns_by_lamp {
-    invariant tracks.size == position and every done, each in tracks {
-      each.plays(LampPlot { lamp: lamps[done], presets, cues }, turning_ms)
-    }
-
-    spec plot = LampPlot { lamp: lamps[position], presets, cues }
-    proof turning.every_lamp_is_waited_for(lamps, presets, cues, position)
-    changes = rig.lamps.value_at(position)
-    tracks.push(
-      LampTracks.new(changes, planned, schedule, proof_only(plot), proof_only(turning_ms))
-    )
-  }
-
-  Show { schedule, lamps: tracks, turns_by_lamp }
+  // Turns are planned before any GO waits for them, and the changes are placed after.
+  plan = Plan.new(rig, without_turns, proof_only(cues))
+  schedule = without_turns.waiting_for(cues, plan.turning_ms)
+  tracks = compile_lamps(rig, plan, schedule, proof_only(cues))
+  Show { schedule, lamps: tracks, turns_by_lamp: plan.by_lamp }
 }
 
 // Returns the stage `elapsed_ms` after a cue starts, as if the show had been played from the top

@@ -1,13 +1,14 @@
 // A compiled lamp, and its state at any time.
 
 import ./moves { place }
-import ./plot { Aim, Control, LampNumber }
-import ./rig { LampChanges }
+import ./plot { Aim, Control, Cue, LampNumber }
+import ./rig { LampChanges, Rig }
 import ./schedule { Schedule, is_timed_as_played }
 import ./track { Reading, Track }
 import ./turning { LampPlot }
-import ./turns { Turns, are_plotted }
+import ./turns { Plan, Turns, are_plotted }
 import ./units { CueNumber, Time }
+import ./valid
 
 // A fixed lamp's pan and tilt are 0, with no cue responsible.
 pub data LampState {
@@ -39,7 +40,37 @@ pub spec fn LampTracks.plays(self, plot: LampPlot, turning_ms: [Int]) -> Bool {
   }
 }
 
-pub fn LampTracks.new(
+// Compiles the rig's lamps, in order. The schedule is the one whose GOs wait for the plan's turns.
+pub fn compile_lamps(
+  rig: Rig,
+  plan: Plan,
+  schedule: Schedule,
+  cues: ProofOnly<List<Cue>>,
+) -> List<LampTracks> {
+  spec turning_ms = plan.turning_ms
+
+  proved require rig.has_changes_of(cues) and plan.is_for(rig, cues)
+  proved require is_timed_as_played(schedule.slots, cues, turning_ms)
+  proved require valid.can_be_timed(cues, turning_ms) and valid.can_be_timed(cues, [])
+
+  claim result.size == rig.lamps.size
+    and every position, each in result { each.plays(rig.plot(position, cues), turning_ms) }
+
+  var tracks = List<LampTracks>()
+  for position, turns in plan.by_lamp {
+    invariant tracks.size == position
+      and every done, each in tracks { each.plays(rig.plot(done, cues), turning_ms) }
+
+    spec plot = rig.plot(position, cues)
+    proof turning.every_lamp_is_waited_for(rig.written_lamps, rig.written_presets, cues, position)
+    changes = rig.lamps.value_at(position)
+    tracks.push(LampTracks.new(changes, turns, schedule, proof_only(plot), proof_only(turning_ms)))
+  }
+
+  tracks
+}
+
+fn LampTracks.new(
   changes: LampChanges,
   turns: Turns,
   schedule: Schedule,

@@ -3,7 +3,7 @@
 
 import ./plot { Control, Cue, Lamp, LampNumber, Part, Preset, PresetNumber, Recall, Setting }
 import ./problem { BadRecall, BadSetting, LampNotInPreset, Problem, Source }
-import ./schedule { Slot }
+import ./schedule { Schedule, Slot, is_timed_as_written }
 import ./turning { LampPlot }
 import ./valid
 import ./written { Address, Change, CueChange }
@@ -145,9 +145,43 @@ fn LampChanges.has(self, control: Control) -> Bool {
   control is :intensity or @lamp.home is not none
 }
 
+// The plot, as it bears on the lamp at this position.
+pub spec fn Rig.plot(self, position: Int, cues: [Cue]) -> LampPlot {
+  require 0 <= position < @written_lamps.size
+
+  LampPlot { lamp: @written_lamps[position], presets: @written_presets, cues }
+}
+
+// True if each lamp has all the changes that the cues ask of it.
+pub spec fn Rig.has_changes_of(self, cues: [Cue]) -> Bool {
+  every position in 0..@lamps.size { @lamps.value_at(position).are_from(@plot(position, cues)) }
+}
+
+// Gives a new rig all of its cues.
+pub fn Rig.add_cues(edit self, cues: [Cue], schedule: Schedule) fails Problem {
+  spec lamps = old @written_lamps
+  spec presets = old @written_presets
+
+  proved require is_timed_as_written(schedule.slots, cues)
+  proved require every at: Address { @changes(at) == [] }
+
+  claim succeeds == every cue in cues { valid.is_valid_cue(lamps, presets, cue) }
+  claim @has_plot_of(old self)
+  claim if succeeds { @has_changes_of(cues) }
+
+  for index, cue in cues {
+    invariant @has_plot_of(old self)
+    invariant every at: Address { @changes(at) == written.changes(presets, cues, index, at) }
+    invariant every earlier in 0..index { valid.is_valid_cue(lamps, presets, cues[earlier]) }
+
+    prove every at: Address { @is_free(at, schedule.slots[index]) }
+    @add_cue(cue, schedule.slots[index])
+  }
+}
+
 // Cues have to be added in order. The first setting to reach a control keeps it, so the cue's own
 // settings go first, and then its presets from the last to the first.
-pub fn Rig.add_cue(edit self, cue: Cue, slot: Slot) fails Problem {
+fn Rig.add_cue(edit self, cue: Cue, slot: Slot) fails Problem {
   spec presets = old @written_presets
 
   proved require every at: Address { @is_free(at, slot) }
@@ -193,12 +227,12 @@ pub spec fn Rig.has_plot_of(self, other: Rig) -> Bool {
 
 // True if the control has gained just this change since `before`. If the slot's cue already had a
 // change for it then, it has gained nothing.
-pub spec fn Rig.gained(self, before: Rig, at: Address, change: Change?, slot: Slot) -> Bool {
+spec fn Rig.gained(self, before: Rig, at: Address, change: Change?, slot: Slot) -> Bool {
   added = if before.is_free(at, slot) { written.listed(change, slot.index) } else { [] }
   @changes(at) == before.changes(at) + added
 }
 
-pub spec fn Rig.is_free(self, at: Address, slot: Slot) -> Bool {
+spec fn Rig.is_free(self, at: Address, slot: Slot) -> Bool {
   @changes(at).last()?.index != slot.index
 }
 

@@ -132,17 +132,21 @@ pub fn Schedule.waiting_for(take self, cues: [Cue], turning_ms: [Int]) -> Schedu
   claim if succeeds { is_timed_as_written(result.slots, cues) }
   claim if succeeds { is_timed_as_played(result.slots, cues, turning_ms) }
 
-  if turning_ms.any(ms => ms != 0) { return Schedule.new(cues, turning_ms) }
+  // If no GO has a turn to wait for, the schedule would come out the same. Keeping this one saves a
+  // show with no travel times from timing all of its cues twice.
+  if turning_ms.all(ms => ms == 0) {
+    prove every index in 0..cues.size {
+      timeline.times(cues, turning_ms, index) == timeline.times(cues, [], index)
+    }
 
-  prove every index in 0..cues.size {
-    timeline.times(cues, turning_ms, index) == timeline.times(cues, [], index)
+    prove every index in 0..cues.size {
+      timeline.settled(cues, turning_ms, index) == timeline.settled(cues, [], index)
+    }
+
+    return self
   }
 
-  prove every index in 0..cues.size {
-    timeline.settled(cues, turning_ms, index) == timeline.settled(cues, [], index)
-  }
-
-  self
+  Schedule.new(cues, turning_ms)
 }
 
 fn next_slot(previous: Slot?, index: Size, cue: Cue, turning_ms: Int) -> Slot fails Problem {

@@ -5,11 +5,11 @@
 
 import ./light { Light }
 import ./moves
-import ./plot { Aim, Control, Lamp }
+import ./plot { Aim, Control, Cue, Lamp }
 import ./problem { Problem }
-import ./rig { LampChanges }
+import ./rig { LampChanges, Rig }
 import ./schedule { Mark, Schedule, Slot, is_timed_as_played }
-import ./turning { LampPlot, PlottedTurn }
+import ./turning { LampPlot, PlottedTurn, turning_times }
 import ./units { Level, Milliseconds, end_of_time }
 import ./valid
 import ./written { CueChange }
@@ -61,6 +61,54 @@ fn whole(turns: Turns, index: Size) -> Turn? {
   if turn.is_whole() { turn } else { none }
 }
 
+// A whole show's turns.
+pub data Plan {
+  // In the order that the lamps were given.
+  by_lamp: List<Turns>,
+  // For each manual cue's position, how long after its GO the heads stop turning.
+  turning_ms: List<Int>,
+}
+
+// True if it has just the turns that the cues want of the rig's lamps.
+pub spec fn Plan.is_for(self, rig: Rig, cues: [Cue]) -> Bool {
+  @turning_ms == turning_times(rig.written_lamps, rig.written_presets, cues)
+    and @by_lamp.size == rig.lamps.size
+    and every position, turns in @by_lamp {
+      are_plotted(turns, rig.plot(position, cues), cues.size)
+    }
+}
+
+// The schedule is the one in which no GO waits for a turn.
+pub fn Plan.new(rig: Rig, schedule: Schedule, cues: ProofOnly<List<Cue>>) -> Plan fails Problem {
+  spec lamps = rig.written_lamps
+  spec presets = rig.written_presets
+
+  proved require is_timed_as_played(schedule.slots, cues, []) and rig.has_changes_of(cues)
+  proved require valid.are_valid_lamps(lamps)
+
+  claim succeeds or not valid.can_be_timed(cues, turning_times(lamps, presets, cues))
+  claim if succeeds { result.is_for(rig, cues) }
+
+  var by_lamp = List<Turns>(), turning_ms = List.filled(schedule.slots.size, 0)
+  for position in 0..rig.lamps.size {
+    invariant by_lamp.size == position
+      and every done, each in by_lamp { are_plotted(each, rig.plot(done, cues), cues.size) }
+
+    invariant turning_ms.size == cues.size and every go, ms in turning_ms {
+      ms == turning.turning_after(lamps, presets, cues, go, position)
+    }
+
+    spec plot = rig.plot(position, cues)
+    proof turning.every_turn_can_be_timed(lamps, presets, cues, position)
+    turns = plan_lamp(rig.lamps.value_at(position), schedule, proof_only(plot))
+    wait_for(edit turning_ms, turns, proof_only(plot))
+    by_lamp.push(turns)
+  }
+
+  prove turning_ms == turning_times(lamps, presets, cues)
+  Plan { by_lamp, turning_ms }
+}
+
 data Head { home: Aim, travel_ms: Milliseconds }
 
 // Returns the lamp's head, if that can turn in the dark. One that's parked above 0 is never dark.
@@ -69,8 +117,7 @@ fn turning_head(lamp: Lamp) -> Head? {
   Head { home: try lamp.home, travel_ms: try lamp.travel_ms }
 }
 
-// The schedule is the one in which no GO waits for a turn.
-pub fn plan(changes: LampChanges, schedule: Schedule, plot: ProofOnly<LampPlot>) -> Turns
+fn plan_lamp(changes: LampChanges, schedule: Schedule, plot: ProofOnly<LampPlot>) -> Turns
     fails Problem {
   proved require is_timed_as_played(schedule.slots, plot.cues, [])
   proved require changes.are_from(plot) and valid.has_valid_travel(plot.lamp)
@@ -197,9 +244,8 @@ fn Axis.new(
   axis
 }
 
-// `turning_ms` says, for each manual cue's position, how long after its GO the heads stop turning.
-// This lengthens it for one more lamp's turns.
-pub fn wait_for(edit turning_ms: List<Int>, turns: Turns, plot: ProofOnly<LampPlot>) {
+// Lengthens a plan's `turning_ms` for one more lamp's turns.
+fn wait_for(edit turning_ms: List<Int>, turns: Turns, plot: ProofOnly<LampPlot>) {
   proved require turning_ms.size == plot.cues.size and are_plotted(turns, plot, plot.cues.size)
 
   claim turning_ms.size == plot.cues.size
