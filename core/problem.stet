@@ -19,7 +19,11 @@ pub data BadSetting { source: Source, lamp: LampNumber }
 pub data BadRecall { cue: CueNumber, preset: PresetNumber }
 pub data LampNotInPreset { cue: CueNumber, preset: PresetNumber, lamp: LampNumber }
 
-// A mistake in the plot.
+// A mistake in the plot. New cases go last, so that C's numbers for the others stay the same.
+//
+// It's cuelist.hpp that finds the mistakes that Stet's types rule out and C++'s don't. Those are
+// unknown_control, unknown_trigger, and every case whose name ends in out_of_range. The library
+// finds all the others, and also travel_out_of_range if the travel time is 0.
 pub type Problem =
   | repeated_lamp(LampNumber)
   | repeated_preset(PresetNumber)
@@ -31,16 +35,13 @@ pub type Problem =
   | unknown_preset(BadRecall)
   | lamp_not_in_preset(LampNotInPreset)
   | show_too_long(CueNumber)
-  // Stet's types rule out the next five, but C++'s don't, so it's cuelist.hpp that finds them.
   | unknown_control(BadSetting)
   | unknown_trigger(CueNumber)
   | home_out_of_range(LampNumber)
   | level_out_of_range(BadSetting)
   | time_out_of_range(CueNumber)
-  // New cases go last, so that C's numbers for the others stay the same.
   | travel_out_of_range(LampNumber)
   | fixed_lamp_travels(LampNumber)
-  // This too is found by cuelist.hpp.
   | parked_out_of_range(LampNumber)
 
 pub Problem is Shown {
