@@ -6,7 +6,7 @@ import ../core/lamp { LampState }
 import ../core/plot { Control, Cue, LampNumber, Part, Preset }
 import ../core/units { Level, Milliseconds }
 import ../cuelist { CueTiming, Show, Stage }
-import ./plots { CueCount, Plot, any_parked_plot, any_plot, any_turning_plot }
+import ./plots { CueCount, Plot, each_kind_of_plot }
 
 // A GO for the cue at position `index`, pressed `elapsed_ms` after the cue before it starts.
 data EarlyGo { index: Size, elapsed_ms: Size }
@@ -54,13 +54,13 @@ fn EarlyGo.past(self, show: Show) -> List<Stage> {
 }
 
 test "an early GO doesn't change the past" (seed: u64, count: CueCount) {
-  plot = each(any_plot(seed, count), any_parked_plot(seed, count), any_turning_plot(seed, count))
+  plot = each_kind_of_plot(seed, count)
   waited = Show.compile(plot.lamps, plot.presets, plot.cues)
   for go in early_gos(waited) { expect go.past(go.compile(plot)) == go.past(waited) }
 }
 
 test "at an early GO, every level carries on from where it is" (seed: u64, count: CueCount) {
-  plot = each(any_plot(seed, count), any_parked_plot(seed, count), any_turning_plot(seed, count))
+  plot = each_kind_of_plot(seed, count)
   Plot { lamps, presets, cues } = plot
   waited = Show.compile(lamps, presets, cues)
   for go in early_gos(waited) {

@@ -5,15 +5,12 @@ import ../core/units { CueNumber, Level }
 import ../cuelist { Show }
 import ./desk
 import ./helpers { lit, pan }
-import ./plots {
-  CueCount, Plot, any_parked_plot, any_plot, any_turning_plot, three_lamps, two_presets,
-}
+import ./plots { CueCount, Plot, each_kind_of_plot, three_lamps, two_presets }
 
 type Pause = Int where 1 <= it <= 4
 
 test "jumping gives the stage that playing gives" (seed: u64, count: CueCount, pause: Pause) {
-  Plot { lamps, presets, cues } =
-    each(any_plot(seed, count), any_parked_plot(seed, count), any_turning_plot(seed, count))
+  Plot { lamps, presets, cues } = each_kind_of_plot(seed, count)
   show = Show.compile(lamps, presets, cues)
   played = desk.play(lamps, presets, cues, pause)
   for index, timing in show.timings() {
@@ -27,8 +24,7 @@ test "jumping gives the stage that playing gives" (seed: u64, count: CueCount, p
 }
 
 test "the report has exactly the lit swivels that playing shows" (seed: u64, count: CueCount) {
-  Plot { lamps, presets, cues } =
-    each(any_plot(seed, count), any_parked_plot(seed, count), any_turning_plot(seed, count))
+  Plot { lamps, presets, cues } = each_kind_of_plot(seed, count)
   seen = desk.play(lamps, presets, cues, 1).swivels.sorted_by(swivel => {
     (swivel.cue, lamps.find_where(lamp => lamp.number == swivel.lamp) else panic("no lamp"))
   })
@@ -41,14 +37,12 @@ test "the report has exactly the turns that playing finds" (
   count: CueCount,
   pause: Pause,
 ) {
-  Plot { lamps, presets, cues } =
-    each(any_plot(seed, count), any_parked_plot(seed, count), any_turning_plot(seed, count))
+  Plot { lamps, presets, cues } = each_kind_of_plot(seed, count)
   expect Show.compile(lamps, presets, cues).turns() == desk.play(lamps, presets, cues, pause).turns
 }
 
 test "travel times change no intensity" (seed: u64, count: CueCount) {
-  Plot { lamps, presets, cues } =
-    each(any_plot(seed, count), any_parked_plot(seed, count), any_turning_plot(seed, count))
+  Plot { lamps, presets, cues } = each_kind_of_plot(seed, count)
   show = Show.compile(lamps, presets, cues)
   untimed = Show.compile(lamps.map(lamp => Lamp { ..lamp, travel_ms: none }), presets, cues)
   for timing in show.timings() {
@@ -60,8 +54,7 @@ test "travel times change no intensity" (seed: u64, count: CueCount) {
 }
 
 test "a GO changes no level unless the cue has a snap" (seed: u64, count: CueCount) {
-  Plot { lamps, presets, cues: generated } =
-    each(any_plot(seed, count), any_parked_plot(seed, count), any_turning_plot(seed, count))
+  Plot { lamps, presets, cues: generated } = each_kind_of_plot(seed, count)
   var cues = copy generated
   for edit cue in cues {
     for edit part in cue.parts { part.fade_ms += 1 }

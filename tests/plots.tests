@@ -140,3 +140,8 @@ pub fn any_turning_plot(seed: u64, count: CueCount) -> Plot {
   lamp = Lamp { number: 1, home: Aim { pan: 0, tilt: 3 }, travel_ms: any_time(edit rng) + 1 }
   Plot { lamps: [lamp], presets: [], cues }
 }
+
+// A test that calls this runs three times, once with a plot from each of the generators above.
+pub fn each_kind_of_plot(seed: u64, count: CueCount) -> Plot {
+  each(any_plot(seed, count), any_parked_plot(seed, count), any_turning_plot(seed, count))
+}
