@@ -2,10 +2,10 @@
 // settled, or while the cue is waiting to follow on. As README.md tells a caller to, it compiles
 // again with that cue timed to start at the GO, and changes over to that show.
 
-import ../core/lamp { LampState }
 import ../core/plot { Control, Cue, LampNumber, Part, Preset }
-import ../core/units { Level, Milliseconds }
+import ../core/units { Milliseconds }
 import ../cuelist { CueTiming, Show, Stage }
+import ./helpers { levels }
 import ./plots { CueCount, Plot, each_kind_of_plot }
 
 // A GO for the cue at position `index`, pressed `elapsed_ms` after the cue before it starts.
@@ -64,22 +64,17 @@ test "at an early GO, every level carries on from where it is" (seed: u64, count
   Plot { lamps, presets, cues } = plot
   waited = Show.compile(lamps, presets, cues)
   for go in early_gos(waited) {
-    stage = go.compile(plot).stage_at(cues[go.index].number, 0)
-    starting = cues[go.index..].filter(cue => cue.number <= stage.latest_cue)
-    for position, before in waited.stage_at(cues[go.index - 1].number, go.elapsed_ms).lamps {
-      for control in Control.all {
-        expect level(stage.lamps[position], control) == level(before, control)
-          or may_snap(starting, presets, before.lamp, control)
+    early = go.compile(plot)
+    (previous, pressed) = (cues[go.index - 1].number, cues[go.index].number)
+    latest = early.stage_at(pressed, 0).latest_cue
+    starting = cues[go.index..].filter(cue => cue.number <= latest)
+    for control in Control.all {
+      before = levels(waited, previous, go.elapsed_ms, control)
+      for position, level in levels(early, pressed, 0, control) {
+        expect level == before[position]
+          or may_snap(starting, presets, lamps[position].number, control)
       }
     }
-  }
-}
-
-fn level(lamp: LampState, control: Control) -> Level {
-  match control {
-    :intensity => lamp.intensity.level
-    :pan => lamp.pan.level
-    :tilt => lamp.tilt.level
   }
 }
 

@@ -1,6 +1,6 @@
 import ../core/plot { Cue }
 import ../cuelist { CueTiming, Show }
-import ./helpers { fade, intensities, lamps, lit, moving, owners, refusal, still }
+import ./helpers { fade, lamps, levels, lit, moving, owners, refusal, still }
 
 // Cue 2 takes lamp 1 from cue 1 in mid-fade, and cue 1's fade of lamp 2 outlasts both follow-ons.
 fn storm() -> Show {
@@ -24,7 +24,7 @@ test "a follow-on starts by itself, after the start or the end of the cue before
 
 test "a fade runs on through a follow-on's delay, and is then taken over without a jump" {
   show = storm()
-  expect [399, 400, 450, 500].map(elapsed => intensities(show, 1, elapsed)[0]) == [399, 400, 200, 0]
+  expect [399, 400, 450, 500].map(elapsed => levels(show, 1, elapsed)[0]) == [399, 400, 200, 0]
   expect owners(show, 1, 399) == [1, 1, none]
   expect owners(show, 1, 400) == [2, 1, none]
 }
@@ -48,13 +48,13 @@ test "a fade that's interrupted twice carries on each time, and the stage waits 
 }
 
 test "jumping to a follow-on finds the earlier fades still running" {
-  expect intensities(storm(), 3, 0) == [0, 550, 77]
+  expect levels(storm(), 3, 0) == [0, 550, 77]
   elapsed = each(0, 99, 100, 250, 700, 5000)
   expect storm().stage_at(2, elapsed) == storm().stage_at(1, 300 + elapsed)
 }
 
 test "a manual cue waits for every cue before it to end, and not just the last" {
-  expect intensities(storm(), 4, 0) == [0, 1000, 77]
+  expect levels(storm(), 4, 0) == [0, 1000, 77]
   expect not storm().stage_at(3, 449).is_settled
   expect storm().stage_at(3, 450).is_settled
 }
@@ -78,8 +78,8 @@ test "a part that changes nothing still takes its time" {
     ],
   )
 
-  expect intensities(show, 1, 49) == [0, 0, 0]
-  expect intensities(show, 1, 50) == [9, 0, 0]
+  expect levels(show, 1, 49) == [0, 0, 0]
+  expect levels(show, 1, 50) == [9, 0, 0]
 }
 
 test "the first cue can't be a follow-on" {

@@ -1,6 +1,6 @@
 // Short ways to write a plot and to read a stage.
 
-import ../core/plot { Aim, Cue, Lamp, LampNumber, Part, Preset, Setting }
+import ../core/plot { Aim, Control, Cue, Lamp, LampNumber, Part, Preset, Setting }
 import ../core/track { Reading }
 import ../core/units { CueNumber, Level, Milliseconds }
 import ../cuelist { Show, problem_text }
@@ -28,13 +28,26 @@ pub fn still(level: Level, cue: CueNumber?) -> Reading { Reading { level, cue, i
 
 pub fn moving(level: Level, cue: CueNumber) -> Reading { Reading { level, cue, is_moving: true } }
 
-pub fn intensities(show: Show, cue: CueNumber, elapsed_ms: Int) -> List<Level> {
-  show.stage_at(cue, elapsed_ms).lamps.map(lamp => lamp.intensity.level)
+// One control of every lamp. The two below take a field of each reading.
+pub fn readings(
+  show: Show,
+  cue: CueNumber,
+  ms: Int,
+  control: Control = :intensity,
+) -> List<Reading> {
+  show.stage_at(cue, ms).lamps.map(lamp => match control {
+    :intensity => lamp.intensity
+    :pan => lamp.pan
+    :tilt => lamp.tilt
+  })
 }
 
-// The cue that's responsible for each lamp's intensity.
-pub fn owners(show: Show, cue: CueNumber, elapsed_ms: Int) -> List<CueNumber?> {
-  show.stage_at(cue, elapsed_ms).lamps.map(lamp => lamp.intensity.cue)
+pub fn levels(show: Show, cue: CueNumber, ms: Int, control: Control = :intensity) -> List<Level> {
+  readings(show, cue, ms, control).map(reading => reading.level)
+}
+
+pub fn owners(show: Show, cue: CueNumber, ms: Int) -> List<CueNumber?> {
+  readings(show, cue, ms).map(reading => reading.cue)
 }
 
 pub fn refusal(rig: [Lamp], cues: [Cue], presets: [Preset] = []) -> Text {

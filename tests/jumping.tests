@@ -1,10 +1,11 @@
 // Compares jumping with playing, on small shows in which the cues keep getting in each other's way.
 
-import ../core/plot { Cue, Lamp, Part, Trigger }
+import ../core/lamp { LampState }
+import ../core/plot { Control, Cue, Lamp, Part, Trigger }
 import ../core/units { CueNumber, Level }
 import ../cuelist { Show }
 import ./desk
-import ./helpers { lit, pan }
+import ./helpers { levels, lit, pan, readings }
 import ./plots { CueCount, Plot, each_kind_of_plot, three_lamps, two_presets }
 
 type Pause = Int where 1 <= it <= 4
@@ -47,56 +48,62 @@ test "travel times change no intensity" (seed: u64, count: CueCount) {
   untimed = Show.compile(lamps.map(lamp => Lamp { ..lamp, travel_ms: none }), presets, cues)
   for timing in show.timings() {
     for elapsed in 0..timing.settles_after_ms + 2 {
-      expect show.stage_at(timing.cue, elapsed).lamps.map(lamp => lamp.intensity)
-        == untimed.stage_at(timing.cue, elapsed).lamps.map(lamp => lamp.intensity)
+      expect readings(show, timing.cue, elapsed) == readings(untimed, timing.cue, elapsed)
     }
+  }
+}
+
+// The same plot with each fade a millisecond longer, so that nothing snaps.
+fn without_snaps(take plot: Plot) -> Plot {
+  var slower = plot
+  for edit cue in slower.cues {
+    for edit part in cue.parts { part.fade_ms += 1 }
+  }
+
+  slower
+}
+
+// How long after the cue before it this one starts. The operator is in no hurry.
+fn wait_before(show: Show, cues: [Cue], index: Size) -> Int {
+  match cues[index].trigger {
+    :manual => Int.max_value()
+    :after_start(wait) => Int(wait)
+    :after_end(wait) => show.timings()[index - 1].length_ms + wait
   }
 }
 
 test "a GO changes no level unless the cue has a snap" (seed: u64, count: CueCount) {
-  Plot { lamps, presets, cues: generated } = each_kind_of_plot(seed, count)
-  var cues = copy generated
-  for edit cue in cues {
-    for edit part in cue.parts { part.fade_ms += 1 }
-  }
-
+  Plot { lamps, presets, cues } = without_snaps(each_kind_of_plot(seed, count))
   show = Show.compile(lamps, presets, cues)
   for index in 1..cues.size {
-    elapsed = match cues[index].trigger {
-      :manual => Int.max_value()
-      :after_start(wait) => Int(wait)
-      :after_end(wait) => show.timings()[index - 1].length_ms + wait
+    var held_back = copy cues
+    held_back[index].trigger = :manual
+    waiting = Show.compile(lamps, presets, held_back)
+    for control in Control.all {
+      expect levels(show, cues[index].number, 0, control)
+        == levels(waiting, cues[index - 1].number, wait_before(show, cues, index), control)
     }
-
-    without = Show.compile(lamps, presets, cues[..index])
-    var expected = all_levels(without, cues[index - 1].number, elapsed)
-
-    // `without` lacks the turns that have been made early, for this cue and later ones.
-    for position, levels in all_levels(show, cues[index - 1].number, elapsed) {
-      if has_turned_ahead(show, lamps[position].number, cues[index].number) {
-        expected[position] = (expected[position].0, levels.1, levels.2)
-      }
-    }
-
-    expect all_levels(show, cues[index].number, 0) == expected
   }
 }
 
-fn has_turned_ahead(show: Show, lamp: Int, cue: CueNumber) -> Bool {
-  show.turns().any(turn => {
-    if turn.lamp != lamp or turn.cue < cue { return false }
-    match turn.outcome {
-      :made(start) => start.cue < cue
-      // One that's cut short begins `length_ms - late_ms` before its own cue starts.
-      :too_late(late_ms) => late_ms < turn.length_ms
-        and show.stage_at(cue, turn.length_ms - late_ms - 1).latest_cue >= turn.cue
-    }
-  })
-}
+test "only a prepared head has moved before its cue starts" (seed: u64, count: CueCount) {
+  Plot { lamps, presets, cues } = without_snaps(each_kind_of_plot(seed, count))
+  show = Show.compile(lamps, presets, cues)
+  var just_before = List<LampState>()
+  for index in 1..cues.size {
+    (previous, cue) = (cues[index - 1].number, cues[index].number)
+    wait_ms = wait_before(show, cues, index)
+    if wait_ms > 0 { just_before = show.stage_at(previous, wait_ms - 1).lamps }
 
-fn all_levels(show: Show, cue: CueNumber, elapsed_ms: Int) -> List<(Level, Level, Level)> {
-  states = show.stage_at(cue, elapsed_ms).lamps
-  states.map(lamp => (lamp.intensity.level, lamp.pan.level, lamp.tilt.level))
+    earlier_cues = Show.compile(lamps, presets, cues[..index])
+    expect levels(show, cue, 0) == levels(earlier_cues, previous, wait_ms)
+    for control in [Control.pan, Control.tilt] {
+      for position, level in levels(show, cue, 0, control) {
+        expect level == levels(earlier_cues, previous, wait_ms, control)[position]
+          or (just_before[position].prepared_for is some(later) and later >= cue)
+      }
+    }
+  }
 }
 
 data Step { trigger: Trigger, delay_ms: u32, fade_ms: u32, level: Level }
@@ -113,7 +120,8 @@ test "the last cue's level stands, however long the times are" (steps: List<Step
   lamps[1].travel_ms = each(none, 4_294_967_295)
   show = Show.compile(lamps, two_presets, cues)
   level = steps.last()?.level else 0
-  expect all_levels(show, CueNumber.units(steps.size), Int.max_value())[1] == (level, level, 3)
+  last = show.stage_at(CueNumber.units(steps.size), Int.max_value()).lamps[1]
+  expect (last.intensity.level, last.pan.level, last.tilt.level) == (level, level, 3)
   for swivel in show.lit_swivels() {
     expect show.stage_at(swivel.cue, swivel.elapsed_ms).lamps[1].swivels_while_lit
   }

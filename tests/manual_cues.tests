@@ -1,7 +1,7 @@
 import ../core/plot { Cue, Lamp }
 import ../core/track { Reading }
 import ../cuelist { Show, bad_question_text }
-import ./helpers { fade, intensities, lamps, lit, owners, pan, refusal, tilt }
+import ./helpers { fade, lamps, levels, lit, owners, pan, refusal, tilt }
 
 fn three_cues() -> Show {
   Show.compile(
@@ -16,26 +16,26 @@ fn three_cues() -> Show {
 }
 
 test "levels carry forward, with the cue that set them" {
-  expect intensities(three_cues(), 2, 0) == [800, 100, 0]
+  expect levels(three_cues(), 2, 0) == [800, 100, 0]
   expect owners(three_cues(), 2, 0) == [1, 2, none]
 }
 
 test "a cue can be seen partway through its fade" {
-  expect intensities(three_cues(), 1, 0) == [0, 0, 0]
-  expect intensities(three_cues(), 1, 250) == [200, 100, 0]
+  expect levels(three_cues(), 1, 0) == [0, 0, 0]
+  expect levels(three_cues(), 1, 250) == [200, 100, 0]
 }
 
 test "the next manual cue never starts by itself, even if it's a snap" {
-  expect intensities(three_cues(), 1, each(1000, 1001, 1002, Int.max_value())) == [800, 400, 0]
+  expect levels(three_cues(), 1, each(1000, 1001, 1002, Int.max_value())) == [800, 400, 0]
 }
 
 test "each part has its own delay and fade, and takes a lamp only when its delay is over" {
   show = three_cues()
-  expect intensities(show, 2.5, 49) == [800, 100, 24]
+  expect levels(show, 2.5, 49) == [800, 100, 24]
   expect owners(show, 2.5, 49) == [1, 2, 2.5]
   expect owners(show, 2.5, 50) == [2.5, 2, 2.5]
-  expect intensities(show, 2.5, 100) == [400, 100, 50]
-  expect intensities(show, 2.5, 400) == [0, 100, 200]
+  expect levels(show, 2.5, 100) == [400, 100, 50]
+  expect levels(show, 2.5, 400) == [0, 100, 200]
 }
 
 test "a cue that restates a level becomes responsible for it" {

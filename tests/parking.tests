@@ -3,10 +3,9 @@
 import ../core/lamp { LampState }
 import ../core/plot { Aim, Cue, Lamp, Part, Preset, Recall }
 import ../core/swivels { LitSwivel }
-import ../core/track { Reading }
-import ../core/units { CueNumber, Level }
+import ../core/units { Level }
 import ../cuelist { Show }
-import ./helpers { fade, lit, moving, pan, refusal, still }
+import ./helpers { fade, lit, moving, pan, readings, refusal, still }
 import ./plots { CueCount, Plot, any_parked_plot, any_plot }
 
 const wash = Preset { number: 7, settings: [lit(1, 40000), lit(2, 20000)] }
@@ -20,10 +19,6 @@ const scene: List<Cue> = [
 // Lamps 1 and 2 are fixed, and parked at these intensities.
 fn pair(first: Level?, second: Level?) -> List<Lamp> {
   [Lamp { number: 1, parked_intensity: first }, Lamp { number: 2, parked_intensity: second }]
-}
-
-fn readings(show: Show, cue: CueNumber, elapsed_ms: Int) -> List<Reading> {
-  show.stage_at(cue, elapsed_ms).lamps.map(lamp => lamp.intensity)
 }
 
 test "a parked lamp is still, with no cue responsible, while the others fade" {
