@@ -1,12 +1,15 @@
 // Examples of parking a lamp, and a comparison of generated shows with and without parking.
 
 import ../core/lamp { LampState }
-import ../core/plot { Aim, Cue, Lamp, Part, Preset, Recall }
+import ../core/plot { Cue, Lamp, Part, Preset, Recall }
 import ../core/swivels { LitSwivel }
-import ../core/units { Level }
+import ../core/units { Level, Milliseconds }
 import ../cuelist { Show }
 import ./helpers { fade, lit, moving, pan, readings, refusal, still }
 import ./plots { CueCount, Plot, any_parked_plot, any_plot }
+import ./scenes {
+  begins, head, is_at_home, on, out, show_of, state, sweeps_as_written, timing, turn, two_heads, up,
+}
 
 const wash = Preset { number: 7, settings: [lit(1, 40000), lit(2, 20000)] }
 
@@ -57,56 +60,52 @@ test "a parked lamp's settings are still checked" {
     == "preset 7 sets the same control of lamp 1 twice"
 }
 
-const head = Lamp { number: 3, home: Aim { pan: 0, tilt: 0 } }
+// Compiles the cues for a moving lamp that's parked at this intensity.
+fn parked(level: Level, cues: [Cue], travel_ms: Milliseconds? = head.travel_ms) -> Show {
+  Show.compile([Lamp { ..head, travel_ms, parked_intensity: level }], [], cues)
+}
 
-const on = Cue { number: 1, parts: [fade(0, [lit(3, 65535)])] }
-const sweep = Cue { number: 2, parts: [fade(2000, [lit(3, 10000), pan(3, 40000)])] }
+const dim_and_pan = Cue { number: 2, parts: [fade(2000, [lit(1, 10000), pan(1, 40000)])] }
 
 test "a parked lamp's head follows the cues" {
-  show = Show.compile([Lamp { ..head, parked_intensity: 30000 }], [], [on, sweep])
-  state = show.stage_at(2, 1000).lamps[0]
-  expect state.intensity == still(30000, none) and state.pan == moving(20000, 2)
+  lamp = state(parked(30000, [on, dim_and_pan], travel_ms: none), 2, 1000)
+  expect lamp.intensity == still(30000, none) and lamp.pan == moving(20000, 2)
 }
 
 test "a swivel is flagged by the parked intensity, and not by the one that the cues set" {
-  dark_sweep = Cue { number: 2, parts: [fade(2000, [pan(3, 40000)])] }
-  working = Show.compile([Lamp { ..head, parked_intensity: 1 }], [], [dark_sweep])
-  expect working.stage_at(2, 1000).lamps[0].swivels_while_lit
-  expect working.lit_swivels() == [LitSwivel { cue: 2, lamp: 3, elapsed_ms: 0 }]
+  working = parked(1, [Cue { number: 2, parts: [fade(2000, [pan(1, 40000)])] }], travel_ms: none)
+  expect state(working, 2, 1000).swivels_while_lit
+  expect working.lit_swivels() == [LitSwivel { cue: 2, lamp: 1, elapsed_ms: 0 }]
 
-  doused = Show.compile([Lamp { ..head, parked_intensity: 0 }], [], [on, sweep])
-  expect not doused.stage_at(2, 1000).lamps[0].swivels_while_lit
+  doused = parked(0, [on, dim_and_pan], travel_ms: none)
+  expect not state(doused, 2, 1000).swivels_while_lit
   expect doused.lit_swivels() == []
 }
 
-// The lamp comes on, goes out, and comes up somewhere else.
-fn entrance(parked_intensity: Level?) -> Show {
-  out = Cue { number: 2, parts: [fade(2000, [lit(3, 0)])] }
-  up = Cue { number: 3, parts: [fade(4000, [lit(3, 65535), pan(3, 43690)])] }
-  Show.compile([Lamp { ..head, travel_ms: 3000, parked_intensity }], [], [on, out, up])
-}
-
 test "a lamp that's parked at 0 turns as if it weren't parked" {
-  show = entrance(0)
-  states = [show.stage_at(2, 1000), show.stage_at(2, 3000), show.stage_at(3, 1000)].map(
-    stage => stage.lamps[0]
-  )
-  expect states.map(state => state.pan) == [still(0, none), moving(21845, 3), still(43690, 3)]
-  expect states.all(state => state.intensity == still(0, none))
-  expect show.turns() == entrance(none).turns() and show.timings() == entrance(none).timings()
+  (show, released) = (parked(0, [on, out, up]), show_of([on, out, up]))
+  states = [state(show, 2, 1000), state(show, 2, 3000), state(show, 3, 1000)]
+  expect states.map(lamp => lamp.pan) == [still(0, none), moving(21845, 3), still(43690, 3)]
+  expect states.all(lamp => lamp.intensity == still(0, none))
+  expect show.turns() == released.turns() and show.timings() == released.timings()
 }
 
 test "a lamp that's parked above 0 is never dark, so its changes run as written" {
   level: Level = each(1, 30000, 65535)
-  show = entrance(level)
-  expect show.stage_at(2, 3000).lamps[0].pan == still(0, none)
-  expect show.stage_at(2, 3000).lamps[0].prepared_for is none
-  expect show.turns() == [] and show.timings()[1].settles_after_ms == 2000
+  show = parked(level, [on, out, up])
+  expect is_at_home(state(show, 2, 3000))
+  expect show.turns() == [] and timing(show, 2) == (2000, 2000)
+  expect state(show, 3, 1000).intensity == still(level, none) and sweeps_as_written(show)
+  expect show.lit_swivels() == [LitSwivel { cue: 3, lamp: 1, elapsed_ms: 0 }]
+}
 
-  state = show.stage_at(3, 1000).lamps[0]
-  expect state.intensity == still(level, none) and state.pan == moving(10922, 3)
-  expect state.swivels_while_lit
-  expect show.lit_swivels() == [LitSwivel { cue: 3, lamp: 3, elapsed_ms: 0 }]
+test "the stage doesn't wait for a head that's parked above 0, and the other turns as before" {
+  show = two_heads(second_parked: 30000)
+  expect show.turns() == [turn(3, 2000, begins(2, 2000))]
+  expect timing(show, 2) == (2000, 4000)
+  expect show.stage_at(3, 1000).lamps.map(lamp => (lamp.pan.level, lamp.swivels_while_lit))
+    == [(43690, false), (10922, true)]
+  expect show.lit_swivels() == [LitSwivel { cue: 3, lamp: 2, elapsed_ms: 0 }]
 }
 
 test "parking changes nothing but its own lamp's intensity, and its turns if it's lit" (
@@ -119,26 +118,26 @@ test "parking changes nothing but its own lamp's intensity, and its turns if it'
   released = Show.compile(released_lamps, presets, cues)
   untimed =
     Show.compile(released_lamps.map(lamp => Lamp { ..lamp, travel_ms: none }), presets, cues)
-  for index, timing in released.timings() {
-    expect show.timings()[index].length_ms == timing.length_ms
-    for elapsed in 0..timing.settles_after_ms + 2 {
-      stage = show.stage_at(timing.cue, elapsed)
-      before = released.stage_at(timing.cue, elapsed)
+  for index, cue_timing in released.timings() {
+    expect show.timings()[index].length_ms == cue_timing.length_ms
+    for elapsed in 0..cue_timing.settles_after_ms + 2 {
+      stage = show.stage_at(cue_timing.cue, elapsed)
+      before = released.stage_at(cue_timing.cue, elapsed)
       expect stage.latest_cue == before.latest_cue
 
-      for position, state in stage.lamps {
+      for position, lamp in stage.lamps {
         if lamps[position].parked_intensity is some(level) {
-          model = if level == 0 { before } else { untimed.stage_at(timing.cue, elapsed) }
-          expect state == held_at(model.lamps[position], level)
+          model = if level == 0 { before } else { untimed.stage_at(cue_timing.cue, elapsed) }
+          expect lamp == held_at(model.lamps[position], level)
         } else {
-          expect state == before.lamps[position]
+          expect lamp == before.lamps[position]
         }
       }
     }
   }
 }
 
-fn held_at(state: LampState, level: Level) -> LampState {
-  swivels_while_lit = level > 0 and (state.pan.is_moving or state.tilt.is_moving)
-  LampState { ..state, intensity: still(level, none), swivels_while_lit }
+fn held_at(lamp: LampState, level: Level) -> LampState {
+  swivels_while_lit = level > 0 and (lamp.pan.is_moving or lamp.tilt.is_moving)
+  LampState { ..lamp, intensity: still(level, none), swivels_while_lit }
 }
