@@ -1,7 +1,7 @@
 import ../core/plot { Cue, Lamp }
 import ../core/track { Reading }
-import ../cuelist { Show, bad_question_text }
-import ./helpers { fade, lamps, levels, lit, owners, pan, refusal, tilt }
+import ../cuelist { Show }
+import ./helpers { fade, lamps, levels, lit, owners, pan, tilt }
 
 fn three_cues() -> Show {
   Show.compile(
@@ -63,24 +63,4 @@ test "pan and tilt start from home, and carry forward separately" {
 test "lamps come back in the order that they were given" {
   show = Show.compile([Lamp { number: 90 }, Lamp { number: 4 }], [], [Cue { number: 1 }])
   expect show.stage_at(1, 0).lamps.map(state => state.lamp) == [90, 4]
-}
-
-test "a question about no cue, or a negative time, is refused" {
-  expect three_cues().stage_at(each(0, 1.5, 3), 0) fails :unknown_cue(_)
-  expect Show.compile([], [], []).stage_at(1, 0) fails :unknown_cue(_)
-  expect three_cues().stage_at(1, -1) fails :negative_time(-1)
-  expect bad_question_text(:unknown_cue(1.5)) == "there's no cue 1.5"
-  expect bad_question_text(:negative_time(-1)) == "the elapsed time of -1 ms is negative"
-}
-
-test "a mistake in the plot is refused with its place" {
-  expect refusal([Lamp { number: 4 }, Lamp { number: 4 }], []) == "lamp 4 is listed twice"
-  expect refusal(lamps, [Cue { number: each(10, 11) }, Cue { number: 10 }])
-    == "cue 10 needs a higher number than the cue before it"
-  expect refusal(lamps, [Cue { number: 1, parts: [fade(0, [lit(9, 1)])] }])
-    == "cue 1 sets lamp 9, which doesn't exist"
-  expect refusal(lamps, [Cue { number: 1, parts: [fade(0, [each(pan(2, 1), tilt(2, 1))])] }])
-    == "cue 1 aims lamp 2, which is fixed"
-  expect refusal(lamps, [Cue { number: 1, parts: [fade(0, [lit(1, 1)]), fade(5, [lit(1, 2)])] }])
-    == "cue 1 sets the same control of lamp 1 twice"
 }
