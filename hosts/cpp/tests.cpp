@@ -182,16 +182,6 @@ void the_longest_travel_time_is_exact() {
   CHECK(entrance(UINT32_MAX, manual()).timings()[1].settles_after_ms == 2000 + 2863311530);
 }
 
-void an_early_go_is_a_follow_on() {
-  std::vector<Cue> cues = {
-    {1_cue, manual(), {{.fade_ms = 1000, .settings = {intensity(1, 1000)}}}},
-    {2_cue, manual(), {{.fade_ms = 100, .settings = {intensity(1, 0)}}}},
-  };
-  CHECK(reads(Show(lamps, {}, cues).stage_at(2_cue, 0).lamps[0].intensity, 1000, 2_cue));
-  cues[1].trigger = after_start(400);
-  CHECK(reads(Show(lamps, {}, cues).stage_at(2_cue, 0).lamps[0].intensity, 400, 2_cue));
-}
-
 // Plays a show, and presses GO as README.md says to.
 struct Operator {
   std::vector<Cue> cues;
@@ -217,6 +207,19 @@ struct Operator {
     elapsed_ms = 0;
   }
 };
+
+void an_early_go_takes_a_fade_over() {
+  // The first GO is early, and the second comes as the stage settles.
+  for (int64_t pressed_ms : {400, 1000}) {
+    Operator desk = {{
+      {1_cue, manual(), {{.fade_ms = 1000, .settings = {intensity(1, 1000)}}}},
+      {2_cue, manual(), {{.fade_ms = 100, .settings = {intensity(1, 0)}}}},
+    }};
+    desk.elapsed_ms = pressed_ms;
+    desk.go();
+    CHECK(reads(desk.stage().lamps[0].intensity, pressed_ms, 2_cue));
+  }
+}
 
 void a_go_starts_a_waiting_follow_on() {
   for (Trigger waiting : {after_start(60000), after_end(60000)}) {
@@ -245,34 +248,32 @@ void an_empty_show_is_allowed() {
   CHECK(Show({}, {}, {{1_cue}}).stage_at(1_cue, 0).lamps.empty());
 }
 
+std::optional<BadPlot> refusal_of(const std::vector<Lamp> &rig, const std::vector<Preset> &presets,
+                                  const std::vector<Cue> &cues) {
+  try {
+    Show show(rig, presets, cues);
+    return std::nullopt;
+  } catch (const BadPlot &error) {
+    return error;
+  }
+}
+
 void a_bad_plot_throws() {
-  try {
-    Show(lamps, {}, {{4.25_cue, manual(), {{.settings = {intensity(1, 5), pan(2, 5)}}}}});
-    CHECK(false);
-  } catch (const BadPlot &error) {
-    CHECK(error.what() == std::string("cue 4.25 aims lamp 2, which is fixed"));
-    CHECK(error.problem.kind == cuelist_Problem_fixed_lamp_aimed);
-    CHECK(error.problem.fixed_lamp_aimed.lamp == 2);
-  }
+  auto error = refusal_of(lamps, {}, {{4.25_cue, manual(), {{.settings = {intensity(1, 5), pan(2, 5)}}}}});
+  CHECK(error && error->what() == std::string("cue 4.25 aims lamp 2, which is fixed"));
+  CHECK(error->problem.kind == cuelist_Problem_fixed_lamp_aimed);
+  CHECK(error->problem.fixed_lamp_aimed.lamp == 2);
 }
 
-std::string mistake_in(const std::vector<Cue> &cues, const std::vector<Preset> &presets = {}) {
-  try {
-    Show show(lamps, presets, cues);
-    return "accepted";
-  } catch (const BadPlot &error) {
-    return error.what();
-  }
+// What the refusal says, or "accepted".
+std::string mistake_in(const std::vector<Lamp> &rig, const std::vector<Preset> &presets, const std::vector<Cue> &cues) {
+  std::optional<BadPlot> error = refusal_of(rig, presets, cues);
+  return error ? error->what() : "accepted";
 }
 
-void a_control_that_no_lamp_has_is_refused() {
-  Setting zoom = {.lamp = 30, .control = 3, .level = 5};
-  CHECK(mistake_in({{1_cue, manual(), {{.settings = {zoom}}}}}) == "cue 1 sets an unknown control of lamp 30");
-}
-
-// These put what they're given among other things, in cue 2.5 or preset 8.
+// These put what they're given among other things: in cue 2.5, in preset 8, or after lamp 1.
 std::string mistake_in_cue(Trigger trigger, Part part) {
-  return mistake_in({{1_cue}, {2.5_cue, trigger, {Part{}, part, Part{}}}, {3_cue}});
+  return mistake_in(lamps, {}, {{1_cue}, {2.5_cue, trigger, {Part{}, part, Part{}}}, {3_cue}});
 }
 
 std::string mistake_in_cue(Setting setting) {
@@ -280,8 +281,10 @@ std::string mistake_in_cue(Setting setting) {
 }
 
 std::string mistake_in_preset(Setting setting) {
-  return mistake_in({}, {{7, {}}, {8, {intensity(1, 5), setting, intensity(2, 5)}}, {9, {}}});
+  return mistake_in(lamps, {{7, {}}, {8, {intensity(1, 5), setting, intensity(2, 5)}}, {9, {}}}, {});
 }
+
+std::string mistake_in_lamp(Lamp lamp) { return mistake_in({fixed_lamp(1), lamp}, {}, {}); }
 
 // These are the only two tags in a plot.
 void every_control_and_trigger_is_accepted_or_refused() {
@@ -298,11 +301,11 @@ void every_control_and_trigger_is_accepted_or_refused() {
 }
 
 // The operator presses GO for cue 3 before the follow-on ahead of it has started.
-void a_negative_wait_is_refused() {
+void a_go_cannot_skip_a_waiting_follow_on() {
   int64_t follow_on_ms = 1000, pressed_ms = 400;
   std::vector<Cue> cues = {{1_cue}, {2_cue, after_start(follow_on_ms)}, {3_cue}};
   cues[2].trigger = after_start(pressed_ms - follow_on_ms);
-  CHECK(mistake_in(cues) == "cue 3 has a wait, delay or fade outside 0 to 4294967295 ms");
+  CHECK(mistake_in(lamps, {}, cues) == "cue 3 has a wait, delay or fade outside 0 to 4294967295 ms");
 }
 
 // The numbers around the limits of every integer type.
@@ -335,12 +338,12 @@ void every_level_is_exact_or_refused() {
 void every_home_is_exact_or_refused() {
   for (int64_t level : edge_numbers()) {
     for (auto [home_pan, home_tilt] : {std::pair<int64_t, int64_t>{level, 5}, {5, level}}) {
-      try {
-        LampState state = Show({moving_lamp(4, home_pan, home_tilt)}, {}, {{1_cue}}).stage_at(1_cue, 0).lamps[0];
+      Lamp lamp = moving_lamp(4, home_pan, home_tilt);
+      if (0 <= level && level <= 65535) {
+        LampState state = Show({lamp}, {}, {{1_cue}}).stage_at(1_cue, 0).lamps[0];
         CHECK(state.pan.level == home_pan && state.tilt.level == home_tilt);
-      } catch (const BadPlot &error) {
-        CHECK(level < 0 || level > 65535);
-        CHECK(error.what() == std::string("lamp 4 has a home outside 0 to 65535"));
+      } else {
+        CHECK(mistake_in_lamp(lamp) == "lamp 4 has a home outside 0 to 65535");
       }
     }
   }
@@ -361,15 +364,6 @@ void every_time_is_exact_or_refused() {
         CHECK(mistake_in_cue(trigger, part) == "cue 2.5 has a wait, delay or fade outside 0 to 4294967295 ms");
       }
     }
-  }
-}
-
-std::string mistake_in_lamp(Lamp lamp) {
-  try {
-    Show show({fixed_lamp(1), lamp}, {}, {});
-    return "accepted";
-  } catch (const BadPlot &error) {
-    return error.what();
   }
 }
 
@@ -468,13 +462,12 @@ int main() {
   a_live_or_late_change_runs_as_written();
   a_turn_that_is_cut_short_carries_on();
   the_longest_travel_time_is_exact();
-  an_early_go_is_a_follow_on();
+  an_early_go_takes_a_fade_over();
   a_go_starts_a_waiting_follow_on();
   an_empty_show_is_allowed();
   a_bad_plot_throws();
-  a_control_that_no_lamp_has_is_refused();
   every_control_and_trigger_is_accepted_or_refused();
-  a_negative_wait_is_refused();
+  a_go_cannot_skip_a_waiting_follow_on();
   every_level_is_exact_or_refused();
   every_home_is_exact_or_refused();
   every_time_is_exact_or_refused();
