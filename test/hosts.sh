@@ -4,15 +4,14 @@ set -e
 
 stet build --lib c cuelist.stet -o dist/c
 
-# Takes a program's name, and any more objects that it needs.
+# Takes a program's name, and then its sources and objects.
 compile() {
   name=$1
   shift
-  c++ -std=c++20 -O2 -Wall -Wextra -Werror -Idist/c "hosts/cpp/$name.cpp" "$@" dist/c/libcuelist.a \
-    -pthread -o "dist/$name"
+  c++ -std=c++20 -O2 -Wall -Wextra -Werror -Idist/c "$@" dist/c/libcuelist.a -pthread -o "dist/$name"
 }
 
-compile tests
+compile tests hosts/cpp/tests/*.cpp
 dist/tests
 
 # Succeeds if the C++ on standard input compiles against the header.
@@ -47,10 +46,10 @@ done
 
 # cuelist_use_allocator is in the generated C, which needs the same macro as cuelist.hpp defines.
 cc -O2 -DSTET_HIDES_NOTHING -c dist/c/cuelist_rt.c -o dist/cuelist_rt.o
-compile leaks dist/cuelist_rt.o
+compile leaks hosts/cpp/leaks.cpp dist/cuelist_rt.o
 dist/leaks
 
-compile rehearse
+compile rehearse hosts/cpp/rehearse.cpp
 {
   dist/rehearse
   dist/rehearse 2 9.1
@@ -93,5 +92,5 @@ usage: rehearse [CUE SECONDS]
 exit 2
 END
 
-compile large_shows
+compile large_shows hosts/cpp/large_shows.cpp
 dist/large_shows
