@@ -92,5 +92,18 @@ usage: rehearse [CUE SECONDS]
 exit 2
 END
 
+# Prints README.md's first block of code in this language.
+readme_block() {
+  awk -v fence="\`\`\`$1" '$0 == fence { inside = 1; next } inside && /^```/ { exit } inside' README.md
+}
+
+# README.md's example prints what it says, by its own commands. The library is built already.
+top=$(mktemp -d)
+trap 'rm -r "$top"' EXIT
+ln -s "$PWD/dist" "$PWD/hosts" "$top"
+readme_block cpp > "$top/example.cpp"
+readme_block sh | grep -v '^stet release ' | (cd "$top" && sh -e) > dist/example.txt
+readme_block text | diff - dist/example.txt
+
 compile large_shows hosts/cpp/large_shows.cpp
 dist/large_shows
