@@ -93,8 +93,6 @@ pub fn Rig.new(lamps: [Lamp], presets: [Preset]) -> Rig fails Problem {
 
   var rig = Rig { lamps: Map(), presets: Map() }
   for lamp in lamps {
-    invariant every at: Address { rig.changes(at) == [] }
-
     if rig.lamps.has(lamp.number) { fail :repeated_lamp(lamp.number) }
     if lamp.travel_ms == 0 { fail :travel_out_of_range(lamp.number) }
     if lamp.travel_ms is not none and lamp.home is none { fail :fixed_lamp_travels(lamp.number) }
@@ -170,11 +168,8 @@ pub fn Rig.add_cues(edit self, cues: [Cue], schedule: Schedule) fails Problem {
   claim if succeeds { @has_changes_of(cues) }
 
   for index, cue in cues {
-    invariant @has_plot_of(old self)
     invariant every at: Address { @changes(at) == written.changes(presets, cues, index, at) }
-    invariant every earlier in 0..index { valid.is_valid_cue(lamps, presets, cues[earlier]) }
 
-    prove every at: Address { @is_free(at, schedule.slots[index]) }
     @add_cue(cue, schedule.slots[index])
   }
 }

@@ -105,7 +105,6 @@ pub fn Plan.new(rig: Rig, schedule: Schedule, cues: ProofOnly<List<Cue>>) -> Pla
     by_lamp.push(turns)
   }
 
-  prove turning_ms == turning_times(lamps, presets, cues)
   Plan { by_lamp, turning_ms }
 }
 
