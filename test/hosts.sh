@@ -4,14 +4,25 @@ set -e
 
 stet build --lib c cuelist.stet -o dist/c
 
+flags="-std=c++20 -O2 -Wall -Wextra -Werror -Idist/c"
+
 # Takes a program's name, and then its sources and objects.
 compile() {
   name=$1
   shift
-  c++ -std=c++20 -O2 -Wall -Wextra -Werror -Idist/c "$@" dist/c/libcuelist.a -pthread -o "dist/$name"
+  c++ $flags "$@" dist/c/libcuelist.a -pthread -o "dist/$name"
 }
 
-compile tests hosts/cpp/tests/*.cpp
+# The tests' files are compiled side by side, to keep this script quick.
+objects="" compilers=""
+for source in hosts/cpp/tests/*.cpp; do
+  object="dist/test_$(basename "$source" .cpp).o"
+  c++ $flags -c "$source" -o "$object" &
+  objects="$objects $object" compilers="$compilers $!"
+done
+for compiler in $compilers; do wait "$compiler"; done
+
+compile tests $objects
 dist/tests
 
 # Succeeds if the C++ on standard input compiles against the header.
